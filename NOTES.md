@@ -1,0 +1,12 @@
+# Notes
+
+## Open questions
+- **Can an effect's jobs arrive at any time?** SPEC.md speaks of what an effect asks for "each period". We take it that an effect has one job a period, its next block of audio, which is released when the period starts and due when it ends. So an effect misbehaves by running long, even for ever, and not by sending extra jobs. If it could send a second job in a period, it wouldn't be safe to lend what the first one left.
+
+## Rules that must always hold
+1. An admitted effect that asks for no more than its budget each period never misses a deadline, however badly the others behave.
+2. Reserved shares never total more than the processor, even as effects come and go, and no effect is told that its share doesn't fit when it does.
+3. Slack is never spent twice, or after it expires.
+4. The processor is never idle while a job is waiting.
+5. Every missed deadline is reported, once, and no job disappears uncounted.
+6. Nothing is allocated after the board is set up.
