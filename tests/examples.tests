@@ -1,0 +1,99 @@
+// Small schedules that were worked out by hand.
+
+import pedalboard { Board, Event, Stats, max_time }
+
+const endless = Int.max_value()
+
+// Plays until `end`, and draws a letter for each tick: A for slot 0, B for slot 1, and a dot for
+// none. `works` lists the work of each slot's jobs, and the last one in a list repeats.
+fn timeline(edit board: Board, end: Int, works: [List<Int>]) -> Text {
+  start = board.now
+  var line = ""
+  for event in events(edit board, end, works) {
+    :ran(run) = event else continue
+    line.add(".".repeat(run.start - start - line.size))
+    line.add("ABC"[run.job.effect.slot..run.job.effect.slot + 1].repeat(run.ticks))
+  }
+
+  line.pad_end(end - start, '.')
+}
+
+fn events(edit board: Board, end: Int, works: [List<Int>]) -> List<Event> {
+  var seen = List<Event>()
+  board.run_until(end, job => work_at(works[job.effect.slot], job.number), e => seen.push(e))
+  seen
+}
+
+fn work_at(works: [Int], number: Int) -> Int { works[min(number, works.size - 1)] }
+
+// Makes a full board from each effect's (budget, period).
+fn board_of(reservations: [(Int, Int)]) -> Board {
+  var board = Board.new(reservations.size)
+  for (budget, period) in reservations { _ = board.admit(budget, period) }
+  board
+}
+
+test "the earliest deadline runs first, and preempts a later one" {
+  var board = board_of([(4, 10), (1, 3)])
+  expect timeline(edit board, 12, [[4], [1]]) == "BAABAAB..BAA"
+}
+
+test "an effect that never finishes only gets the time that the others leave" {
+  var board = board_of([(2, 4), (3, 6)])
+  expect timeline(edit board, 12, [[endless], [3]]) == "AABBBAAAABBB"
+}
+
+test "a job that ends exactly at its deadline isn't late" {
+  var board = Board.new(1)
+  amp = board.admit(5, 5)
+  expect timeline(edit board, 10, [[5]]) == "AAAAAAAAAA"
+  expect board.stats(amp) == Stats { released: 3, finished: 2, ticks_run: 10 }
+}
+
+test "an overrun pushes the deadline back, and its miss is reported when it's due" {
+  var board = Board.new(2)
+  reverb = board.admit(2, 5)
+  _ = board.admit(3, 5)
+  works: List<List<Int>> = [[3, 1], [3]]
+  expect events(edit board, 4, works) is [:ran(_), :postponed(effect, 10), :ran(_)]
+    and effect == reverb
+
+  expect events(edit board, 5, works) is [:ran(_), :finished(_, 5), :missed(job)]
+    and (job.effect, job.number, job.release, job.deadline) == (reverb, 0, 0, 5)
+
+  expect timeline(edit board, 10, works) == "AABBB"
+  expect board.stats(reverb)
+    == Stats { released: 3, finished: 2, missed: 1, worst_lateness: 1, ticks_run: 4 }
+}
+
+test "a job can need no time at all" {
+  var board = board_of([(1, 4)])
+  expect events(edit board, 7, [[0]]) is [:finished(_, 0), :finished(_, 4)]
+}
+
+test "each refusal says why" {
+  var board = Board.new(2)
+  expect board.admit(each(-1, 0, 11), 10) fails :invalid_reservation
+  expect board.admit(1, max_time + 1) fails :invalid_reservation
+  _ = board.admit(2, 3)
+  expect board.admit(1, 2) fails :overcommitted
+  _ = board.admit(1, 4)
+  expect board.admit(1, 100) fails :no_free_slot
+}
+
+test "a board with no slots only tells the time" {
+  var board = Board.new(0)
+  expect board.admit(1, 1) fails :no_free_slot
+  expect events(edit board, max_time, []).is_empty() and board.now == max_time
+}
+
+test "the longest periods can be played to the end of the clock" {
+  var board = Board.new(3)
+  stuck = board.admit(max_time / 100, max_time)
+  steady = board.admit(max_time / 4, max_time / 2)
+  works: List<List<Int>> = [[endless], [max_time / 4], [0]]
+  _ = events(edit board, max_time - 1, works)
+  last = board.admit(1, max_time)
+  _ = events(edit board, max_time, works)
+  expect [stuck, steady, last].filter_map(effect => board.stats(effect)?.missed) == [1, 0, 0]
+}
