@@ -10,3 +10,10 @@
 4. The processor is never idle while a job is waiting.
 5. Every missed deadline is reported, once, and no job disappears uncounted.
 6. Nothing is allocated after the board is set up.
+
+## Other rules
+- Of two equal deadlines, the one in the lower slot goes first. A new effect gets the lowest free slot. Switching between jobs takes no time.
+- A job that finishes exactly at its deadline is on time.
+- A job that needs no time still waits for its turn, so it can miss if it's behind a late job of the same effect.
+- Removing an effect drops its unfinished jobs. They're the difference between `released` and `finished` in its last figures, and one that wasn't due yet isn't a miss.
+- If there's neither a slot nor a share for an effect, the refusal is `no_free_slot`.

@@ -19,8 +19,8 @@ pub type Time = servers.Time
 pub type Work = Int where it >= 0
 
 // An admitted effect. Its slot is below the board's capacity, so it can index a table of your own.
-// Use it only with the board that it came from.
-pub type Effect { pub readonly slot: Size }
+// Slots are reused, but an Effect never refers to a later one. Use it only with its own board.
+pub type Effect { pub readonly slot: Size, serial: Int }
 
 pub Effect is Equal
 
@@ -45,6 +45,9 @@ pub data Stats {
   worst_lateness: Int = 0,  // This is in ticks, and covers the jobs that have finished.
   ticks_run: Int = 0,
 }
+
+// A removed effect's last figures, and when its share and its slot can be given to another.
+pub data Departure { stats: Stats, free_at: Int }
 
 pub type Refusal = invalid_reservation | no_free_slot | overcommitted
 
@@ -86,11 +89,19 @@ fn Pedal.finish_job(edit self, now: Time) {
   @work_left = none
 }
 
+// A slot is draining while it holds the share of an effect that has been removed.
+type Slot = vacant | playing(Pedal) | draining
+
+fn Slot.pedal(self) -> edit Pedal {
+  if edit self is :playing(pedal) { pedal } else { panic("this slot should have an effect") }
+}
+
 pub type Board {
   pub readonly now: Time,
-  pedals: List<Pedal?>,
+  admissions: Int,
+  slots: List<Slot>,
   shares: Shares,
-  timers: Tournament,  // Every slot in use, by the end of its period.
+  timers: Tournament,  // Every slot in use, by when its period ends or it has drained.
   ready: Tournament,   // The servers that have a job, by their own deadlines.
 }
 
@@ -98,7 +109,8 @@ pub type Board {
 pub fn Board.new(capacity: Size) -> Board {
   Board {
     now: 0,
-    pedals: List<Pedal?>.filled(capacity, none),
+    admissions: 0,
+    slots: List.filled(capacity, Slot.vacant),
     shares: Shares.new(capacity),
     timers: Tournament.new(capacity),
     ready: Tournament.new(capacity),
@@ -109,16 +121,43 @@ pub fn Board.new(capacity: Size) -> Board {
 pub fn Board.admit(edit self, budget: Int, period: Int) -> Effect fails Refusal {
   if not 1 <= budget <= period <= max_time { fail :invalid_reservation }
   reservation = Reservation { budget, period }
-  slot = @pedals.find_where(pedal => pedal is none) else fail :no_free_slot
+  slot = @slots.find_where(each => each is :vacant) else fail :no_free_slot
   if not @shares.reserve(slot, reservation) { fail :overcommitted }
 
-  effect = Effect { slot }
-  @pedals[slot] = Pedal { effect, admitted_at: @now, server: Server.new(reservation, @now) }
+  effect = Effect { slot, serial: @admissions }
+  @admissions += 1
+  server = Server.new(reservation, @now)
+  @slots[slot] = :playing(Pedal { effect, admitted_at: @now, server })
   @timers.set(slot, @now)
   effect
 }
 
-pub fn Board.stats(self, effect: Effect) -> Stats? { @pedals[effect.slot]?.stats }
+// Stops an effect and drops its unfinished jobs, or returns none if it was already removed.
+//
+// The effect may have had its time early, while others waited. If its share went straight to a new
+// effect they would wait twice, so it stays reserved until `free_at`.
+pub fn Board.remove(edit self, effect: Effect) -> Departure? {
+  stats = try @stats(effect)
+  free_at = @share_free_at(@slots[effect.slot].pedal().server)
+  @ready.remove(effect.slot)
+  if free_at == @now {
+    @vacate(effect.slot)
+  } else {
+    @slots[effect.slot] = :draining
+    @timers.set(effect.slot, free_at)
+  }
+
+  Departure { stats, free_at }
+}
+
+// Returns none if the effect has been removed.
+pub fn Board.stats(self, effect: Effect) -> Stats? {
+  if @slots.get(effect.slot) is some(:playing(pedal)) and pedal.effect == effect {
+    pedal.stats
+  } else {
+    none
+  }
+}
 
 // Plays until the clock reads `end`, jumping from each event to the next.
 //
@@ -131,7 +170,12 @@ pub fn Board.run_until(edit self, end: Time, work_of: fn(Job) -> Work, observe: 
     var next_event = end
     if @timers.first() is some(timer) {
       if timer.key == @now {
-        @start_period(timer.slot, observe)
+        if @slots[timer.slot] is :draining {
+          @vacate(timer.slot)
+        } else {
+          @start_period(timer.slot, observe)
+        }
+
         continue
       }
 
@@ -149,7 +193,7 @@ pub fn Board.run_until(edit self, end: Time, work_of: fn(Job) -> Work, observe: 
 
 // Reports the job that was due now if it's unfinished, and releases the next one.
 fn Board.start_period(edit self, slot: Size, observe: fn(Event)) {
-  edit pedal = pedal_in(edit @pedals, slot)
+  edit pedal = @slots[slot].pedal()
   if pedal.has_job() {
     pedal.stats.missed += 1
     observe(:missed(pedal.job(pedal.stats.released - 1)))
@@ -164,7 +208,7 @@ fn Board.start_period(edit self, slot: Size, observe: fn(Event)) {
 
 // Runs a slot's oldest job until it finishes, the budget is exhausted or `limit` ticks have passed.
 fn Board.run_job(edit self, slot: Size, limit: Time, work_of: fn(Job) -> Work, observe: fn(Event)) {
-  edit pedal = pedal_in(edit @pedals, slot)
+  edit pedal = @slots[slot].pedal()
   job = pedal.oldest_job()
   work = pedal.work_left else work_of(job)
   ticks = min(work, min(pedal.server.left, limit))
@@ -185,7 +229,7 @@ fn Board.run_job(edit self, slot: Size, limit: Time, work_of: fn(Job) -> Work, o
 
 // Brings the queues up to date after a change to a slot's jobs or budget.
 fn Board.requeue(edit self, slot: Size, observe: fn(Event)) {
-  edit pedal = pedal_in(edit @pedals, slot)
+  edit pedal = @slots[slot].pedal()
   if pedal.has_job() and pedal.server.left == 0 {
     pedal.server.postpone()
     observe(:postponed(pedal.effect, pedal.server.deadline))
@@ -194,6 +238,19 @@ fn Board.requeue(edit self, slot: Size, observe: fn(Event)) {
   if pedal.has_job() { @ready.set(slot, pedal.server.deadline) } else { @ready.remove(slot) }
 }
 
-fn pedal_in(pedals: [Pedal?], slot: Size) -> edit Pedal {
-  pedals[slot] else panic("only a slot that's in use is ever queued")
+// A runaway may have spent budgets from far in the future. But a budget that's due after every
+// current period only ran when nobody was owed time, so there's no need to wait for it.
+fn Board.share_free_at(self, server: Server) -> Int {
+  var last_period_end: Int = @now
+  for slot in @slots {
+    if slot is :playing(pedal) { last_period_end = max(last_period_end, pedal.period_end()) }
+  }
+
+  server.paid_up_at().clamp(@now, last_period_end)
+}
+
+fn Board.vacate(edit self, slot: Size) {
+  @slots[slot] = :vacant
+  @shares.release(slot)
+  @timers.remove(slot)
 }

@@ -51,3 +51,9 @@ pub fn Server.spend(edit self, now: Time, ticks: Time) {
 
   @left -= ticks
 }
+
+// Returns the time by which the server's share will have paid for all that it has spent, which is
+// known as its zero-lag time.
+pub fn Server.paid_up_at(self) -> Int {
+  @deadline - Int(i128(@left) * @reservation.period / @reservation.budget)
+}

@@ -24,3 +24,11 @@ test "a deadline that's pushed back for ever doesn't overflow" {
 
   expect server.deadline == last_deadline
 }
+
+test "the time that pays for what was spent is rounded up" {
+  var server = Server.new(Reservation { budget: 3, period: 10 }, 0)
+  server.renew(0)
+  expect server.paid_up_at() == 0
+  server.spend(0, 1)
+  expect server.paid_up_at() == 4
+}

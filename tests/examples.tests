@@ -97,3 +97,38 @@ test "the longest periods can be played to the end of the clock" {
   _ = events(edit board, max_time, works)
   expect [stuck, steady, last].filter_map(effect => board.stats(effect)?.missed) == [1, 0, 0]
 }
+
+test "a removed effect's share is held until it has paid for the time that it had" {
+  var board = Board.new(3)
+  fuzz = board.admit(4, 8)
+  amp = board.admit(5, 10)
+  works: List<List<Int>> = [[4], [5]]
+  expect timeline(edit board, 3, works) == "AAA"
+  expect board.remove(fuzz)?.free_at == 6
+  expect timeline(edit board, 5, works) == "BB"
+  expect board.admit(1, 2) fails :overcommitted
+  expect timeline(edit board, 6, works) == "B"
+  _ = board.admit(1, 2)
+  expect timeline(edit board, 10, [[1], [5]]) == "ABAB"
+  expect board.stats(amp)?.missed == 0
+}
+
+test "a runaway's share is free once the periods under way have ended" {
+  var board = Board.new(2)
+  stuck = board.admit(1, 10)
+  _ = board.admit(1, 30)
+  _ = events(edit board, 1000, [[endless], [1]])
+  departure = board.remove(stuck) else panic("it was admitted")
+  expect departure.free_at == 1020
+  expect departure.stats.missed == 100 and departure.stats.finished == 0
+}
+
+test "a removed effect isn't mistaken for the one that takes its slot" {
+  var board = Board.new(1)
+  wah = board.admit(1, 1)
+  expect board.remove(wah)?.free_at == 0
+  phaser = board.admit(1, 1)
+  expect phaser.slot == wah.slot and phaser != wah
+  expect board.remove(wah) is none and board.stats(wah) is none
+  expect board.stats(phaser) is not none
+}
