@@ -2,6 +2,7 @@
 //
 // Each effect has one job a period, and a constant-bandwidth server that guarantees it a budget. An
 // effect that runs over has its server's deadline pushed back, so it can't make the others late.
+// What an early finisher leaves of its budget is slack, which is lent out until its period ends.
 // Time is counted in whole ticks, of whatever length you like.
 
 pub module
@@ -27,8 +28,9 @@ pub Effect is Equal
 // One period's work for one effect. Each effect's jobs are numbered from 0, and run in that order.
 pub data Job { effect: Effect, number: Int, release: Int, deadline: Int }
 
-// A job had the processor for `ticks` ticks, which is at least one.
-pub data Run { job: Job, start: Time, ticks: Time }
+// A job had the processor for `ticks` ticks, which is at least one. If there's a lender, they came
+// out of its slack and not out of the job's own budget.
+pub data Run { job: Job, start: Time, ticks: Time, lender: Effect? }
 
 pub type Event =
   | ran(Run)
@@ -44,6 +46,7 @@ pub data Stats {
   missed: Int = 0,
   worst_lateness: Int = 0,  // This is in ticks, and covers the jobs that have finished.
   ticks_run: Int = 0,
+  ticks_borrowed: Int = 0,  // This is the part of `ticks_run` that was lent by other effects.
 }
 
 // A removed effect's last figures, and when its share and its slot can be given to another.
@@ -75,6 +78,18 @@ fn Pedal.has_job(self) -> Bool { @stats.finished < @stats.released }
 
 fn Pedal.period_end(self) -> Int { @admitted_at + @stats.released * @server.reservation.period }
 
+// What's left of a later period's budget isn't slack, since that period's job may need it.
+fn Pedal.has_slack(self) -> Bool {
+  not @has_job() and @server.left > 0 and @server.deadline == @period_end()
+}
+
+// Slack goes to the most urgent job that can still be on time, however far its server's deadline
+// has been pushed. Late jobs come after all of those, or else a runaway would soak it all up.
+fn Pedal.borrowing_rank(self) -> Int {
+  is_late = @stats.released - @stats.finished > 1
+  if is_late { servers.last_deadline + @server.deadline } else { @period_end() }
+}
+
 fn Pedal.job(self, number: Int) -> Job {
   period = @server.reservation.period
   release = @admitted_at + number * period
@@ -98,22 +113,27 @@ fn Slot.pedal(self) -> edit Pedal {
 
 pub type Board {
   pub readonly now: Time,
+  lends_slack: Bool,
   admissions: Int,
   slots: List<Slot>,
   shares: Shares,
-  timers: Tournament,  // Every slot in use, by when its period ends or it has drained.
-  ready: Tournament,   // The servers that have a job, by their own deadlines.
+  timers: Tournament,     // Every slot in use, by when its period ends or it has drained.
+  ready: Tournament,      // The servers that have a job or slack, by their own deadlines.
+  borrowers: Tournament,  // The effects that have a job, in the order that they get slack.
 }
 
-// Makes a board with slots for `capacity` effects. No other call allocates.
-pub fn Board.new(capacity: Size) -> Board {
+// Makes a board with slots for `capacity` effects. No other call allocates. Turn `lends_slack` off
+// to see how the same effects would fare without it.
+pub fn Board.new(capacity: Size, lends_slack: Bool = true) -> Board {
   Board {
     now: 0,
+    lends_slack,
     admissions: 0,
     slots: List.filled(capacity, Slot.vacant),
     shares: Shares.new(capacity),
     timers: Tournament.new(capacity),
     ready: Tournament.new(capacity),
+    borrowers: Tournament.new(capacity),
   }
 }
 
@@ -132,7 +152,8 @@ pub fn Board.admit(edit self, budget: Int, period: Int) -> Effect fails Refusal 
   effect
 }
 
-// Stops an effect and drops its unfinished jobs, or returns none if it was already removed.
+// Stops an effect and drops its unfinished jobs and its slack, or returns none if it's gone
+// already.
 //
 // The effect may have had its time early, while others waited. If its share went straight to a new
 // effect they would wait twice, so it stays reserved until `free_at`.
@@ -140,6 +161,7 @@ pub fn Board.remove(edit self, effect: Effect) -> Departure? {
   stats = try @stats(effect)
   free_at = @share_free_at(@slots[effect.slot].pedal().server)
   @ready.remove(effect.slot)
+  @borrowers.remove(effect.slot)
   if free_at == @now {
     @vacate(effect.slot)
   } else {
@@ -183,12 +205,64 @@ pub fn Board.run_until(edit self, end: Time, work_of: fn(Job) -> Work, observe: 
     }
 
     if @now == end { return }
-    if @ready.first() is some(earliest) {
-      @run_job(earliest.slot, next_event - @now, work_of, observe)
-    } else {
-      @now = next_event
-    }
+    @dispatch(next_event - @now, work_of, observe)
   }
+}
+
+// Spends up to `limit` ticks of the budget with the earliest deadline.
+//
+// Slack stays in its owner's server and keeps its turn, so to everyone else it's as if the owner
+// had used its whole budget. That's why lending can't make anyone late.
+fn Board.dispatch(edit self, limit: Time, work_of: fn(Job) -> Work, observe: fn(Event)) {
+  payer = @ready.first()?.slot else {
+    @now += limit
+    return
+  }
+
+  edit pedal = @slots[payer].pedal()
+  ticks = min(pedal.server.left, limit)
+  runner = if pedal.has_job() { some(payer) } else { @borrowers.first()?.slot }
+  if runner is some(slot) {
+    @run_job(slot, payer, ticks, work_of, observe)
+  } else {
+    // Slack that was saved up through idle time would come out of the jobs that arrive next.
+    @charge(payer, ticks)
+  }
+
+  if @slots[payer].pedal().server.left == 0 { @requeue(payer, observe) }
+}
+
+// Runs a slot's oldest job at the payer's expense, until it finishes or `limit` ticks have passed.
+fn Board.run_job(
+  edit self,
+  slot: Size,
+  payer: Size,
+  limit: Time,
+  work_of: fn(Job) -> Work,
+  observe: fn(Event),
+) {
+  lender = if payer == slot { none } else { some(@slots[payer].pedal().effect) }
+  job = @slots[slot].pedal().oldest_job()
+  work = @slots[slot].pedal().work_left else work_of(job)
+  ticks = min(work, limit)
+  if ticks > 0 { observe(:ran(Run { job, start: @now, ticks, lender })) }
+  @charge(payer, ticks)
+
+  edit pedal = @slots[slot].pedal()
+  pedal.stats.ticks_run += ticks
+  if payer != slot { pedal.stats.ticks_borrowed += ticks }
+  if ticks < work {
+    pedal.work_left = work - ticks
+  } else {
+    pedal.finish_job(@now)
+    observe(:finished(job, @now))
+    @requeue(slot, observe)
+  }
+}
+
+fn Board.charge(edit self, payer: Size, ticks: Time) {
+  @slots[payer].pedal().server.spend(@now, ticks)
+  @now += ticks
 }
 
 // Reports the job that was due now if it's unfinished, and releases the next one.
@@ -206,27 +280,6 @@ fn Board.start_period(edit self, slot: Size, observe: fn(Event)) {
   @requeue(slot, observe)
 }
 
-// Runs a slot's oldest job until it finishes, the budget is exhausted or `limit` ticks have passed.
-fn Board.run_job(edit self, slot: Size, limit: Time, work_of: fn(Job) -> Work, observe: fn(Event)) {
-  edit pedal = @slots[slot].pedal()
-  job = pedal.oldest_job()
-  work = pedal.work_left else work_of(job)
-  ticks = min(work, min(pedal.server.left, limit))
-  pedal.server.spend(@now, ticks)
-  pedal.stats.ticks_run += ticks
-  if ticks > 0 { observe(:ran(Run { job, start: @now, ticks })) }
-  @now += ticks
-
-  if ticks < work {
-    pedal.work_left = work - ticks
-  } else {
-    pedal.finish_job(@now)
-    observe(:finished(job, @now))
-  }
-
-  if ticks == work or pedal.server.left == 0 { @requeue(slot, observe) }
-}
-
 // Brings the queues up to date after a change to a slot's jobs or budget.
 fn Board.requeue(edit self, slot: Size, observe: fn(Event)) {
   edit pedal = @slots[slot].pedal()
@@ -235,7 +288,13 @@ fn Board.requeue(edit self, slot: Size, observe: fn(Event)) {
     observe(:postponed(pedal.effect, pedal.server.deadline))
   }
 
-  if pedal.has_job() { @ready.set(slot, pedal.server.deadline) } else { @ready.remove(slot) }
+  is_ready = pedal.has_job() or (@lends_slack and pedal.has_slack())
+  if is_ready { @ready.set(slot, pedal.server.deadline) } else { @ready.remove(slot) }
+  if pedal.has_job() {
+    @borrowers.set(slot, pedal.borrowing_rank())
+  } else {
+    @borrowers.remove(slot)
+  }
 }
 
 // A runaway may have spent budgets from far in the future. But a budget that's due after every

@@ -32,6 +32,7 @@ pub fn Tournament.remove(edit self, slot: Size) { @replay(Entry { key: absent, s
 // Stores a leaf, and replays each match between it and the root.
 fn Tournament.replay(edit self, leaf: Entry) {
   var node = @nodes.size / 2 + leaf.slot, key = leaf.key, slot = leaf.slot
+  if @nodes[node].key == key { return }
   @nodes[node] = leaf
   while node > 1 {
     rival = @nodes[node ^ 1]

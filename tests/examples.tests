@@ -132,3 +132,48 @@ test "a removed effect isn't mistaken for the one that takes its slot" {
   expect board.remove(wah) is none and board.stats(wah) is none
   expect board.stats(phaser) is not none
 }
+
+test "an early finisher's slack saves an effect that runs over" {
+  lends_slack = each(true, false)
+  var board = Board.new(3, lends_slack)
+  _ = board.admit(3, 10)
+  reverb = board.admit(3, 10)
+  _ = board.admit(6, 15)
+  line = timeline(edit board, 10, [[1], [5], [6]])
+  stats = board.stats(reverb) else panic("it was admitted")
+  expect line == if lends_slack { "ABBBBBCCCC" } else { "ABBBCCCCCC" }
+  expect (stats.ticks_borrowed, stats.missed) == if lends_slack { (2, 0) } else { (0, 1) }
+}
+
+test "slack runs out while the processor is idle" {
+  var board = Board.new(2)
+  _ = board.admit(5, 10)
+  expect timeline(edit board, 4, [[1]]) == "A..."
+  reverb = board.admit(5, 10)
+  _ = events(edit board, 10, [[1], [endless]])
+  expect board.stats(reverb)?.ticks_borrowed == 1
+}
+
+test "slack goes to a job that can still be on time before one that's late" {
+  var board = board_of([(3, 10), (1, 10), (6, 10)])
+  works: List<List<Int>> = [[3, 1], [endless], [6, 8]]
+  expect timeline(edit board, 20, works) == "AAABCCCCCC" + "ACCBCCCCCC"
+}
+
+test "an effect that dipped into its next budget doesn't lend the rest of it" {
+  var board = Board.new(2)
+  _ = board.admit(2, 4)
+  stuck = board.admit(10, 20)
+  expect timeline(edit board, 8, [[3, 1], [endless]]) == "AAABABBB"
+  expect board.stats(stuck)?.ticks_borrowed == 0
+}
+
+test "a removed effect's slack goes with it" {
+  var board = Board.new(2)
+  gate = board.admit(5, 10)
+  stuck = board.admit(5, 10)
+  _ = events(edit board, 2, [[1], [endless]])
+  expect board.remove(gate)?.free_at == 4
+  _ = events(edit board, 10, [[1], [endless]])
+  expect board.stats(stuck)?.ticks_borrowed == 1
+}
