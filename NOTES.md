@@ -14,6 +14,6 @@
 ## Other rules
 - Of two equal deadlines, the one in the lower slot goes first. A new effect gets the lowest free slot. Switching between jobs takes no time.
 - A job that finishes exactly at its deadline is on time.
-- A job that needs no time still waits for its turn, so it can miss if it's behind a late job of the same effect.
+- A job that needs no time finishes as soon as its effect's earlier jobs have, without waiting for the processor.
 - Removing an effect drops its unfinished jobs. They're the difference between `released` and `finished` in its last figures, and one that wasn't due yet isn't a miss.
 - If there's neither a slot nor a share for an effect, the refusal is `no_free_slot`.

@@ -70,7 +70,7 @@ type Pedal {
   effect: Effect,
   admitted_at: Time,
   server: Server,
-  work_left: Work? = none,  // This is the oldest job's, and is unknown until it gets the processor.
+  work_left: Work = 0,  // This is the oldest unfinished job's, or 0 if there isn't one.
   stats: Stats = Stats {},
 }
 
@@ -98,10 +98,19 @@ fn Pedal.job(self, number: Int) -> Job {
 
 fn Pedal.oldest_job(self) -> Job { @job(@stats.finished) }
 
-fn Pedal.finish_job(edit self, now: Time) {
-  @stats.worst_lateness = max(@stats.worst_lateness, now - @oldest_job().deadline)
+fn Pedal.finish_job(edit self, now: Time, observe: fn(Event)) {
+  job = @oldest_job()
   @stats.finished += 1
-  @work_left = none
+  @stats.worst_lateness = max(@stats.worst_lateness, now - job.deadline)
+  observe(:finished(job, now))
+}
+
+// Unless a job is under way, asks what the next one needs. One that needs no time finishes at once.
+fn Pedal.load_next_job(edit self, now: Time, work_of: fn(Job) -> Work, observe: fn(Event)) {
+  while @work_left == 0 and @has_job() {
+    @work_left = work_of(@oldest_job())
+    if @work_left == 0 { @finish_job(now, observe) }
+  }
 }
 
 // A slot is draining while it holds the share of an effect that has been removed.
@@ -183,8 +192,9 @@ pub fn Board.stats(self, effect: Effect) -> Stats? {
 
 // Plays until the clock reads `end`, jumping from each event to the next.
 //
-// `work_of` is asked once for each job, when it first gets the processor. `observe` is told each
-// event in order of time, including the deadlines that are missed at `end` itself.
+// `work_of` is asked once for each job, as soon as it's released and its effect's earlier jobs have
+// finished. `observe` is told each event in order of time. Whatever is due at `end` itself is done,
+// so those misses are reported and those jobs are released.
 pub fn Board.run_until(edit self, end: Time, work_of: fn(Job) -> Work, observe: fn(Event)) {
   require end >= @now
 
@@ -195,7 +205,7 @@ pub fn Board.run_until(edit self, end: Time, work_of: fn(Job) -> Work, observe: 
         if @slots[timer.slot] is :draining {
           @vacate(timer.slot)
         } else {
-          @start_period(timer.slot, observe)
+          @start_period(timer.slot, work_of, observe)
         }
 
         continue
@@ -243,19 +253,17 @@ fn Board.run_job(
 ) {
   lender = if payer == slot { none } else { some(@slots[payer].pedal().effect) }
   job = @slots[slot].pedal().oldest_job()
-  work = @slots[slot].pedal().work_left else work_of(job)
-  ticks = min(work, limit)
-  if ticks > 0 { observe(:ran(Run { job, start: @now, ticks, lender })) }
+  ticks = min(@slots[slot].pedal().work_left, limit)
+  observe(:ran(Run { job, start: @now, ticks, lender }))
   @charge(payer, ticks)
 
   edit pedal = @slots[slot].pedal()
   pedal.stats.ticks_run += ticks
   if payer != slot { pedal.stats.ticks_borrowed += ticks }
-  if ticks < work {
-    pedal.work_left = work - ticks
-  } else {
-    pedal.finish_job(@now)
-    observe(:finished(job, @now))
+  pedal.work_left -= ticks
+  if pedal.work_left == 0 {
+    pedal.finish_job(@now, observe)
+    pedal.load_next_job(@now, work_of, observe)
     @requeue(slot, observe)
   }
 }
@@ -266,7 +274,7 @@ fn Board.charge(edit self, payer: Size, ticks: Time) {
 }
 
 // Reports the job that was due now if it's unfinished, and releases the next one.
-fn Board.start_period(edit self, slot: Size, observe: fn(Event)) {
+fn Board.start_period(edit self, slot: Size, work_of: fn(Job) -> Work, observe: fn(Event)) {
   edit pedal = @slots[slot].pedal()
   if pedal.has_job() {
     pedal.stats.missed += 1
@@ -276,6 +284,7 @@ fn Board.start_period(edit self, slot: Size, observe: fn(Event)) {
   // A server whose deadline is still to come has already drawn on this period's budget.
   if pedal.server.deadline <= @now { pedal.server.renew(@now) }
   pedal.stats.released += 1
+  pedal.load_next_job(@now, work_of, observe)
   @timers.set(slot, pedal.period_end())
   @requeue(slot, observe)
 }

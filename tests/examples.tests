@@ -71,6 +71,22 @@ test "a job can need no time at all" {
   expect events(edit board, 7, [[0]]) is [:finished(_, 0), :finished(_, 4)]
 }
 
+test "a job that needs no time isn't late if the one before it ends at its deadline" {
+  var board = Board.new(1)
+  looper = board.admit(2, 2)
+  _ = events(edit board, 5, [[4, 0]])
+  expect board.stats(looper)?.missed == 1
+}
+
+test "a job that needs no time doesn't wait for a server whose deadline was pushed back" {
+  var board = Board.new(2)
+  looper = board.admit(1, 4)
+  expect timeline(edit board, 4, [[4, 0]]) == "AAAA"
+  _ = board.admit(6, 8)
+  expect timeline(edit board, 10, [[4, 0], [6]]) == "BBBBBB"
+  expect board.stats(looper)?.missed == 0
+}
+
 test "each refusal says why" {
   var board = Board.new(2)
   expect board.admit(each(-1, 0, 11), 10) fails :invalid_reservation

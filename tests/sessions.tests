@@ -1,0 +1,106 @@
+// Plays random sessions on small boards, and records all that a caller could see. Each session
+// packs the processor as tightly as it's allowed to, since a spare tick would hide a stolen one.
+
+import pedalboard { Board, Effect, Event, Job, Refusal, Run, Stats }
+import random { Rng }
+
+const periods = [1, 2, 3, 4, 5, 6, 7, 8, 9, 10, 12, 12, 15, 20, 24, 30, 40, 60]
+
+// Every period divides this, so a share is a whole number of these parts.
+pub const whole_processor = 2520
+
+pub type Temper = exact | light | erratic | stuck
+
+pub data Request { budget: Int, period: Int, temper: Temper, at: Int }
+
+pub fn Request.share(self) -> Int { @budget * (whole_processor / @period) }
+
+// An effect that was admitted. Those that last to the end of the session are removed then.
+pub data Tenant {
+  effect: Effect,
+  request: Request,
+  works: List<Int> = [],
+  removed_at: Int = Int.max_value(),
+  free_at: Int = Int.max_value(),
+  stats: Stats = Stats {},
+}
+
+pub data Rejection { request: Request, reason: Refusal, earlier_tenants: Size }
+
+pub data Session {
+  capacity: Size,
+  lends_slack: Bool,
+  end: Int = 0,
+  tenants: List<Tenant> = [],
+  rejections: List<Rejection> = [],
+  events: List<Event> = [],
+}
+
+pub fn Session.runs(self) -> List<Run> {
+  @events.filter_map(event => if event is :ran(run) { some(run) } else { none })
+}
+
+pub fn play_sessions(seed: u32) -> List<Session> {
+  var rng = random.new(seed)
+  List.filled_by(10, _ => play_session(edit rng))
+}
+
+fn play_session(edit rng: Rng) -> Session {
+  var session = Session { capacity: rng.between(1, 9), lends_slack: rng.chance(0.8) }
+  var board = Board.new(session.capacity, session.lends_slack)
+  churn = [0.0, 0.02, 0.1, 0.5][rng.below(4)]
+  longest_step = [1, 3, 20][rng.below(3)]
+  while board.now < 200 {
+    for edit tenant in session.tenants {
+      if tenant.request.temper != :exact and rng.chance(churn) { tenant.leave(edit board) }
+    }
+
+    session.squeeze_in(edit board, edit rng)
+    end = board.now + rng.between(1, longest_step)
+    var events = List<Event>()
+    board.run_until(end, job => session.make_up_work(job, edit rng), event => events.push(event))
+    session.events.append(events)
+  }
+
+  for edit tenant in session.tenants { tenant.leave(edit board) }
+  session.end = board.now
+  session
+}
+
+fn Tenant.leave(edit self, edit board: Board) {
+  departure = board.remove(@effect) else return
+  @removed_at = board.now
+  @free_at = departure.free_at
+  @stats = departure.stats
+}
+
+// Offers smaller and smaller budgets until one is admitted.
+fn Session.squeeze_in(edit self, edit board: Board, edit rng: Rng) {
+  period = periods[rng.below(periods.size)]
+  temper = Temper.all[rng.below(Temper.all.size)]
+  for budget in reverse 1..=rng.between(1, period) {
+    request = Request { budget, period, temper, at: board.now }
+    effect = board.admit(budget, period) catch reason {
+      @rejections.push(Rejection { request, reason, earlier_tenants: @tenants.size })
+      continue
+    }
+
+    @tenants.push(Tenant { effect, request })
+    return
+  }
+}
+
+fn Session.make_up_work(edit self, job: Job, edit rng: Rng) -> Int {
+  edit tenant = @tenants.first_where(each => each.effect == job.effect) else panic("no such effect")
+  expect job.number == tenant.works.size  // Each job is asked about once, in order.
+  budget = tenant.request.budget
+  work = match tenant.request.temper {
+    :exact => budget
+    :light => rng.between(0, budget)
+    :erratic => rng.between(0, if rng.chance(0.3) { 4 * budget } else { budget })
+    :stuck => Int.max_value()
+  }
+
+  tenant.works.push(work)
+  work
+}
