@@ -123,6 +123,7 @@ fn Slot.pedal(self) -> edit Pedal {
 pub type Board {
   pub readonly now: Time,
   lends_slack: Bool,
+  idle_until: Time,  // The end of the latest stretch with no job to run and no slack to use up.
   admissions: Int,
   slots: List<Slot>,
   shares: Shares,
@@ -137,6 +138,7 @@ pub fn Board.new(capacity: Size, lends_slack: Bool = true) -> Board {
   Board {
     now: 0,
     lends_slack,
+    idle_until: 0,
     admissions: 0,
     slots: List.filled(capacity, Slot.vacant),
     shares: Shares.new(capacity),
@@ -226,6 +228,7 @@ pub fn Board.run_until(edit self, end: Time, work_of: fn(Job) -> Work, observe: 
 fn Board.dispatch(edit self, limit: Time, work_of: fn(Job) -> Work, observe: fn(Event)) {
   payer = @ready.first()?.slot else {
     @now += limit
+    @idle_until = @now
     return
   }
 
@@ -281,8 +284,11 @@ fn Board.start_period(edit self, slot: Size, work_of: fn(Job) -> Work, observe: 
     observe(:missed(pedal.job(pedal.stats.released - 1)))
   }
 
-  // A server whose deadline is still to come has already drawn on this period's budget.
-  if pedal.server.deadline <= @now { pedal.server.renew(@now) }
+  // A server whose deadline is still to come has already drawn on this period's budget. That's
+  // forgiven if the processor has been idle since, because then nobody is still owed that time.
+  was_idle = @idle_until > @now - pedal.server.reservation.period
+  if pedal.server.deadline <= @now or was_idle { pedal.server.renew(@now) }
+
   pedal.stats.released += 1
   pedal.load_next_job(@now, work_of, observe)
   @timers.set(slot, pedal.period_end())

@@ -193,3 +193,13 @@ test "a removed effect's slack goes with it" {
   _ = events(edit board, 10, [[1], [endless]])
   expect board.stats(stuck)?.ticks_borrowed == 1
 }
+
+test "an effect that ran over is protected again once the processor has been idle" {
+  var board = Board.new(2)
+  reverb = board.admit(2, 10)
+  works: List<List<Int>> = [[9, 2], [endless]]
+  expect timeline(edit board, 10, works) == "AAAAAAAAA."
+  _ = board.admit(16, 20)
+  expect timeline(edit board, 30, works) == "AABBBBBBBB" + "AABBBBBBBB"
+  expect board.stats(reverb)?.missed == 0
+}

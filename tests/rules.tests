@@ -1,6 +1,6 @@
 // Audits random sessions against the rules in NOTES.md, knowing nothing of how the board schedules.
 
-import pedalboard { Job, Stats }
+import pedalboard { Job, Run, Stats }
 import ./sessions { Session, Tenant, play_sessions, whole_processor }
 
 // Returns the jobs that were due while the effect was on the board.
@@ -22,6 +22,17 @@ fn finish_times(session: Session, tenant: Tenant) -> List<Int> {
   }
 
   times
+}
+
+// Returns when the processor last stopped being idle, as of `time`.
+fn busy_since(runs: [Run], time: Int) -> Int {
+  var since = 0, busy_until = 0
+  for run in runs {
+    if busy_until < run.start <= time { since = run.start }
+    busy_until = run.start + run.ticks
+  }
+
+  since
 }
 
 fn shares_held(tenants: [Tenant], at: Int) -> List<Int> {
@@ -77,11 +88,13 @@ test "slack is never spent twice, or after it expires" (seed: u32) {
         expect session.lends_slack and finished[number] <= loan.start
         expect loan.start + loan.ticks <= min(release + request.period, tenant.removed_at)
 
-        // Neither this period's spending nor the total so far is more than the lender was due.
-        spent = paid[..at + 1]
-        expect spent.filter(run => run.start >= release).sum(run => Int(run.ticks))
-          <= request.budget
-        expect spent.sum(run => Int(run.ticks)) <= (number + 1) * request.budget
+        // The lender has paid no more than it was due in this period, nor in all the periods that
+        // have started since the processor was last idle.
+        idle_until = busy_since(runs, loan.start)
+        for first in [number, max(idle_until - request.at, 0).ceil_div(request.period)] {
+          spent = paid[..at + 1].filter(run => run.start >= request.at + first * request.period)
+          expect spent.sum(run => Int(run.ticks)) <= (number - first + 1) * request.budget
+        }
       }
     }
   }
