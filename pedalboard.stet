@@ -84,10 +84,11 @@ fn Pedal.has_slack(self) -> Bool {
 }
 
 // Slack goes to the most urgent job that can still be on time, however far its server's deadline
-// has been pushed. Late jobs come after all of those, or else a runaway would soak it all up.
+// has been pushed. Late effects come after those, with the one that's fewest jobs behind first, or
+// else a runaway would soak up the time that another needs to catch up.
 fn Pedal.borrowing_rank(self) -> Int {
-  is_late = @stats.released - @stats.finished > 1
-  if is_late { servers.last_deadline + @server.deadline } else { @period_end() }
+  late_jobs = @stats.released - @stats.finished - 1
+  if late_jobs == 0 { @period_end() } else { servers.last_deadline + late_jobs }
 }
 
 fn Pedal.job(self, number: Int) -> Job {

@@ -176,6 +176,12 @@ test "slack goes to a job that can still be on time before one that's late" {
   expect timeline(edit board, 20, works) == "AAABCCCCCC" + "ACCBCCCCCC"
 }
 
+test "among late effects, slack goes to the one that's closest to catching up" {
+  var board = board_of([(8, 10), (1, 10), (1, 10)])
+  works: List<List<Int>> = [[8, 8, 6], [endless], [1, 3, 1]]
+  expect timeline(edit board, 30, works) == "AAAAAAAABC" + "AAAAAAAABC" + "AAAAAACCBC"
+}
+
 test "an effect that dipped into its next budget doesn't lend the rest of it" {
   var board = Board.new(2)
   _ = board.admit(2, 4)

@@ -41,16 +41,16 @@ fn PlainEffect.has_slack(self) -> Bool {
   @jobs.is_empty() and @budget_left > 0 and @deadline == @period_end
 }
 
-// Finds the eligible effect with the earliest time. A tie goes to the first.
-fn earliest(
+// Finds the eligible effect with the lowest rank. A tie goes to the first.
+fn lowest(
   effects: [PlainEffect],
   is_eligible: fn(PlainEffect) -> Bool,
-  time: fn(PlainEffect) -> Int,
+  rank: fn(PlainEffect) -> Int,
 ) -> Int? {
   var best: Int? = none
   for at, effect in effects {
     if not is_eligible(effect) { continue }
-    if best is some(leader) and time(effects[leader]) <= time(effect) { continue }
+    if best is some(leader) and rank(effects[leader]) <= rank(effect) { continue }
     best = at
   }
 
@@ -58,13 +58,13 @@ fn earliest(
 }
 
 fn choose_payer(effects: [PlainEffect], lends_slack: Bool) -> Int? {
-  earliest(effects, e => e.jobs.size > 0 or (lends_slack and e.has_slack()), e => e.deadline)
+  lowest(effects, e => e.jobs.size > 0 or (lends_slack and e.has_slack()), e => e.deadline)
 }
 
 fn choose_borrower(effects: [PlainEffect], now: Int) -> Int? {
   on_time =
-    earliest(effects, e => e.jobs.size > 0 and e.jobs[0].deadline > now, e => e.jobs[0].deadline)
-  on_time else earliest(effects, e => e.jobs.size > 0, e => e.deadline)
+    lowest(effects, e => e.jobs.size > 0 and e.jobs[0].deadline > now, e => e.jobs[0].deadline)
+  on_time else lowest(effects, e => e.jobs.size > 0, e => e.jobs.size)
 }
 
 fn plain_schedule(session: Session) -> List<Tick> {
