@@ -74,7 +74,9 @@ type Pedal {
   stats: Stats = Stats {},
 }
 
-fn Pedal.has_job(self) -> Bool { @stats.finished < @stats.released }
+fn Pedal.backlog(self) -> Int { @stats.released - @stats.finished }
+
+fn Pedal.has_job(self) -> Bool { @backlog() > 0 }
 
 fn Pedal.period_end(self) -> Int { @admitted_at + @stats.released * @server.reservation.period }
 
@@ -83,12 +85,12 @@ fn Pedal.has_slack(self) -> Bool {
   not @has_job() and @server.left > 0 and @server.deadline == @period_end()
 }
 
-// Slack goes to the most urgent job that can still be on time, however far its server's deadline
-// has been pushed. Late effects come after those, with the one that's fewest jobs behind first, or
-// else a runaway would soak up the time that another needs to catch up.
-fn Pedal.borrowing_rank(self) -> Int {
-  late_jobs = @stats.released - @stats.finished - 1
-  if late_jobs == 0 { @period_end() } else { servers.last_deadline + late_jobs }
+fn Pedal.is_late(self) -> Bool { @backlog() > 1 }
+
+// Jobs that can still be on time come first, by their own deadlines and not their servers'. Late
+// effects follow, starting with the one that's closest to catching up.
+fn Pedal.rank(self) -> Int {
+  if @is_late() { servers.last_deadline + @backlog() } else { @period_end() }
 }
 
 fn Pedal.job(self, number: Int) -> Job {
@@ -128,9 +130,9 @@ pub type Board {
   admissions: Int,
   slots: List<Slot>,
   shares: Shares,
-  timers: Tournament,     // Every slot in use, by when its period ends or it has drained.
-  ready: Tournament,      // The servers that have a job or slack, by their own deadlines.
-  borrowers: Tournament,  // The effects that have a job, in the order that they get slack.
+  timers: Tournament,   // Every slot in use, by when its period ends or it has drained.
+  ready: Tournament,    // The servers that have a job or slack, by their own deadlines.
+  waiting: Tournament,  // The effects that have a job, by their ranks.
 }
 
 // Makes a board with slots for `capacity` effects. No other call allocates. Turn `lends_slack` off
@@ -145,7 +147,7 @@ pub fn Board.new(capacity: Size, lends_slack: Bool = true) -> Board {
     shares: Shares.new(capacity),
     timers: Tournament.new(capacity),
     ready: Tournament.new(capacity),
-    borrowers: Tournament.new(capacity),
+    waiting: Tournament.new(capacity),
   }
 }
 
@@ -173,7 +175,7 @@ pub fn Board.remove(edit self, effect: Effect) -> Departure? {
   stats = try @stats(effect)
   free_at = @share_free_at(@slots[effect.slot].pedal().server)
   @ready.remove(effect.slot)
-  @borrowers.remove(effect.slot)
+  @waiting.remove(effect.slot)
   if free_at == @now {
     @vacate(effect.slot)
   } else {
@@ -222,31 +224,47 @@ pub fn Board.run_until(edit self, end: Time, work_of: fn(Job) -> Work, observe: 
   }
 }
 
-// Spends up to `limit` ticks of the budget with the earliest deadline.
-//
-// Slack stays in its owner's server and keeps its turn, so to everyone else it's as if the owner
-// had used its whole budget. That's why lending can't make anyone late.
+// Gives the server with the earliest deadline its turn, for up to `limit` ticks.
 fn Board.dispatch(edit self, limit: Time, work_of: fn(Job) -> Work, observe: fn(Event)) {
-  payer = @ready.first()?.slot else {
+  slot = @ready.first()?.slot else {
     @now += limit
     @idle_until = @now
     return
   }
 
-  edit pedal = @slots[payer].pedal()
-  ticks = min(pedal.server.left, limit)
-  runner = if pedal.has_job() { some(payer) } else { @borrowers.first()?.slot }
-  if runner is some(slot) {
-    @run_job(slot, payer, ticks, work_of, observe)
+  if @slots[slot].pedal().has_job() {
+    @run_job(slot, slot, limit, work_of, observe)
   } else {
-    // Slack that was saved up through idle time would come out of the jobs that arrive next.
-    @charge(payer, ticks)
+    @offer_slack(slot, limit, work_of, observe)
   }
-
-  if @slots[payer].pedal().server.left == 0 { @requeue(payer, observe) }
 }
 
-// Runs a slot's oldest job at the payer's expense, until it finishes or `limit` ticks have passed.
+// Slack stays in its owner's server and keeps its turn, so to everyone else it's as if the owner
+// had used its whole budget. That's why lending can't make anyone miss who keeps to a budget.
+fn Board.offer_slack(
+  edit self,
+  lender: Size,
+  limit: Time,
+  work_of: fn(Job) -> Work,
+  observe: fn(Event),
+) {
+  next = @waiting.first()?.slot
+  if next is some(slot) and not @slots[slot].pedal().is_late() {
+    @run_job(slot, lender, limit, work_of, observe)
+    return
+  }
+
+  // With no borrower, the slack runs out as time passes, since saving it would delay later jobs. A
+  // late effect may run meanwhile, but pays for itself, so that a runaway's deadline still recedes.
+  start = @now
+  ticks = min(@slots[lender].pedal().server.left, limit)
+  if next is some(slot) { @run_job(slot, slot, ticks, work_of, observe) } else { @now += ticks }
+  @slots[lender].pedal().server.spend(start, @now - start)
+  @requeue_if_exhausted(lender, observe)
+}
+
+// Runs a slot's oldest job at the payer's expense, until it finishes, the payer's budget is
+// exhausted or `limit` ticks have passed.
 fn Board.run_job(
   edit self,
   slot: Size,
@@ -255,26 +273,26 @@ fn Board.run_job(
   work_of: fn(Job) -> Work,
   observe: fn(Event),
 ) {
-  lender = if payer == slot { none } else { some(@slots[payer].pedal().effect) }
-  job = @slots[slot].pedal().oldest_job()
-  ticks = min(@slots[slot].pedal().work_left, limit)
-  observe(:ran(Run { job, start: @now, ticks, lender }))
-  @charge(payer, ticks)
+  wanted = min(@slots[slot].pedal().work_left, limit)
+  edit paying = @slots[payer].pedal()
+  ticks = min(wanted, paying.server.left)
+  lender = if payer == slot { none } else { some(paying.effect) }
+  paying.server.spend(@now, ticks)
 
   edit pedal = @slots[slot].pedal()
+  observe(:ran(Run { job: pedal.oldest_job(), start: @now, ticks, lender }))
+  @now += ticks
+  pedal.work_left -= ticks
   pedal.stats.ticks_run += ticks
   if payer != slot { pedal.stats.ticks_borrowed += ticks }
-  pedal.work_left -= ticks
+
   if pedal.work_left == 0 {
     pedal.finish_job(@now, observe)
     pedal.load_next_job(@now, work_of, observe)
     @requeue(slot, observe)
   }
-}
 
-fn Board.charge(edit self, payer: Size, ticks: Time) {
-  @slots[payer].pedal().server.spend(@now, ticks)
-  @now += ticks
+  @requeue_if_exhausted(payer, observe)
 }
 
 // Reports the job that was due now if it's unfinished, and releases the next one.
@@ -296,6 +314,10 @@ fn Board.start_period(edit self, slot: Size, work_of: fn(Job) -> Work, observe: 
   @requeue(slot, observe)
 }
 
+fn Board.requeue_if_exhausted(edit self, slot: Size, observe: fn(Event)) {
+  if @slots[slot].pedal().server.left == 0 { @requeue(slot, observe) }
+}
+
 // Brings the queues up to date after a change to a slot's jobs or budget.
 fn Board.requeue(edit self, slot: Size, observe: fn(Event)) {
   edit pedal = @slots[slot].pedal()
@@ -306,15 +328,11 @@ fn Board.requeue(edit self, slot: Size, observe: fn(Event)) {
 
   is_ready = pedal.has_job() or (@lends_slack and pedal.has_slack())
   if is_ready { @ready.set(slot, pedal.server.deadline) } else { @ready.remove(slot) }
-  if pedal.has_job() {
-    @borrowers.set(slot, pedal.borrowing_rank())
-  } else {
-    @borrowers.remove(slot)
-  }
+  if pedal.has_job() { @waiting.set(slot, pedal.rank()) } else { @waiting.remove(slot) }
 }
 
 // A runaway may have spent budgets from far in the future. But a budget that's due after every
-// current period only ran when nobody was owed time, so there's no need to wait for it.
+// current period never took time that another was owed, so there's no need to wait for it.
 fn Board.share_free_at(self, server: Server) -> Int {
   var last_period_end: Int = @now
   for slot in @slots {

@@ -176,10 +176,19 @@ test "slack goes to a job that can still be on time before one that's late" {
   expect timeline(edit board, 20, works) == "AAABCCCCCC" + "ACCBCCCCCC"
 }
 
-test "among late effects, slack goes to the one that's closest to catching up" {
+test "time that nobody can borrow goes to the late effect that's closest to catching up" {
   var board = board_of([(8, 10), (1, 10), (1, 10)])
   works: List<List<Int>> = [[8, 8, 6], [endless], [1, 3, 1]]
-  expect timeline(edit board, 30, works) == "AAAAAAAABC" + "AAAAAAAABC" + "AAAAAACCBC"
+  expect timeline(edit board, 30, works) == "AAAAAAAABC" + "AAAAAAAABC" + "AAAAAACCBB"
+}
+
+test "a late effect can't live on slack" {
+  var board = Board.new(2)
+  _ = board.admit(9, 10)
+  stuck = board.admit(1, 10)
+  _ = events(edit board, 100, [[1], [endless]])
+  stats = board.stats(stuck) else panic("it was admitted")
+  expect stats.ticks_run == 90 and stats.ticks_borrowed == 8
 }
 
 test "an effect that dipped into its next budget doesn't lend the rest of it" {

@@ -62,9 +62,7 @@ fn choose_payer(effects: [PlainEffect], lends_slack: Bool) -> Int? {
 }
 
 fn choose_borrower(effects: [PlainEffect], now: Int) -> Int? {
-  on_time =
-    lowest(effects, e => e.jobs.size > 0 and e.jobs[0].deadline > now, e => e.jobs[0].deadline)
-  on_time else lowest(effects, e => e.jobs.size > 0, e => e.jobs.size)
+  lowest(effects, e => e.jobs.size > 0 and e.jobs[0].deadline > now, e => e.jobs[0].deadline)
 }
 
 fn plain_schedule(session: Session) -> List<Tick> {
@@ -84,10 +82,18 @@ fn plain_schedule(session: Session) -> List<Tick> {
     }
 
     effects[payer].budget_left -= 1
-    var runner = payer
-    if effects[payer].jobs.is_empty() { runner = choose_borrower(effects, now) else continue }
+    var runner = payer, lender: Effect? = none
+    if effects[payer].jobs.is_empty() {
+      if choose_borrower(effects, now) is some(borrower) {
+        runner = borrower
+        lender = effects[payer].tenant.effect
+      } else {
+        runner = lowest(effects, e => e.jobs.size > 0, e => e.jobs.size) else continue
+        effects[runner].budget_left -= 1
+      }
+    }
+
     effects[runner].jobs[0].done += 1
-    lender = if runner == payer { none } else { some(effects[payer].tenant.effect) }
     ticks.push(Tick { time: now, runner: effects[runner].tenant.effect, lender })
   }
 
