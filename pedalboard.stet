@@ -153,6 +153,8 @@ pub fn Board.new(capacity: Size, lends_slack: Bool = true) -> Board {
 
 // Adds an effect that's guaranteed `budget` ticks in every `period`. Its first period starts now.
 pub fn Board.admit(edit self, budget: Int, period: Int) -> Effect fails Refusal {
+  claim never allocates
+
   if not 1 <= budget <= period <= max_time { fail :invalid_reservation }
   reservation = Reservation { budget, period }
   slot = @slots.find_where(each => each is :vacant) else fail :no_free_slot
@@ -172,6 +174,8 @@ pub fn Board.admit(edit self, budget: Int, period: Int) -> Effect fails Refusal 
 // The effect may have had its time early, while others waited. If its share went straight to a new
 // effect they would wait twice, so it stays reserved until `free_at`.
 pub fn Board.remove(edit self, effect: Effect) -> Departure? {
+  claim never allocates
+
   stats = try @stats(effect)
   free_at = @share_free_at(@slots[effect.slot].pedal().server)
   @ready.remove(effect.slot)
@@ -188,6 +192,8 @@ pub fn Board.remove(edit self, effect: Effect) -> Departure? {
 
 // Returns none if the effect has been removed.
 pub fn Board.stats(self, effect: Effect) -> Stats? {
+  claim never allocates
+
   if @slots.get(effect.slot) is some(:playing(pedal)) and pedal.effect == effect {
     pedal.stats
   } else {
