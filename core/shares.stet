@@ -3,6 +3,8 @@
 // The shares are added exactly. Rounding them down would overcommit the processor, and rounding
 // them up would turn away the last of three thirds.
 
+part proofs/shares
+
 import ./server { Reservation, Time }
 
 // Shares are compared by their digits in this base, which is larger than any period or table.
@@ -13,13 +15,21 @@ data Fraction { top: Time, bottom: Time } where top <= bottom and bottom >= 1
 const no_share = Fraction { top: 0, bottom: 1 }
 
 pub type Shares { held: List<Fraction>, scratch: List<Fraction> }
+  claim is_at_most_one(@held)
 
 pub fn Shares.new(slots: Size) -> Shares {
+  proof nothing_totals_zero(List.filled(slots, no_share))
   Shares { held: List.filled(slots, no_share), scratch: List.filled(slots, no_share) }
 }
 
 // Gives a slot its share, or returns false and changes nothing if the total would exceed one.
 pub fn Shares.reserve(edit self, slot: Size, reservation: Reservation) -> Bool {
+  spec wanted =
+    (old @held).with_item_at(slot, Fraction { top: reservation.budget, bottom: reservation.period })
+
+  claim result == is_at_most_one(wanted)
+  claim @held == if result { wanted } else { old @held }
+
   share = Fraction { top: reservation.budget, bottom: reservation.period }
   @scratch.copy_from(@held)
   @scratch[slot] = share
@@ -28,31 +38,58 @@ pub fn Shares.reserve(edit self, slot: Size, reservation: Reservation) -> Bool {
   true
 }
 
-pub fn Shares.release(edit self, slot: Size) { @held[slot] = no_share }
+pub fn Shares.release(edit self, slot: Size) {
+  require slot < @held.size
+  claim @held == (old @held).with_item_at(slot, no_share)
+
+  proof releasing_keeps_the_limit(@held, slot)
+  @held[slot] = no_share
+}
 
 // Says whether the fractions total at most one, and uses them up as it does so.
 //
 // Their common denominator could be thousands of bits long, so this does long division on them all
 // at once. One digit settles it, unless the total is very near one.
 fn fit_in_one(edit fractions: [Fraction]) -> Bool {
+  claim result == is_at_most_one(old fractions)
+
+  spec whole = denominator(fractions)
+  spec spare = whole - numerator(fractions)
+  proof denominator_is_bounded(fractions)
+
   // Any excess is at least one over the product of the denominators, so it shows in these digits.
   digits = fractions.count(fraction => fraction.bottom > 1) + 1
 
   // This is one minus the digits so far, in units of the last digit.
   var room: i128 = 1
-  for _ in 0..digits {
+  for done in 0..digits {
+    invariant denominator(fractions) == whole and room >= 0
+    invariant room * whole - numerator(fractions) == spare * base.power(done)
+
     room = room * base - take_digits(edit fractions)
+    prove room * whole - numerator(fractions) == spare * base.power(done + 1)
+    proof room_decides(fractions, room, spare, base.power(done + 1))
     if room < 0 { return false }
     if room >= fractions.size { return true }  // No remainder is worth more than one unit.
   }
 
+  prove base.power(digits) >= base * whole
+  proof room_decides(fractions, room, spare, base.power(digits))
   true
 }
 
 // Returns the sum of each fraction's next digit, and leaves the remainders in their place.
 fn take_digits(edit fractions: [Fraction]) -> i128 {
+  claim denominator(fractions) == denominator(old fractions)
+  claim result * denominator(fractions) + numerator(fractions) == base * numerator(old fractions)
+
   var total: i128 = 0
   for at in 0..fractions.size {
+    invariant every later in at..fractions.size { fractions[later] == (old fractions)[later] }
+    invariant denominator(fractions[..at]) == denominator((old fractions)[..at])
+    invariant total * denominator(fractions[..at]) + numerator(fractions[..at])
+      == base * numerator((old fractions)[..at])
+
     Fraction { top, bottom } = fractions[at]
     shifted = i128(top) * base
     total += shifted / bottom
@@ -60,4 +97,25 @@ fn take_digits(edit fractions: [Fraction]) -> i128 {
   }
 
   total
+}
+
+// The claims add fractions as it's done on paper: a/b + c/d is (a*d + c*b) / (b*d).
+
+spec fn denominator(fractions: [Fraction]) -> Int {
+  claim result >= 1
+
+  last = fractions.last() else return 1
+  denominator(fractions[..fractions.size - 1]) * last.bottom
+}
+
+spec fn numerator(fractions: [Fraction]) -> Int {
+  claim result >= 0
+
+  last = fractions.last() else return 0
+  others = fractions[..fractions.size - 1]
+  numerator(others) * last.bottom + last.top * denominator(others)
+}
+
+spec fn is_at_most_one(fractions: [Fraction]) -> Bool {
+  numerator(fractions) <= denominator(fractions)
 }
