@@ -18,7 +18,6 @@ pub type Shares { held: List<Fraction>, scratch: List<Fraction> }
   claim is_at_most_one(@held)
 
 pub fn Shares.new(slots: Size) -> Shares {
-  proof nothing_totals_zero(List.filled(slots, no_share))
   Shares { held: List.filled(slots, no_share), scratch: List.filled(slots, no_share) }
 }
 
@@ -67,14 +66,12 @@ fn fit_in_one(edit fractions: [Fraction]) -> Bool {
     invariant room * whole - numerator(fractions) == spare * base.power(done)
 
     room = room * base - take_digits(edit fractions)
-    prove room * whole - numerator(fractions) == spare * base.power(done + 1)
     proof room_decides(fractions, room, spare, base.power(done + 1))
     if room < 0 { return false }
     if room >= fractions.size { return true }  // No remainder is worth more than one unit.
   }
 
   prove base.power(digits) >= base * whole
-  proof room_decides(fractions, room, spare, base.power(digits))
   true
 }
 

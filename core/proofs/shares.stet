@@ -2,19 +2,12 @@
 
 part of shares
 
-proof fn nothing_totals_zero(fractions: [Fraction]) {
-  require every fraction in fractions { fraction.top == 0 }
-  claim numerator(fractions) == 0
-}
-
 proof fn total_is_at_most_size(fractions: [Fraction]) {
   claim numerator(fractions) <= fractions.size * denominator(fractions)
 
   if fractions.last() is some(last) {
     others = fractions[..fractions.size - 1]
     total_is_at_most_size(others)
-    mul_monotonic(numerator(others), others.size * denominator(others), last.bottom)
-    mul_monotonic(last.top, last.bottom, denominator(others))
   }
 }
 
@@ -24,7 +17,6 @@ proof fn denominator_is_bounded(fractions: [Fraction]) {
   if fractions.last() is some(last) {
     others = fractions[..fractions.size - 1]
     denominator_is_bounded(others)
-    mul_monotonic(last.bottom, base, denominator(others))
   }
 }
 
@@ -37,11 +29,6 @@ proof fn room_decides(remainders: [Fraction], room: Int, spare: Int, scale: Int)
   claim if room >= 0 and scale >= base * denominator(remainders) { spare >= 0 }
 
   total_is_at_most_size(remainders)
-  mul_monotonic(remainders.size + 1, base, denominator(remainders))
-  if spare < 0 { mul_monotonic(spare, -1, scale) }
-  if room >= remainders.size {
-    mul_monotonic(remainders.size, room, denominator(remainders))
-  }
 }
 
 // Any one fraction can be added last.
@@ -55,12 +42,7 @@ proof fn split_off(fractions: [Fraction], slot: Int) {
   claim numerator(fractions) == numerator(others) * one.bottom + one.top * denominator(others)
 
   last = fractions.size - 1
-  if slot < last {
-    split_off(fractions[..last], slot)
-    prove others[..last] == fractions[..last].with_item_at(slot, no_share)
-  } else {
-    prove others[..last] == fractions[..last]
-  }
+  if slot < last { split_off(fractions[..last], slot) }
 }
 
 proof fn releasing_keeps_the_limit(fractions: [Fraction], slot: Int) {
