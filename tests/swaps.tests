@@ -1,0 +1,40 @@
+// Tries to steal time by swapping effects. Random sessions seldom keep the processor exactly full
+// for long enough to show a share that's freed too soon, so this does it on purpose.
+
+import pedalboard { Board, Effect }
+
+const endless = Int.max_value()
+
+// A victim and a bystander have a third of the processor each. The last third goes to one thief
+// after another, each of which takes all it can for `stay` ticks, and is replaced at the first
+// chance.
+fn victim_misses(periods: [Int; 3], bystander_work: Int, stay: Int, lends_slack: Bool) -> Int? {
+  var board = Board.new(4, lends_slack)
+  victim = board.admit(periods[0] / 3, periods[0])
+  _ = board.admit(periods[1] / 3, periods[1])
+  works = [periods[0] / 3, bystander_work, endless]
+
+  var thief: Effect? = none, leaves_at = 0
+  for now in 0..100 {
+    if now == leaves_at and thief is some(effect) { _ = board.remove(effect) }
+    newcomer = some(board.admit(periods[2] / 3, periods[2])) catch :overcommitted { none }
+    if newcomer is not none {
+      thief = newcomer
+      leaves_at = now + stay
+    }
+
+    board.run_until(now + 1, job => works[job.effect.slot], _ => {})
+  }
+
+  board.stats(victim)?.missed
+}
+
+test "no way of swapping runaways makes a steady effect late" {
+  periods = [each(3, 6, 15, 36), each(3, 9, 24), each(3, 6, 12, 45)]
+  for bystander_work in [0, 1, periods[1] / 3, endless] {
+    for stay in 1..=20 {
+      expect victim_misses(periods, bystander_work, stay, lends_slack: true) == 0
+      expect victim_misses(periods, bystander_work, stay, lends_slack: false) == 0
+    }
+  }
+}
