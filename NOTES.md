@@ -18,3 +18,5 @@
 - A job that needs no time finishes as soon as its effect's earlier jobs have, without waiting for the processor.
 - Removing an effect drops its unfinished jobs. They're the difference between `released` and `finished` in its last figures, and one that wasn't due yet isn't a miss.
 - If there's neither a slot nor a share for an effect, the refusal is `no_free_slot`.
+- Time that no job can borrow goes to the late effect that's fewest jobs behind.
+- A server's deadline stops being pushed back at 2 * 10^18 + 1, which is after the end of every possible period.
