@@ -1,0 +1,415 @@
+// Compares the board with the plain one that it was tuned from, call for call and event for event.
+
+import random { Rng }
+
+// Both of a board's closures write here, so that the order of their calls is compared too.
+port Diary {
+  write(entry: Note)
+}
+
+type Note = asked(Job) | told(Event)
+type Notebook { notes: List<Note> = [] }
+
+Notebook is Diary {
+  fn write(edit self, entry: Note) { @notes.push(entry) }
+}
+
+data Tenant { effect: Effect, budget: Int, temper: Temper }
+
+type Temper = exact | light | spiky | erratic | runaway | stuck
+
+fn Tenant.work(self, edit rng: Rng) -> Int {
+  match @temper {
+    :exact => @budget
+    :light => rng.between(@budget / 2, @budget)
+    :spiky => rng.between(@budget / 2, if rng.chance(0.1) { @budget * 5 / 2 } else { @budget })
+    :erratic => @budget * rng.below(3)
+    :runaway => @budget * 8
+    :stuck => Int.max_value()
+  }
+}
+
+// The two boards, which are given the same calls and have to give the same answers.
+type Twins { tuned: Board, plain: PlainBoard, tenants: Map<Int, Tenant> = Map() }
+
+fn Twins.new(capacity: Size, lends_slack: Bool) -> Twins {
+  Twins { tuned: Board.new(capacity, lends_slack), plain: PlainBoard.new(capacity, lends_slack) }
+}
+
+fn Twins.admit(edit self, budget: Int, period: Int, temper: Temper) {
+  effect = @plain.admit(budget, period) catch refusal {
+    _ = @tuned.admit(budget, period) catch same {
+      expect same == refusal
+      return
+    }
+
+    panic("only the plain board refused")
+  }
+
+  expect @tuned.admit(budget, period) == effect
+  @tenants[effect.slot] = Tenant { effect, budget, temper }
+}
+
+// Returns when the slot is free.
+fn Twins.remove(edit self, slot: Int) -> Int? {
+  effect = try @tenants.get(slot)?.effect
+  departure = @plain.remove(effect)
+  expect @tuned.remove(effect) == departure
+  departure?.free_at
+}
+
+fn Twins.run_until(edit self, end: Int) {
+  var tuned = Notebook {}, plain = Notebook {}
+  var tuned_rng = random.new(end), plain_rng = random.new(end)
+  with Diary = edit tuned {
+    @tuned.run_until(end, job => ask(@tenants, job, edit tuned_rng), e => Diary.write(:told(e)))
+  }
+
+  with Diary = edit plain {
+    @plain.run_until(end, job => ask(@tenants, job, edit plain_rng), e => Diary.write(:told(e)))
+  }
+
+  expect tuned.notes == plain.notes and @tuned.now == @plain.now
+  for _, tenant in @tenants {
+    expect @tuned.stats(tenant.effect) == @plain.stats(tenant.effect)
+  }
+}
+
+fn ask(tenants: Map<Int, Tenant>, job: Job, edit rng: Rng) -> Int {
+  Diary.write(:asked(job))
+  tenant = tenants.get(job.effect.slot) else panic("it was admitted")
+  tenant.work(edit rng)
+}
+
+test "the boards agree on a stretch of a set, in nanoseconds" {
+  var twins = Twins.new(48, lends_slack: true), rng = random.new(1)
+  for round in 0..30 {
+    for slot in twins.tenants.size..48 { admit_for_set(edit twins, slot, edit rng) }
+    twins.run_until(twins.plain.now + 10_000_000)
+    if round % 3 == 0 { continue }
+    slot = rng.below(48)
+    twins.run_until(twins.remove(slot) else panic("the board is full"))
+    admit_for_set(edit twins, slot, edit rng)
+  }
+}
+
+fn admit_for_set(edit twins: Twins, slot: Int, edit rng: Rng) {
+  block = (32 << rng.below(4)) * 1_000_000_000 / 48_000
+  period = if slot % 2 == 0 { rng.between(500_000, 6_000_000) } else { block }
+  temper = if slot == 0 { :runaway } else { [Temper.light, :light, :exact, :spiky][slot / 2 % 4] }
+  twins.admit(period / 48, period, temper)
+}
+
+test "the boards agree on generated sessions" (seed: u32) {
+  var rng = random.new(seed)
+  capacity = [1, 2, 3, 8, 9, 17, 33, 48, 63, 64, 65, 70, 130][rng.below(13)]
+  var twins = Twins.new(capacity, lends_slack: rng.chance(0.8))
+
+  // Short periods make ties common, and long ones reach the end of the clock.
+  longest = [capacity * 4, capacity * 12, 5_000_000, 1 << 40, max_time / 8, max_time][rng.below(6)]
+  is_harmonic = rng.chance(0.4)
+  tempers = rng.between(1, Temper.all.size)
+  if rng.chance(0.2) { twins.run_until(max_time - min(longest * 3, max_time)) }
+
+  for _ in 0..20 {
+    for _ in 0..rng.between(0, capacity / 2 + 1) {
+      period = if is_harmonic { longest >> rng.below(3) } else { rng.between(longest / 4, longest) }
+      fair = max(period / capacity, 1)
+      budget = if rng.chance(0.8) { fair } else { rng.between(fair / 4 + 1, 2 * fair) }
+      twins.admit(budget, period, Temper.all[rng.below(tempers)])
+    }
+
+    for _ in 0..rng.below(3) { _ = twins.remove(rng.below(capacity)) }
+    if rng.chance(0.1) { continue }
+
+    twins.run_until(min(twins.plain.now + rng.between(0, longest / 2), max_time))
+  }
+}
+
+// The plain board.
+
+// An effect's row in the board's table. Its unfinished jobs are the ones numbered from
+// `stats.finished` up to `stats.released`, so a backlog of any length takes no room.
+type PlainPedal {
+  effect: Effect,
+  admitted_at: Time,
+  server: Server,
+  work_left: Work = 0,  // This is the oldest unfinished job's, or 0 if there isn't one.
+  stats: Stats = Stats {},
+}
+
+fn PlainPedal.backlog(self) -> Int { @stats.released - @stats.finished }
+
+fn PlainPedal.has_job(self) -> Bool { @backlog() > 0 }
+
+fn PlainPedal.period_end(self) -> Int {
+  @admitted_at + @stats.released * @server.reservation.period
+}
+
+// What's left of a later period's budget isn't slack, since that period's job may need it.
+fn PlainPedal.has_slack(self) -> Bool {
+  not @has_job() and @server.left > 0 and @server.deadline == @period_end()
+}
+
+fn PlainPedal.is_late(self) -> Bool { @backlog() > 1 }
+
+// Jobs that can still be on time come first, by their own deadlines and not their servers'. Late
+// effects follow, starting with the one that's closest to catching up.
+fn PlainPedal.rank(self) -> Int {
+  if @is_late() { servers.last_deadline + @backlog() } else { @period_end() }
+}
+
+fn PlainPedal.job(self, number: Int) -> Job {
+  period = @server.reservation.period
+  release = @admitted_at + number * period
+  Job { effect: @effect, number, release, deadline: release + period }
+}
+
+fn PlainPedal.oldest_job(self) -> Job { @job(@stats.finished) }
+
+fn PlainPedal.finish_job(edit self, now: Time, observe: fn(Event)) {
+  job = @oldest_job()
+  @stats.finished += 1
+  @stats.worst_lateness = max(@stats.worst_lateness, now - job.deadline)
+  observe(:finished(job, now))
+}
+
+// Unless a job is under way, asks what the next one needs. One that needs no time finishes at once.
+fn PlainPedal.load_next_job(edit self, now: Time, work_of: fn(Job) -> Work, observe: fn(Event)) {
+  while @work_left == 0 and @has_job() {
+    @work_left = work_of(@oldest_job())
+    if @work_left == 0 { @finish_job(now, observe) }
+  }
+}
+
+// A slot is draining while it holds the share of an effect that has been removed.
+type PlainSlot = vacant | playing(PlainPedal) | draining
+
+fn PlainSlot.pedal(self) -> edit PlainPedal {
+  if edit self is :playing(pedal) { pedal } else { panic("this slot should have an effect") }
+}
+
+type PlainBoard {
+  now: Time,
+  lends_slack: Bool,
+  idle_until: Time,  // The end of the latest stretch with no job to run and no slack to use up.
+  admissions: Int,
+  slots: List<PlainSlot>,
+  shares: Shares,
+  timers: Tournament,   // Every slot in use, by when its period ends or it has drained.
+  ready: Tournament,    // The servers that have a job or slack, by their own deadlines.
+  waiting: Tournament,  // The effects that have a job, by their ranks.
+}
+
+// Makes a board with slots for `capacity` effects. No other call allocates. Turn `lends_slack` off
+// to see how the same effects would fare without it.
+fn PlainBoard.new(capacity: Size, lends_slack: Bool = true) -> PlainBoard {
+  PlainBoard {
+    now: 0,
+    lends_slack,
+    idle_until: 0,
+    admissions: 0,
+    slots: List.filled(capacity, PlainSlot.vacant),
+    shares: Shares.new(capacity),
+    timers: Tournament.new(capacity),
+    ready: Tournament.new(capacity),
+    waiting: Tournament.new(capacity),
+  }
+}
+
+// Adds an effect that's guaranteed `budget` ticks in every `period`. Its first period starts now.
+fn PlainBoard.admit(edit self, budget: Int, period: Int) -> Effect fails Refusal {
+  if not 1 <= budget <= period <= max_time { fail :invalid_reservation }
+  reservation = Reservation { budget, period }
+  slot = @slots.find_where(each => each is :vacant) else fail :no_free_slot
+  if not @shares.reserve(slot, reservation) { fail :overcommitted }
+
+  effect = Effect { slot, serial: @admissions }
+  @admissions += 1
+  server = Server.new(reservation, @now)
+  @slots[slot] = :playing(PlainPedal { effect, admitted_at: @now, server })
+  @timers.set(slot, @now)
+  effect
+}
+
+// Stops an effect and drops its unfinished jobs and its slack, or returns none if it's gone
+// already.
+//
+// The effect may have had its time early, while others waited. If its share went straight to a new
+// effect they would wait twice, so it stays reserved until `free_at`.
+fn PlainBoard.remove(edit self, effect: Effect) -> Departure? {
+  stats = try @stats(effect)
+  free_at = @share_free_at(@slots[effect.slot].pedal().server)
+  @ready.remove(effect.slot)
+  @waiting.remove(effect.slot)
+  if free_at == @now {
+    @vacate(effect.slot)
+  } else {
+    @slots[effect.slot] = :draining
+    @timers.set(effect.slot, free_at)
+  }
+
+  Departure { stats, free_at }
+}
+
+// Returns none if the effect has been removed.
+fn PlainBoard.stats(self, effect: Effect) -> Stats? {
+  if @slots.get(effect.slot) is some(:playing(pedal)) and pedal.effect == effect {
+    pedal.stats
+  } else {
+    none
+  }
+}
+
+// Plays until the clock reads `end`, jumping from each event to the next.
+//
+// `work_of` is asked once for each job, as soon as it's released and its effect's earlier jobs have
+// finished. `observe` is told each event in order of time. Whatever is due at `end` itself is done,
+// so those misses are reported and those jobs are released.
+fn PlainBoard.run_until(edit self, end: Time, work_of: fn(Job) -> Work, observe: fn(Event)) {
+  require end >= @now
+
+  loop {
+    var next_event = end
+    if @timers.first() is some(timer) {
+      if timer.key == @now {
+        if @slots[timer.slot] is :draining {
+          @vacate(timer.slot)
+        } else {
+          @start_period(timer.slot, work_of, observe)
+        }
+
+        continue
+      }
+
+      next_event = min(timer.key, end)
+    }
+
+    if @now == end { return }
+    @dispatch(next_event - @now, work_of, observe)
+  }
+}
+
+// Gives the server with the earliest deadline its turn, for up to `limit` ticks.
+fn PlainBoard.dispatch(edit self, limit: Time, work_of: fn(Job) -> Work, observe: fn(Event)) {
+  slot = @ready.first()?.slot else {
+    @now += limit
+    @idle_until = @now
+    return
+  }
+
+  if @slots[slot].pedal().has_job() {
+    @run_job(slot, slot, limit, work_of, observe)
+  } else {
+    @offer_slack(slot, limit, work_of, observe)
+  }
+}
+
+// Slack stays in its owner's server and keeps its turn, so to everyone else it's as if the owner
+// had used its whole budget. That's why lending can't make anyone miss who keeps to a budget.
+fn PlainBoard.offer_slack(
+  edit self,
+  lender: Size,
+  limit: Time,
+  work_of: fn(Job) -> Work,
+  observe: fn(Event),
+) {
+  next = @waiting.first()?.slot
+  if next is some(slot) and not @slots[slot].pedal().is_late() {
+    @run_job(slot, lender, limit, work_of, observe)
+    return
+  }
+
+  // With no borrower, the slack runs out as time passes, since saving it would delay later jobs. A
+  // late effect may run meanwhile, but pays for itself, so that a runaway's deadline still recedes.
+  start = @now
+  ticks = min(@slots[lender].pedal().server.left, limit)
+  if next is some(slot) { @run_job(slot, slot, ticks, work_of, observe) } else { @now += ticks }
+  @slots[lender].pedal().server.spend(start, @now - start)
+  @requeue_if_exhausted(lender, observe)
+}
+
+// Runs a slot's oldest job at the payer's expense, until it finishes, the payer's budget is
+// exhausted or `limit` ticks have passed.
+fn PlainBoard.run_job(
+  edit self,
+  slot: Size,
+  payer: Size,
+  limit: Time,
+  work_of: fn(Job) -> Work,
+  observe: fn(Event),
+) {
+  wanted = min(@slots[slot].pedal().work_left, limit)
+  edit paying = @slots[payer].pedal()
+  ticks = min(wanted, paying.server.left)
+  lender = if payer == slot { none } else { some(paying.effect) }
+  paying.server.spend(@now, ticks)
+
+  edit pedal = @slots[slot].pedal()
+  observe(:ran(Run { job: pedal.oldest_job(), start: @now, ticks, lender }))
+  @now += ticks
+  pedal.work_left -= ticks
+  pedal.stats.ticks_run += ticks
+  if payer != slot { pedal.stats.ticks_borrowed += ticks }
+
+  if pedal.work_left == 0 {
+    pedal.finish_job(@now, observe)
+    pedal.load_next_job(@now, work_of, observe)
+    @requeue(slot, observe)
+  }
+
+  @requeue_if_exhausted(payer, observe)
+}
+
+// Reports the job that was due now if it's unfinished, and releases the next one.
+fn PlainBoard.start_period(edit self, slot: Size, work_of: fn(Job) -> Work, observe: fn(Event)) {
+  edit pedal = @slots[slot].pedal()
+  if pedal.has_job() {
+    pedal.stats.missed += 1
+    observe(:missed(pedal.job(pedal.stats.released - 1)))
+  }
+
+  // A server whose deadline is still to come has already drawn on this period's budget. That's
+  // forgiven if the processor has been idle since, because then nobody is still owed that time.
+  was_idle = @idle_until > @now - pedal.server.reservation.period
+  if pedal.server.deadline <= @now or was_idle { pedal.server.renew(@now) }
+
+  pedal.stats.released += 1
+  pedal.load_next_job(@now, work_of, observe)
+  @timers.set(slot, pedal.period_end())
+  @requeue(slot, observe)
+}
+
+fn PlainBoard.requeue_if_exhausted(edit self, slot: Size, observe: fn(Event)) {
+  if @slots[slot].pedal().server.left == 0 { @requeue(slot, observe) }
+}
+
+// Brings the queues up to date after a change to a slot's jobs or budget.
+fn PlainBoard.requeue(edit self, slot: Size, observe: fn(Event)) {
+  edit pedal = @slots[slot].pedal()
+  if pedal.has_job() and pedal.server.left == 0 {
+    pedal.server.postpone()
+    observe(:postponed(pedal.effect, pedal.server.deadline))
+  }
+
+  is_ready = pedal.has_job() or (@lends_slack and pedal.has_slack())
+  if is_ready { @ready.set(slot, pedal.server.deadline) } else { @ready.remove(slot) }
+  if pedal.has_job() { @waiting.set(slot, pedal.rank()) } else { @waiting.remove(slot) }
+}
+
+// A runaway may have spent budgets from far in the future. But a budget that's due after every
+// current period never took time that another was owed, so there's no need to wait for it.
+fn PlainBoard.share_free_at(self, server: Server) -> Int {
+  var last_period_end: Int = @now
+  for slot in @slots {
+    if slot is :playing(pedal) { last_period_end = max(last_period_end, pedal.period_end()) }
+  }
+
+  server.paid_up_at().clamp(@now, last_period_end)
+}
+
+fn PlainBoard.vacate(edit self, slot: Size) {
+  @slots[slot] = :vacant
+  @shares.release(slot)
+  @timers.remove(slot)
+}
