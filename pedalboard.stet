@@ -7,7 +7,7 @@
 
 pub module
 
-import ./core/server as servers { Reservation, Server }
+import ./core/server as servers { Deadline, Reservation, Server }
 import ./core/shares { Shares }
 import ./core/tournament { Tournament }
 
@@ -64,63 +64,91 @@ pub Refusal is Shown {
   }
 }
 
-// An effect's row in the board's table. Its unfinished jobs are the ones numbered from
-// `stats.finished` up to `stats.released`, so a backlog of any length takes no room.
+// A slot is draining while it holds the share of an effect that has been removed.
+type Status = vacant | playing | draining
+
+// A slot's row in the board's table. Unfinished jobs are only counted, so a backlog of any length
+// takes no room. The figures that would change with every run are worked out when they're read.
 type Pedal {
   effect: Effect,
-  admitted_at: Time,
   server: Server,
+  period_end: Deadline,
   work_left: Work = 0,  // This is the oldest unfinished job's, or 0 if there isn't one.
-  stats: Stats = Stats {},
+  work_taken: u64 = 0,  // This is the total of all the jobs that have been asked about.
+  newest: Int = -1,     // The number of the latest job that was released.
+  queued: Int = 0,      // How many jobs are behind the oldest unfinished one.
+  missed: Int = 0,
+  worst_lateness: Int = 0,
+  ticks_borrowed: Int = 0,
+  status: Status,
 }
 
-fn Pedal.backlog(self) -> Int { @stats.released - @stats.finished }
+fn Pedal.vacant() -> Pedal {
+  server = Server.new(Reservation { budget: 1, period: 1 }, 0)
+  Pedal { effect: Effect { slot: 0, serial: 0 }, server, period_end: 0, status: :vacant }
+}
 
-fn Pedal.has_job(self) -> Bool { @backlog() > 0 }
-
-fn Pedal.period_end(self) -> Int { @admitted_at + @stats.released * @server.reservation.period }
+fn Pedal.has_job(self) -> Bool { @work_left > 0 }
 
 // What's left of a later period's budget isn't slack, since that period's job may need it.
 fn Pedal.has_slack(self) -> Bool {
-  not @has_job() and @server.left > 0 and @server.deadline == @period_end()
+  not @has_job() and @server.left > 0 and @server.deadline == @period_end
 }
 
-fn Pedal.is_late(self) -> Bool { @backlog() > 1 }
+fn Pedal.is_late(self) -> Bool { @queued > 0 }
 
 // Jobs that can still be on time come first, by their own deadlines and not their servers'. Late
 // effects follow, starting with the one that's closest to catching up.
 fn Pedal.rank(self) -> Int {
-  if @is_late() { servers.last_deadline + @backlog() } else { @period_end() }
+  if @is_late() { servers.last_deadline + @queued } else { @period_end }
 }
 
-fn Pedal.job(self, number: Int) -> Job {
+// Returns the job that was released `age` periods before the newest.
+inline fn Pedal.job(self, age: Int) -> Job {
   period = @server.reservation.period
-  release = @admitted_at + number * period
-  Job { effect: @effect, number, release, deadline: release + period }
+  deadline = @period_end - age * period
+  Job { effect: @effect, number: @newest - age, release: deadline - period, deadline }
 }
 
-fn Pedal.oldest_job(self) -> Job { @job(@stats.finished) }
+inline fn Pedal.newest_job(self) -> Job { @job(0) }
 
-fn Pedal.finish_job(edit self, now: Time, observe: fn(Event)) {
+inline fn Pedal.oldest_job(self) -> Job { @job(@queued) }
+
+fn Pedal.stats(self) -> Stats {
+  released = @newest + 1
+  Stats {
+    released,
+    finished: released - @queued - Int(@has_job()),
+    missed: @missed,
+    worst_lateness: @worst_lateness,
+    ticks_run: Int(@work_taken - u64(@work_left)),
+    ticks_borrowed: @ticks_borrowed,
+  }
+}
+
+inline fn Pedal.open_period(edit self, now: Time) {
+  @period_end = now + @server.reservation.period
+  @newest += 1
+}
+
+inline fn Pedal.begin_job(edit self, work: Work) {
+  @work_left = work
+  @work_taken += u64(work)
+}
+
+inline fn Pedal.finish_job(edit self, now: Time, observe: fn(Event)) {
   job = @oldest_job()
-  @stats.finished += 1
-  @stats.worst_lateness = max(@stats.worst_lateness, now - job.deadline)
+  @worst_lateness = max(@worst_lateness, now - job.deadline)
   observe(:finished(job, now))
 }
 
 // Unless a job is under way, asks what the next one needs. One that needs no time finishes at once.
 fn Pedal.load_next_job(edit self, now: Time, work_of: fn(Job) -> Work, observe: fn(Event)) {
-  while @work_left == 0 and @has_job() {
-    @work_left = work_of(@oldest_job())
+  while @work_left == 0 and @queued > 0 {
+    @queued -= 1
+    @begin_job(work_of(@oldest_job()))
     if @work_left == 0 { @finish_job(now, observe) }
   }
-}
-
-// A slot is draining while it holds the share of an effect that has been removed.
-type Slot = vacant | playing(Pedal) | draining
-
-fn Slot.pedal(self) -> edit Pedal {
-  if edit self is :playing(pedal) { pedal } else { panic("this slot should have an effect") }
 }
 
 pub type Board {
@@ -128,7 +156,7 @@ pub type Board {
   lends_slack: Bool,
   idle_until: Time,  // The end of the latest stretch with no job to run and no slack to use up.
   admissions: Int,
-  slots: List<Slot>,
+  pedals: List<Pedal>,
   shares: Shares,
   timers: Tournament,   // Every slot in use, by when its period ends or it has drained.
   ready: Tournament,    // The servers that have a job or slack, by their own deadlines.
@@ -143,7 +171,7 @@ pub fn Board.new(capacity: Size, lends_slack: Bool = true) -> Board {
     lends_slack,
     idle_until: 0,
     admissions: 0,
-    slots: List.filled(capacity, Slot.vacant),
+    pedals: List.filled(capacity, Pedal.vacant()),
     shares: Shares.new(capacity),
     timers: Tournament.new(capacity),
     ready: Tournament.new(capacity),
@@ -157,13 +185,13 @@ pub fn Board.admit(edit self, budget: Int, period: Int) -> Effect fails Refusal 
 
   if not 1 <= budget <= period <= max_time { fail :invalid_reservation }
   reservation = Reservation { budget, period }
-  slot = @slots.find_where(each => each is :vacant) else fail :no_free_slot
+  slot = @pedals.find_where(each => each.status is :vacant) else fail :no_free_slot
   if not @shares.reserve(slot, reservation) { fail :overcommitted }
 
   effect = Effect { slot, serial: @admissions }
   @admissions += 1
   server = Server.new(reservation, @now)
-  @slots[slot] = :playing(Pedal { effect, admitted_at: @now, server })
+  @pedals[slot] = Pedal { effect, server, period_end: @now, status: :playing }
   @timers.set(slot, @now)
   effect
 }
@@ -177,13 +205,13 @@ pub fn Board.remove(edit self, effect: Effect) -> Departure? {
   claim never allocates
 
   stats = try @stats(effect)
-  free_at = @share_free_at(@slots[effect.slot].pedal().server)
+  free_at = @share_free_at(@pedals[effect.slot].server)
   @ready.remove(effect.slot)
   @waiting.remove(effect.slot)
   if free_at == @now {
     @vacate(effect.slot)
   } else {
-    @slots[effect.slot] = :draining
+    @pedals[effect.slot].status = :draining
     @timers.set(effect.slot, free_at)
   }
 
@@ -194,11 +222,8 @@ pub fn Board.remove(edit self, effect: Effect) -> Departure? {
 pub fn Board.stats(self, effect: Effect) -> Stats? {
   claim never allocates
 
-  if @slots.get(effect.slot) is some(:playing(pedal)) and pedal.effect == effect {
-    pedal.stats
-  } else {
-    none
-  }
+  pedal = try @pedals.get(effect.slot)
+  if pedal.status is :playing and pedal.effect == effect { pedal.stats() } else { none }
 }
 
 // Plays until the clock reads `end`, jumping from each event to the next.
@@ -213,7 +238,7 @@ pub fn Board.run_until(edit self, end: Time, work_of: fn(Job) -> Work, observe: 
     var next_event = end
     if @timers.first() is some(timer) {
       if timer.key == @now {
-        if @slots[timer.slot] is :draining {
+        if @pedals[timer.slot].status is :draining {
           @vacate(timer.slot)
         } else {
           @start_period(timer.slot, work_of, observe)
@@ -238,7 +263,7 @@ fn Board.dispatch(edit self, limit: Time, work_of: fn(Job) -> Work, observe: fn(
     return
   }
 
-  if @slots[slot].pedal().has_job() {
+  if @pedals[slot].has_job() {
     @run_job(slot, slot, limit, work_of, observe)
   } else {
     @offer_slack(slot, limit, work_of, observe)
@@ -255,7 +280,7 @@ fn Board.offer_slack(
   observe: fn(Event),
 ) {
   next = @waiting.first()?.slot
-  if next is some(slot) and not @slots[slot].pedal().is_late() {
+  if next is some(slot) and not @pedals[slot].is_late() {
     @run_job(slot, lender, limit, work_of, observe)
     return
   }
@@ -263,9 +288,9 @@ fn Board.offer_slack(
   // With no borrower, the slack runs out as time passes, since saving it would delay later jobs. A
   // late effect may run meanwhile, but pays for itself, so that a runaway's deadline still recedes.
   start = @now
-  ticks = min(@slots[lender].pedal().server.left, limit)
+  ticks = min(@pedals[lender].server.left, limit)
   if next is some(slot) { @run_job(slot, slot, ticks, work_of, observe) } else { @now += ticks }
-  @slots[lender].pedal().server.spend(start, @now - start)
+  @pedals[lender].server.spend(start, @now - start)
   @requeue_if_exhausted(lender, observe)
 }
 
@@ -279,18 +304,17 @@ fn Board.run_job(
   work_of: fn(Job) -> Work,
   observe: fn(Event),
 ) {
-  wanted = min(@slots[slot].pedal().work_left, limit)
-  edit paying = @slots[payer].pedal()
+  wanted = min(@pedals[slot].work_left, limit)
+  edit paying = @pedals[payer]
   ticks = min(wanted, paying.server.left)
   lender = if payer == slot { none } else { some(paying.effect) }
   paying.server.spend(@now, ticks)
 
-  edit pedal = @slots[slot].pedal()
+  edit pedal = @pedals[slot]
   observe(:ran(Run { job: pedal.oldest_job(), start: @now, ticks, lender }))
   @now += ticks
   pedal.work_left -= ticks
-  pedal.stats.ticks_run += ticks
-  if payer != slot { pedal.stats.ticks_borrowed += ticks }
+  if payer != slot { pedal.ticks_borrowed += ticks }
 
   if pedal.work_left == 0 {
     pedal.finish_job(@now, observe)
@@ -303,10 +327,10 @@ fn Board.run_job(
 
 // Reports the job that was due now if it's unfinished, and releases the next one.
 fn Board.start_period(edit self, slot: Size, work_of: fn(Job) -> Work, observe: fn(Event)) {
-  edit pedal = @slots[slot].pedal()
+  edit pedal = @pedals[slot]
   if pedal.has_job() {
-    pedal.stats.missed += 1
-    observe(:missed(pedal.job(pedal.stats.released - 1)))
+    pedal.missed += 1
+    observe(:missed(pedal.newest_job()))
   }
 
   // A server whose deadline is still to come has already drawn on this period's budget. That's
@@ -314,19 +338,20 @@ fn Board.start_period(edit self, slot: Size, work_of: fn(Job) -> Work, observe: 
   was_idle = @idle_until > @now - pedal.server.reservation.period
   if pedal.server.deadline <= @now or was_idle { pedal.server.renew(@now) }
 
-  pedal.stats.released += 1
+  pedal.open_period(@now)
+  pedal.queued += 1
   pedal.load_next_job(@now, work_of, observe)
-  @timers.set(slot, pedal.period_end())
+  @timers.set(slot, pedal.period_end)
   @requeue(slot, observe)
 }
 
 fn Board.requeue_if_exhausted(edit self, slot: Size, observe: fn(Event)) {
-  if @slots[slot].pedal().server.left == 0 { @requeue(slot, observe) }
+  if @pedals[slot].server.left == 0 { @requeue(slot, observe) }
 }
 
 // Brings the queues up to date after a change to a slot's jobs or budget.
 fn Board.requeue(edit self, slot: Size, observe: fn(Event)) {
-  edit pedal = @slots[slot].pedal()
+  edit pedal = @pedals[slot]
   if pedal.has_job() and pedal.server.left == 0 {
     pedal.server.postpone()
     observe(:postponed(pedal.effect, pedal.server.deadline))
@@ -341,15 +366,15 @@ fn Board.requeue(edit self, slot: Size, observe: fn(Event)) {
 // current period never took time that another was owed, so there's no need to wait for it.
 fn Board.share_free_at(self, server: Server) -> Int {
   var last_period_end: Int = @now
-  for slot in @slots {
-    if slot is :playing(pedal) { last_period_end = max(last_period_end, pedal.period_end()) }
+  for pedal in @pedals {
+    if pedal.status is :playing { last_period_end = max(last_period_end, pedal.period_end) }
   }
 
   server.paid_up_at().clamp(@now, last_period_end)
 }
 
 fn Board.vacate(edit self, slot: Size) {
-  @slots[slot] = :vacant
+  @pedals[slot].status = :vacant
   @shares.release(slot)
   @timers.remove(slot)
 }
