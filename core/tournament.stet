@@ -7,11 +7,12 @@
 const absent = Int.max_value()
 
 pub type Priority = Int where 0 <= it < absent
-pub data Entry { key: Int, slot: Size }
+type Key = Int where it >= 0
+pub data Entry { key: Key, slot: Size }
 
 // The root is node 1, and node n holds the winner of nodes 2n and 2n + 1. The second half of the
 // list is the leaves, in the order of their slots.
-pub type Tournament { nodes: List<Entry> }
+pub type Tournament { nodes: List<Entry> } where nodes.size >= 2 and nodes.size % 2 == 0
 
 pub fn Tournament.new(slots: Size) -> Tournament {
   leaves = 1 << max(slots - 1, 0).bit_width()
@@ -31,7 +32,7 @@ pub fn Tournament.remove(edit self, slot: Size) { @replay(Entry { key: absent, s
 
 // Stores a leaf, and replays each match between it and the root.
 fn Tournament.replay(edit self, leaf: Entry) {
-  var node = @nodes.size / 2 + leaf.slot, key = leaf.key, slot = leaf.slot
+  var node = @nodes.size / 2 + leaf.slot, key: Key = leaf.key, slot: Size = leaf.slot
   if @nodes[node].key == key { return }
   @nodes[node] = leaf
   while node > 1 {
