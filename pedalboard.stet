@@ -7,9 +7,10 @@
 
 pub module
 
+import ./core/lineup as lineups { Lineup, Places, seats }
 import ./core/server as servers { Deadline, Reservation, Server }
 import ./core/shares { Shares }
-import ./core/tournament { Tournament }
+import ./core/tournament { Entry, Tournament }
 
 // The end of the clock, and the longest period: 10^18 ticks, which is 31 years of nanoseconds.
 pub const max_time = servers.max_time
@@ -90,10 +91,10 @@ fn Pedal.vacant() -> Pedal {
 
 fn Pedal.has_job(self) -> Bool { @work_left > 0 }
 
+fn Pedal.is_postponed(self) -> Bool { @server.deadline > @period_end }
+
 // What's left of a later period's budget isn't slack, since that period's job may need it.
-fn Pedal.has_slack(self) -> Bool {
-  not @has_job() and @server.left > 0 and @server.deadline == @period_end
-}
+fn Pedal.has_slack(self) -> Bool { not @has_job() and @server.left > 0 and not @is_postponed() }
 
 fn Pedal.is_late(self) -> Bool { @queued > 0 }
 
@@ -151,16 +152,19 @@ fn Pedal.load_next_job(edit self, now: Time, work_of: fn(Job) -> Work, observe: 
   }
 }
 
+// The lineup has the timers of the lowest 64 slots, and does their queueing while they're on
+// schedule. The tournaments take over for an effect that's late or postponed, and for higher slots.
 pub type Board {
+  lineup: Lineup,
   pub readonly now: Time,
-  lends_slack: Bool,
   idle_until: Time,  // The end of the latest stretch with no job to run and no slack to use up.
   admissions: Int,
   pedals: List<Pedal>,
   shares: Shares,
-  timers: Tournament,   // Every slot in use, by when its period ends or it has drained.
-  ready: Tournament,    // The servers that have a job or slack, by their own deadlines.
-  waiting: Tournament,  // The effects that have a job, by their ranks.
+  timers: Tournament,   // Slots in use, less 64, by when their periods end or they have drained.
+  ready: Tournament,    // Servers that have a job or slack, by their own deadlines.
+  waiting: Tournament,  // Effects that have a job, by their ranks.
+  lends_slack: Bool,
 }
 
 // Makes a board with slots for `capacity` effects. No other call allocates. Turn `lends_slack` off
@@ -173,7 +177,8 @@ pub fn Board.new(capacity: Size, lends_slack: Bool = true) -> Board {
     admissions: 0,
     pedals: List.filled(capacity, Pedal.vacant()),
     shares: Shares.new(capacity),
-    timers: Tournament.new(capacity),
+    lineup: lineups.empty,
+    timers: Tournament.new(max(capacity - seats, 0)),
     ready: Tournament.new(capacity),
     waiting: Tournament.new(capacity),
   }
@@ -192,7 +197,7 @@ pub fn Board.admit(edit self, budget: Int, period: Int) -> Effect fails Refusal 
   @admissions += 1
   server = Server.new(reservation, @now)
   @pedals[slot] = Pedal { effect, server, period_end: @now, status: :playing }
-  @timers.set(slot, @now)
+  @set_timer(slot, @now)
   effect
 }
 
@@ -206,13 +211,17 @@ pub fn Board.remove(edit self, effect: Effect) -> Departure? {
 
   stats = try @stats(effect)
   free_at = @share_free_at(@pedals[effect.slot].server)
+  if effect.slot < seats {
+    @lineup.mark(effect.slot, is_ready: false, is_waiting: false)
+  }
+
   @ready.remove(effect.slot)
   @waiting.remove(effect.slot)
   if free_at == @now {
     @vacate(effect.slot)
   } else {
     @pedals[effect.slot].status = :draining
-    @timers.set(effect.slot, free_at)
+    @set_timer(effect.slot, free_at)
   }
 
   Departure { stats, free_at }
@@ -235,29 +244,42 @@ pub fn Board.run_until(edit self, end: Time, work_of: fn(Job) -> Work, observe: 
   require end >= @now
 
   loop {
-    var next_event = end
-    if @timers.first() is some(timer) {
-      if timer.key == @now {
-        if @pedals[timer.slot].status is :draining {
-          @vacate(timer.slot)
-        } else {
-          @start_period(timer.slot, work_of, observe)
-        }
+    timer = @first_timer()
+    stop = min(timer.key, end)
+    while @now < stop { @dispatch(stop - @now, work_of, observe) }
+    if timer.key > end { return }
+    @fire_timer(timer.slot, work_of, observe)
+  }
+}
 
-        continue
-      }
+fn Board.first_timer(self) -> Entry {
+  slot = @lineup.first()
+  if @timers.first() is some(high) and high.key < @lineup.timer(slot) {
+    Entry { key: high.key, slot: seats + high.slot }
+  } else {
+    Entry { key: @lineup.timer(slot), slot }
+  }
+}
 
-      next_event = min(timer.key, end)
-    }
+fn Board.set_timer(edit self, slot: Size, timer: Deadline) {
+  if slot < seats { @lineup.set(slot, timer) } else { @timers.set(slot - seats, timer) }
+}
 
-    if @now == end { return }
-    @dispatch(next_event - @now, work_of, observe)
+// Returns the head of a queue that's split between the lineup and a tournament.
+inline fn Board.first_in(self, places: Places, others: Tournament) -> Size? {
+  other = others.first()
+  if places == 0 { return other?.slot }
+  slot = @lineup.first_of(places)
+  if other is some(entry) and (Int(entry.key), entry.slot) < (Int(@lineup.timer(slot)), slot) {
+    entry.slot
+  } else {
+    slot
   }
 }
 
 // Gives the server with the earliest deadline its turn, for up to `limit` ticks.
 fn Board.dispatch(edit self, limit: Time, work_of: fn(Job) -> Work, observe: fn(Event)) {
-  slot = @ready.first()?.slot else {
+  slot = @first_in(@lineup.ready, @ready) else {
     @now += limit
     @idle_until = @now
     return
@@ -279,7 +301,7 @@ fn Board.offer_slack(
   work_of: fn(Job) -> Work,
   observe: fn(Event),
 ) {
-  next = @waiting.first()?.slot
+  next = @first_in(@lineup.waiting, @waiting)
   if next is some(slot) and not @pedals[slot].is_late() {
     @run_job(slot, lender, limit, work_of, observe)
     return
@@ -325,8 +347,16 @@ fn Board.run_job(
   @requeue_if_exhausted(payer, observe)
 }
 
+simd fn Board.fire_timer(edit self, slot: Size, work_of: fn(Job) -> Work, observe: fn(Event)) {
+  if @pedals[slot].status is :draining {
+    @vacate(slot)
+  } else {
+    @start_period(slot, work_of, observe)
+  }
+}
+
 // Reports the job that was due now if it's unfinished, and releases the next one.
-fn Board.start_period(edit self, slot: Size, work_of: fn(Job) -> Work, observe: fn(Event)) {
+inline fn Board.start_period(edit self, slot: Size, work_of: fn(Job) -> Work, observe: fn(Event)) {
   edit pedal = @pedals[slot]
   if pedal.has_job() {
     pedal.missed += 1
@@ -341,7 +371,13 @@ fn Board.start_period(edit self, slot: Size, work_of: fn(Job) -> Work, observe: 
   pedal.open_period(@now)
   pedal.queued += 1
   pedal.load_next_job(@now, work_of, observe)
-  @timers.set(slot, pedal.period_end)
+  if slot < seats {
+    move = @lineup.plan(pedal.server.reservation.period)
+    @lineup.advance(move)
+  } else {
+    @timers.set(slot - seats, pedal.period_end)
+  }
+
   @requeue(slot, observe)
 }
 
@@ -350,7 +386,7 @@ fn Board.requeue_if_exhausted(edit self, slot: Size, observe: fn(Event)) {
 }
 
 // Brings the queues up to date after a change to a slot's jobs or budget.
-fn Board.requeue(edit self, slot: Size, observe: fn(Event)) {
+simd fn Board.requeue(edit self, slot: Size, observe: fn(Event)) {
   edit pedal = @pedals[slot]
   if pedal.has_job() and pedal.server.left == 0 {
     pedal.server.postpone()
@@ -358,8 +394,23 @@ fn Board.requeue(edit self, slot: Size, observe: fn(Event)) {
   }
 
   is_ready = pedal.has_job() or (@lends_slack and pedal.has_slack())
-  if is_ready { @ready.set(slot, pedal.server.deadline) } else { @ready.remove(slot) }
-  if pedal.has_job() { @waiting.set(slot, pedal.rank()) } else { @waiting.remove(slot) }
+  job_fits_lineup = slot < seats and not pedal.is_late()
+  server_fits_lineup = job_fits_lineup and not pedal.is_postponed()
+  if slot < seats {
+    @lineup.mark(slot, is_ready and server_fits_lineup, pedal.has_job() and job_fits_lineup)
+  }
+
+  if is_ready and not server_fits_lineup {
+    @ready.set(slot, pedal.server.deadline)
+  } else {
+    @ready.remove(slot)
+  }
+
+  if pedal.has_job() and not job_fits_lineup {
+    @waiting.set(slot, pedal.rank())
+  } else {
+    @waiting.remove(slot)
+  }
 }
 
 // A runaway may have spent budgets from far in the future. But a budget that's due after every
@@ -376,5 +427,5 @@ fn Board.share_free_at(self, server: Server) -> Int {
 fn Board.vacate(edit self, slot: Size) {
   @pedals[slot].status = :vacant
   @shares.release(slot)
-  @timers.remove(slot)
+  if slot < seats { @lineup.set(slot, lineups.never_due) } else { @timers.remove(slot - seats) }
 }
