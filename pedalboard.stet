@@ -7,7 +7,10 @@
 
 pub module
 
-import ./core/lineup as lineups { Lineup, Places, seats }
+part core/fast_path
+
+import hint
+import ./core/lineup as lineups { Lineup, Places, first_place, seats }
 import ./core/server as servers { Deadline, Reservation, Server }
 import ./core/shares { Shares }
 import ./core/tournament { Entry, Tournament }
@@ -143,6 +146,11 @@ inline fn Pedal.finish_job(edit self, now: Time, observe: fn(Event)) {
   observe(:finished(job, now))
 }
 
+inline fn Pedal.postpone(edit self, observe: fn(Event)) {
+  @server.postpone()
+  observe(:postponed(@effect, @server.deadline))
+}
+
 // Unless a job is under way, asks what the next one needs. One that needs no time finishes at once.
 fn Pedal.load_next_job(edit self, now: Time, work_of: fn(Job) -> Work, observe: fn(Event)) {
   while @work_left == 0 and @queued > 0 {
@@ -243,13 +251,15 @@ pub fn Board.stats(self, effect: Effect) -> Stats? {
 pub fn Board.run_until(edit self, end: Time, work_of: fn(Job) -> Work, observe: fn(Event)) {
   require end >= @now
 
-  loop {
+  while not @suits_fast_path(end) {
     timer = @first_timer()
     stop = min(timer.key, end)
     while @now < stop { @dispatch(stop - @now, work_of, observe) }
     if timer.key > end { return }
     @fire_timer(timer.slot, work_of, observe)
   }
+
+  @play_lineup(end, work_of, observe)
 }
 
 fn Board.first_timer(self) -> Entry {
@@ -279,6 +289,7 @@ inline fn Board.first_in(self, places: Places, others: Tournament) -> Size? {
 
 // Gives the server with the earliest deadline its turn, for up to `limit` ticks.
 fn Board.dispatch(edit self, limit: Time, work_of: fn(Job) -> Work, observe: fn(Event)) {
+  hint.no_inline()
   slot = @first_in(@lineup.ready, @ready) else {
     @now += limit
     @idle_until = @now
@@ -348,6 +359,7 @@ fn Board.run_job(
 }
 
 simd fn Board.fire_timer(edit self, slot: Size, work_of: fn(Job) -> Work, observe: fn(Event)) {
+  hint.no_inline()
   if @pedals[slot].status is :draining {
     @vacate(slot)
   } else {
@@ -388,10 +400,7 @@ fn Board.requeue_if_exhausted(edit self, slot: Size, observe: fn(Event)) {
 // Brings the queues up to date after a change to a slot's jobs or budget.
 simd fn Board.requeue(edit self, slot: Size, observe: fn(Event)) {
   edit pedal = @pedals[slot]
-  if pedal.has_job() and pedal.server.left == 0 {
-    pedal.server.postpone()
-    observe(:postponed(pedal.effect, pedal.server.deadline))
-  }
+  if pedal.has_job() and pedal.server.left == 0 { pedal.postpone(observe) }
 
   is_ready = pedal.has_job() or (@lends_slack and pedal.has_slack())
   job_fits_lineup = slot < seats and not pedal.is_late()

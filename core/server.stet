@@ -44,10 +44,16 @@ pub fn Server.postpone(edit self) {
   @deadline = min(@deadline + @reservation.period, last_deadline)
 }
 
-// Pays for the ticks that start now. Nothing can be spent twice, or after the deadline.
-pub fn Server.spend(edit self, now: Time, ticks: Time) {
-  require ticks <= @left and now + ticks <= @deadline
-  claim @left == old @left - ticks and @deadline == old @deadline
+// Nothing can be spent twice, or after the deadline. Written out in a `require`, this would be
+// checked in 128 bits.
+pub fn Server.can_spend(self, now: Time, ticks: Time) -> Bool {
+  ticks <= @left and now + ticks <= @deadline
+}
+
+// Pays for the ticks that start now.
+pub inline fn Server.spend(edit self, now: Time, ticks: Time) {
+  require @can_spend(now, ticks)
+  tested claim @left == old @left - ticks and @deadline == old @deadline
 
   @left -= ticks
 }

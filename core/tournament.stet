@@ -25,6 +25,9 @@ pub fn Tournament.first(self) -> Entry? {
   if root.key == absent { none } else { root }
 }
 
+// Returns the smallest key, or one that's larger than any if the queue is empty.
+pub fn Tournament.first_key(self) -> Int { @nodes[1].key }
+
 // Adds a slot to the queue, or changes its key if it's already there.
 pub fn Tournament.set(edit self, slot: Size, key: Priority) { @replay(Entry { key, slot }) }
 

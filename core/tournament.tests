@@ -24,5 +24,6 @@ test "it agrees with a search of a list" (slots: SlotCount, changes: List<(u8, S
     }
 
     expect queue.first() == smallest
+    expect queue.first_key() == (smallest?.key else absent)
   }
 }

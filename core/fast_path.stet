@@ -1,0 +1,95 @@
+// The loop that plays a board whose timers are all in the lineup.
+//
+// It does the common steps itself, for effects that are on schedule, and hands the rest to
+// `dispatch` and `fire_timer`. It has to give exactly the events that those two would. Its time
+// goes on mispredicted branches, so measure demo/set.stet before and after rearranging any.
+
+part of pedalboard
+
+// Starting the loop isn't worth it for a call that ends before the first timer.
+fn Board.suits_fast_path(self, end: Time) -> Bool {
+  @timers.first() is none and @lineup.timer(@lineup.first()) <= end
+}
+
+simd fn Board.play_lineup(edit self, end: Time, work_of: fn(Job) -> Work, observe: fn(Event)) {
+  var now: Time = @now
+
+  // A server in the lineup goes first if its deadline is earlier than this.
+  var rival = @ready.first_key()
+  loop {
+    slot = @lineup.first()
+    timer = @lineup.timer(slot)
+    stop: Time = min(timer, end)
+    move = @lineup.plan(@pedals[slot].server.reservation.period)
+
+    while now < stop {
+      ready = @lineup.ready
+      waiting = @lineup.waiting
+      payer = @lineup.first_of(ready)
+      if ready == 0 or waiting == 0 or rival <= @pedals[payer].server.deadline {
+        @now = now
+        @dispatch(stop - now, work_of, observe)
+        (now, rival) = (@now, @ready.first_key())
+        continue
+      }
+
+      // The payer runs its own job if it has one, and otherwise lends to the most urgent.
+      payer_place = first_place(ready)
+      candidates = if waiting & payer_place != 0 { payer_place } else { waiting }
+      runner = @lineup.first_of(candidates)
+      work = @pedals[runner].work_left
+      edit paying = @pedals[payer]
+      left = paying.server.left
+      ticks: Time = min(min(stop - now, left), work)
+      paying.server.spend(now, ticks)
+      lender = if payer == runner { none } else { some(paying.effect) }
+
+      edit pedal = @pedals[runner]
+      job = pedal.newest_job()
+      observe(:ran(Run { job, start: now, ticks, lender }))
+      now += ticks
+      pedal.work_left = work - ticks
+      pedal.ticks_borrowed += if payer == runner { 0 } else { ticks }
+
+      if ticks == work {
+        observe(:finished(job, now))
+        @lineup.waiting = waiting ^ first_place(candidates)
+        if ticks == left { @lineup.ready = ready ^ payer_place }
+        if @lends_slack and not pedal.is_postponed() { continue }
+
+        // Whatever budget it has left isn't slack.
+        @lineup.ready &= ~first_place(candidates)
+        @ready.remove(runner)
+      } else {
+        if ticks != left { break }
+        @lineup.ready = ready ^ payer_place
+        if payer != runner { continue }
+        pedal.postpone(observe)
+        @ready.set(runner, pedal.server.deadline)
+      }
+
+      rival = @ready.first_key()
+    }
+
+    if timer > end { break }
+    edit pedal = @pedals[slot]
+    if pedal.status is not :playing or pedal.has_job() or pedal.server.deadline > now {
+      @now = now
+      @fire_timer(slot, work_of, observe)
+      rival = @ready.first_key()
+      continue
+    }
+
+    pedal.server.renew(now)
+    pedal.open_period(now)
+    @lineup.advance(move)
+    job = pedal.newest_job()
+    pedal.begin_job(work_of(job))
+    if not pedal.has_job() {
+      observe(:finished(job, now))
+      @lineup.mark(slot, is_ready: @lends_slack, is_waiting: false)
+    }
+  }
+
+  @now = now
+}
