@@ -28,7 +28,8 @@ simd fn Board.play_lineup(edit self, end: Time, work_of: fn(Job) -> Work, observ
       payer = @lineup.first_of(ready)
       if ready == 0 or waiting == 0 or rival <= @pedals[payer].server.deadline {
         @now = now
-        @dispatch(stop - now, work_of, observe)
+        if waiting == 0 and ready != 0 { @run_late_job(stop, observe) }
+        if @now == now { @dispatch(stop - now, work_of, observe) }
         (now, rival) = (@now, @ready.first_key())
         continue
       }
@@ -92,4 +93,37 @@ simd fn Board.play_lineup(edit self, end: Time, work_of: fn(Job) -> Work, observ
   }
 
   @now = now
+}
+
+// While no job can borrow, runs the first late one on its own budget as the slack runs out. It
+// stops short of anything else, such as that job finishing, and so may do nothing.
+simd fn Board.run_late_job(edit self, stop: Time, observe: fn(Event)) {
+  hint.no_inline()
+  slot = @waiting.first()?.slot else return
+  rival = @ready.first_key()
+  var now: Time = @now, ready = @lineup.ready, was_postponed = false
+  while ready != 0 {
+    owner = @lineup.first_of(ready)
+    slack = @pedals[owner].server.left
+    ticks: Time = min(min(stop - now, @pedals[slot].server.left), slack)
+    if rival <= @pedals[owner].server.deadline or ticks >= @pedals[slot].work_left { break }
+    @pedals[owner].server.spend(now, ticks)
+    place = first_place(ready)
+    ready ^= if ticks == slack { place } else { 0 }
+
+    edit pedal = @pedals[slot]
+    pedal.server.spend(now, ticks)
+    observe(:ran(Run { job: pedal.oldest_job(), start: now, ticks, lender: none }))
+    now += ticks
+    pedal.work_left -= ticks
+    if pedal.server.left == 0 {
+      pedal.postpone(observe)
+      was_postponed = true
+    }
+
+    if now == stop { break }
+  }
+
+  if was_postponed { @ready.set(slot, @pedals[slot].server.deadline) }
+  (@now, @lineup.ready) = (now, ready)
 }
