@@ -288,7 +288,7 @@ inline fn Board.first_in(self, places: Places, others: Tournament) -> Size? {
 }
 
 // Gives the server with the earliest deadline its turn, for up to `limit` ticks.
-fn Board.dispatch(edit self, limit: Time, work_of: fn(Job) -> Work, observe: fn(Event)) {
+simd fn Board.dispatch(edit self, limit: Time, work_of: fn(Job) -> Work, observe: fn(Event)) {
   hint.no_inline()
   slot = @first_in(@lineup.ready, @ready) else {
     @now += limit
@@ -305,7 +305,7 @@ fn Board.dispatch(edit self, limit: Time, work_of: fn(Job) -> Work, observe: fn(
 
 // Slack stays in its owner's server and keeps its turn, so to everyone else it's as if the owner
 // had used its whole budget. That's why lending can't make anyone miss who keeps to a budget.
-fn Board.offer_slack(
+inline fn Board.offer_slack(
   edit self,
   lender: Size,
   limit: Time,
@@ -329,7 +329,7 @@ fn Board.offer_slack(
 
 // Runs a slot's oldest job at the payer's expense, until it finishes, the payer's budget is
 // exhausted or `limit` ticks have passed.
-fn Board.run_job(
+inline fn Board.run_job(
   edit self,
   slot: Size,
   payer: Size,
@@ -393,12 +393,12 @@ inline fn Board.start_period(edit self, slot: Size, work_of: fn(Job) -> Work, ob
   @requeue(slot, observe)
 }
 
-fn Board.requeue_if_exhausted(edit self, slot: Size, observe: fn(Event)) {
+inline fn Board.requeue_if_exhausted(edit self, slot: Size, observe: fn(Event)) {
   if @pedals[slot].server.left == 0 { @requeue(slot, observe) }
 }
 
 // Brings the queues up to date after a change to a slot's jobs or budget.
-simd fn Board.requeue(edit self, slot: Size, observe: fn(Event)) {
+inline fn Board.requeue(edit self, slot: Size, observe: fn(Event)) {
   edit pedal = @pedals[slot]
   if pedal.has_job() and pedal.server.left == 0 { pedal.postpone(observe) }
 
