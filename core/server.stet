@@ -53,7 +53,7 @@ pub fn Server.can_spend(self, now: Time, ticks: Time) -> Bool {
 // Pays for the ticks that start now.
 pub inline fn Server.spend(edit self, now: Time, ticks: Time) {
   require @can_spend(now, ticks)
-  tested claim @left == old @left - ticks and @deadline == old @deadline
+  claim @left == old @left - ticks and @deadline == old @deadline
 
   @left -= ticks
 }
