@@ -9,7 +9,6 @@ pub module
 
 part core/fast_path
 
-import hint
 import ./core/lineup as lineups { Lineup, Places, first_place, seats }
 import ./core/server as servers { Deadline, Reservation, Server }
 import ./core/shares { Shares }
@@ -289,7 +288,6 @@ inline fn Board.first_in(self, places: Places, others: Tournament) -> Size? {
 
 // Gives the server with the earliest deadline its turn, for up to `limit` ticks.
 simd fn Board.dispatch(edit self, limit: Time, work_of: fn(Job) -> Work, observe: fn(Event)) {
-  hint.no_inline()
   slot = @first_in(@lineup.ready, @ready) else {
     @now += limit
     @idle_until = @now
@@ -359,7 +357,6 @@ inline fn Board.run_job(
 }
 
 simd fn Board.fire_timer(edit self, slot: Size, work_of: fn(Job) -> Work, observe: fn(Event)) {
-  hint.no_inline()
   if @pedals[slot].status is :draining {
     @vacate(slot)
   } else {

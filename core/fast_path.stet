@@ -98,7 +98,6 @@ simd fn Board.play_lineup(edit self, end: Time, work_of: fn(Job) -> Work, observ
 // While no job can borrow, runs the first late one on its own budget as the slack runs out. It
 // stops short of anything else, such as that job finishing, and so may do nothing.
 simd fn Board.run_late_job(edit self, stop: Time, observe: fn(Event)) {
-  hint.no_inline()
   slot = @waiting.first()?.slot else return
   rival = @ready.first_key()
   var now: Time = @now, ready = @lineup.ready, was_postponed = false

@@ -4,7 +4,6 @@
 // order also serves as the queues of ready servers and waiting jobs, each of which is just a word
 // with a bit for every place. Only a new period changes the order, in a few vector instructions.
 
-import hint
 import masks
 import ./server { Deadline, Time, last_deadline }
 
@@ -145,14 +144,12 @@ inline fn Lineup.count_keys_up_to(self, key: i32) -> Int {
 }
 
 simd fn Lineup.count_timers_up_to(self, timer: Deadline, slot: Seat) -> Int {
-  hint.no_inline()
   var count = 0
   for other in 0..seats { count += Int(@timers[other] - Int(other <= slot) < timer) }
   count
 }
 
 simd fn Lineup.rebase(edit self, base: Deadline) {
-  hint.no_inline()
   @base = base
   for slot in 0..seats { @keys[slot] = @key(slot, @timers[slot]) }
 }
