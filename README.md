@@ -35,12 +35,21 @@ That prints `slot 1 missed its deadline at 30`.
 | `stats(effect)` | Returns its counts of jobs, misses and ticks, and its worst lateness. |
 | `remove(effect)` | Stops it, and returns its last figures and `free_at`, when its share and slot can be used again. |
 
-There's a demo of a minute on stage, and a benchmark:
+There's a demo of a minute on stage, and two benchmarks:
 
     stet build demo/main.stet -o tmp/demo && tmp/demo
     stet build demo/bench.stet -o tmp/bench && tmp/bench
+    stet build demo/set.stet -o tmp/set && tmp/set
 
-The benchmark plays 13 million jobs from 48 effects in about 1.5 seconds. An event takes time logarithmic in the capacity. Admitting or removing an effect is linear, except that a total at or extremely near 100% takes quadratic time to settle.
+## Speed
+
+The set is twenty minutes of 48 effects, played 10 ms at a time, with one swapped every second. Its 35 million jobs take about 1.6 seconds with AVX-512, and about a tenth longer with AVX2. The whole program needs about half a megabyte, of which the board is 12 KB.
+
+A board is fastest with up to 64 effects, whatever its capacity. A run or a new period then takes constant time for an effect that's on schedule. For one that's late or postponed, and for effects beyond the 64th, it takes time logarithmic in the capacity. Admitting or removing an effect is linear, except that a total at or extremely near 100% takes quadratic time to settle.
+
+package.counts is a profile of the set, which saves about 5%. After changing the scheduling code, take it again:
+
+    stet build demo/set.stet -o tmp/set --profile --for-package -- tmp/set
 
 ## How it schedules
 
@@ -58,4 +67,4 @@ Proved:
 
 Checked on every call: no budget or slack is spent beyond what's left of it, or past its deadline.
 
-Only tested: that an effect within its budget never misses, that slack is never lent twice, that the processor never idles while a job waits, and that every miss is reported once. Random sessions on tightly packed boards are audited for each of those, and compared tick by tick with a plain scheduler. Another test swaps runaway effects in and out to try to steal time.
+Only tested: that an effect within its budget never misses, that slack is never lent twice, that the processor never idles while a job waits, and that every miss is reported once. Random sessions on tightly packed boards are audited for each of those, and compared tick by tick with a plain scheduler. Another test swaps runaway effects in and out to try to steal time. That the tuned board gives the same events and figures as the plain one it replaced is also only tested, on generated sessions with up to 130 slots.
