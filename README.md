@@ -43,7 +43,7 @@ There's a demo of a minute on stage, and two benchmarks:
 
 ## Speed
 
-The set is twenty minutes of 48 effects, played 10 ms at a time, with one swapped every second. Its 35 million jobs take about 1.6 seconds with AVX-512, and about a tenth longer with AVX2. The whole program needs about half a megabyte, of which the board is 12 KB.
+The set is twenty minutes of 48 effects, played 10 ms at a time, with one swapped every second. Its 35 million jobs take about 1.6 seconds with AVX-512, and 10 to 20% longer with AVX2. The whole program needs about half a megabyte, of which the board is 12 KB.
 
 A board is fastest with up to 64 effects, whatever its capacity. A run or a new period then takes constant time for an effect that's on schedule. For one that's late or postponed, and for effects beyond the 64th, it takes time logarithmic in the capacity. Admitting or removing an effect is linear, except that a total at or extremely near 100% takes quadratic time to settle.
 
