@@ -184,7 +184,7 @@ pub fn Board.new(capacity: Size, lends_slack: Bool = true) -> Board {
     admissions: 0,
     pedals: List.filled(capacity, Pedal.vacant()),
     shares: Shares.new(capacity),
-    lineup: lineups.empty,
+    lineup: Lineup.new(),
     timers: Tournament.new(max(capacity - seats, 0)),
     ready: Tournament.new(capacity),
     waiting: Tournament.new(capacity),

@@ -19,7 +19,7 @@ fn Lineup.put_back(edit self, period: Time) {
 
 test "timers on both sides of the horizon are told apart by one tick" {
   far = horizon + each(-2..=2)
-  var lineup = empty
+  var lineup = Lineup.new()
   lineup.set(1, 0)
   lineup.set(0, far + 1)
   lineup.set(2, far - 1)
@@ -29,14 +29,16 @@ test "timers on both sides of the horizon are told apart by one tick" {
 }
 
 test "a move can be planned when no slot is in use" {
-  var lineup = empty
+  var lineup = Lineup.new()
   lineup.put_back(1)
   lineup.set(9, 5)
   expect lineup.first() == 9
 }
 
 test "it agrees with a list that's sorted after each change" (seed: u32) {
-  var rng = random.new(seed), lineup = empty, rows = List.filled_by(seats, slot => Row { slot })
+  var rng = random.new(seed)
+  var lineup = Lineup.new()
+  var rows = List.filled_by(seats, slot => Row { slot })
   tick = [1, 1000, horizon / 8, horizon / 3, max_time / 4000][rng.below(5)]
   in_use = rng.between(1, seats)
   var now = 0
