@@ -7,11 +7,11 @@
 part of pedalboard
 
 // Starting the loop isn't worth it for a call that ends before the first timer.
-fn Board.suits_fast_path(self, end: Time) -> Bool {
+fn Scheduler.suits_fast_path(self, end: Time) -> Bool {
   @timers.first() is none and @lineup.timer(@lineup.first()) <= end
 }
 
-simd fn Board.play_lineup(edit self, end: Time, work_of: fn(Job) -> Work, observe: fn(Event)) {
+simd fn Scheduler.play_lineup(edit self, end: Time, work_of: fn(Job) -> Work, observe: fn(Event)) {
   var now: Time = @now
 
   // A server in the lineup goes first if its deadline is earlier than this.
@@ -97,7 +97,7 @@ simd fn Board.play_lineup(edit self, end: Time, work_of: fn(Job) -> Work, observ
 
 // While no job can borrow, runs the first late one on its own budget as the slack runs out. It
 // stops short of anything else, such as that job finishing, and so may do nothing.
-simd fn Board.run_late_job(edit self, stop: Time, observe: fn(Event)) {
+simd fn Scheduler.run_late_job(edit self, stop: Time, observe: fn(Event)) {
   slot = @waiting.first()?.slot else return
   rival = @ready.first_key()
   var now: Time = @now, ready = @lineup.ready, was_postponed = false

@@ -1,0 +1,95 @@
+// One slot's effect, with its server, its jobs and its figures.
+
+part of pedalboard
+
+// A slot is draining while it holds the share of an effect that has been removed.
+type Status = vacant | playing | draining
+
+// A slot's row in the board's table. Unfinished jobs are only counted, so a backlog of any length
+// takes no room. The figures that would change with every run are worked out when they're read.
+type Pedal {
+  effect: Effect,
+  server: Server,
+  period_end: Deadline,
+  work_left: Work = 0,  // This is the oldest unfinished job's, or 0 if there isn't one.
+  work_taken: u64 = 0,  // This is the total of all the jobs that have been asked about.
+  newest: Int = -1,     // The number of the latest job that was released.
+  queued: Int = 0,      // How many jobs are behind the oldest unfinished one.
+  missed: Int = 0,
+  worst_lateness: Int = 0,
+  ticks_borrowed: Int = 0,
+  status: Status,
+}
+
+fn Pedal.vacant() -> Pedal {
+  server = Server.new(Reservation { budget: 1, period: 1 }, 0)
+  Pedal { effect: Effect { slot: 0, serial: 0 }, server, period_end: 0, status: :vacant }
+}
+
+fn Pedal.has_job(self) -> Bool { @work_left > 0 }
+
+fn Pedal.is_postponed(self) -> Bool { @server.deadline > @period_end }
+
+// What's left of a later period's budget isn't slack, since that period's job may need it.
+fn Pedal.has_slack(self) -> Bool { not @has_job() and @server.left > 0 and not @is_postponed() }
+
+fn Pedal.is_late(self) -> Bool { @queued > 0 }
+
+// Jobs that can still be on time come first, by their own deadlines and not their servers'. Late
+// effects follow, starting with the one that's closest to catching up.
+fn Pedal.rank(self) -> Int {
+  if @is_late() { servers.last_deadline + @queued } else { @period_end }
+}
+
+// Returns the job that was released `age` periods before the newest.
+inline fn Pedal.job(self, age: Int) -> Job {
+  period = @server.reservation.period
+  deadline = @period_end - age * period
+  Job { effect: @effect, number: @newest - age, release: deadline - period, deadline }
+}
+
+inline fn Pedal.newest_job(self) -> Job { @job(0) }
+
+inline fn Pedal.oldest_job(self) -> Job { @job(@queued) }
+
+fn Pedal.stats(self) -> Stats {
+  released = @newest + 1
+  Stats {
+    released,
+    finished: released - @queued - Int(@has_job()),
+    missed: @missed,
+    worst_lateness: @worst_lateness,
+    ticks_run: Int(@work_taken - u64(@work_left)),
+    ticks_borrowed: @ticks_borrowed,
+  }
+}
+
+inline fn Pedal.open_period(edit self, now: Time) {
+  @period_end = now + @server.reservation.period
+  @newest += 1
+}
+
+inline fn Pedal.begin_job(edit self, work: Work) {
+  @work_left = work
+  @work_taken += u64(work)
+}
+
+inline fn Pedal.finish_job(edit self, now: Time, observe: fn(Event)) {
+  job = @oldest_job()
+  @worst_lateness = max(@worst_lateness, now - job.deadline)
+  observe(:finished(job, now))
+}
+
+inline fn Pedal.postpone(edit self, observe: fn(Event)) {
+  @server.postpone()
+  observe(:postponed(@effect, @server.deadline))
+}
+
+// Unless a job is under way, asks what the next one needs. One that needs no time finishes at once.
+fn Pedal.load_next_job(edit self, now: Time, work_of: fn(Job) -> Work, observe: fn(Event)) {
+  while @work_left == 0 and @queued > 0 {
+    @queued -= 1
+    @begin_job(work_of(@oldest_job()))
+    if @work_left == 0 { @finish_job(now, observe) }
+  }
+}

@@ -1,0 +1,263 @@
+// A board's table and queues, and the general path, which can take any step.
+
+part of pedalboard
+
+// The lineup has the timers of the lowest 64 slots, and does their queueing while they're on
+// schedule. The tournaments take over for an effect that's late or postponed, and for higher slots.
+type Scheduler {
+  lineup: Lineup,
+  now: Time,
+  idle_until: Time,  // The end of the latest stretch with no job to run and no slack to use up.
+  admissions: Int,
+  pedals: List<Pedal>,
+  shares: Shares,
+  timers: Tournament,   // Slots in use, less 64, by when their periods end or they have drained.
+  ready: Tournament,    // Servers that have a job or slack, by their own deadlines.
+  waiting: Tournament,  // Effects that have a job, by their ranks.
+  lends_slack: Bool,
+}
+
+fn Scheduler.new(capacity: Size, lends_slack: Bool) -> Scheduler {
+  Scheduler {
+    now: 0,
+    lends_slack,
+    idle_until: 0,
+    admissions: 0,
+    pedals: List.filled(capacity, Pedal.vacant()),
+    shares: Shares.new(capacity),
+    lineup: Lineup.new(),
+    timers: Tournament.new(max(capacity - seats, 0)),
+    ready: Tournament.new(capacity),
+    waiting: Tournament.new(capacity),
+  }
+}
+
+fn Scheduler.admit(edit self, budget: Int, period: Int) -> Effect fails Refusal {
+  if not 1 <= budget <= period <= max_time { fail :invalid_reservation }
+  reservation = Reservation { budget, period }
+  slot = @pedals.find_where(each => each.status is :vacant) else fail :no_free_slot
+  if not @shares.reserve(slot, reservation) { fail :overcommitted }
+
+  effect = Effect { slot, serial: @admissions }
+  @admissions += 1
+  server = Server.new(reservation, @now)
+  @pedals[slot] = Pedal { effect, server, period_end: @now, status: :playing }
+  @set_timer(slot, @now)
+  effect
+}
+
+fn Scheduler.remove(edit self, effect: Effect) -> Departure? {
+  stats = try @stats(effect)
+  free_at = @share_free_at(@pedals[effect.slot].server)
+  if effect.slot < seats {
+    @lineup.mark(effect.slot, is_ready: false, is_waiting: false)
+  }
+
+  @ready.remove(effect.slot)
+  @waiting.remove(effect.slot)
+  if free_at == @now {
+    @vacate(effect.slot)
+  } else {
+    @pedals[effect.slot].status = :draining
+    @set_timer(effect.slot, free_at)
+  }
+
+  Departure { stats, free_at }
+}
+
+fn Scheduler.stats(self, effect: Effect) -> Stats? {
+  pedal = try @pedals.get(effect.slot)
+  if pedal.status is :playing and pedal.effect == effect { pedal.stats() } else { none }
+}
+
+fn Scheduler.run_until(edit self, end: Time, work_of: fn(Job) -> Work, observe: fn(Event)) {
+  while not @suits_fast_path(end) {
+    timer = @first_timer()
+    stop = min(timer.key, end)
+    while @now < stop { @dispatch(stop - @now, work_of, observe) }
+    if timer.key > end { return }
+    @fire_timer(timer.slot, work_of, observe)
+  }
+
+  @play_lineup(end, work_of, observe)
+}
+
+fn Scheduler.first_timer(self) -> Entry {
+  slot = @lineup.first()
+  if @timers.first() is some(high) and high.key < @lineup.timer(slot) {
+    Entry { key: high.key, slot: seats + high.slot }
+  } else {
+    Entry { key: @lineup.timer(slot), slot }
+  }
+}
+
+fn Scheduler.set_timer(edit self, slot: Size, timer: Deadline) {
+  if slot < seats { @lineup.set(slot, timer) } else { @timers.set(slot - seats, timer) }
+}
+
+// Returns the head of a queue that's split between the lineup and a tournament.
+inline fn Scheduler.first_in(self, places: Places, others: Tournament) -> Size? {
+  other = others.first()
+  if places == 0 { return other?.slot }
+  slot = @lineup.first_of(places)
+  if other is some(entry) and (Int(entry.key), entry.slot) < (Int(@lineup.timer(slot)), slot) {
+    entry.slot
+  } else {
+    slot
+  }
+}
+
+// Gives the server with the earliest deadline its turn, for up to `limit` ticks.
+simd fn Scheduler.dispatch(edit self, limit: Time, work_of: fn(Job) -> Work, observe: fn(Event)) {
+  slot = @first_in(@lineup.ready, @ready) else {
+    @now += limit
+    @idle_until = @now
+    return
+  }
+
+  if @pedals[slot].has_job() {
+    @run_job(slot, slot, limit, work_of, observe)
+  } else {
+    @offer_slack(slot, limit, work_of, observe)
+  }
+}
+
+// Slack stays in its owner's server and keeps its turn, so to everyone else it's as if the owner
+// had used its whole budget. That's why lending can't make anyone miss who keeps to a budget.
+inline fn Scheduler.offer_slack(
+  edit self,
+  lender: Size,
+  limit: Time,
+  work_of: fn(Job) -> Work,
+  observe: fn(Event),
+) {
+  next = @first_in(@lineup.waiting, @waiting)
+  if next is some(slot) and not @pedals[slot].is_late() {
+    @run_job(slot, lender, limit, work_of, observe)
+    return
+  }
+
+  // With no borrower, the slack runs out as time passes, since saving it would delay later jobs. A
+  // late effect may run meanwhile, but pays for itself, so that a runaway's deadline still recedes.
+  start = @now
+  ticks = min(@pedals[lender].server.left, limit)
+  if next is some(slot) { @run_job(slot, slot, ticks, work_of, observe) } else { @now += ticks }
+  @pedals[lender].server.spend(start, @now - start)
+  @requeue_if_exhausted(lender, observe)
+}
+
+// Runs a slot's oldest job at the payer's expense, until it finishes, the payer's budget is
+// exhausted or `limit` ticks have passed.
+inline fn Scheduler.run_job(
+  edit self,
+  slot: Size,
+  payer: Size,
+  limit: Time,
+  work_of: fn(Job) -> Work,
+  observe: fn(Event),
+) {
+  wanted = min(@pedals[slot].work_left, limit)
+  edit paying = @pedals[payer]
+  ticks = min(wanted, paying.server.left)
+  lender = if payer == slot { none } else { some(paying.effect) }
+  paying.server.spend(@now, ticks)
+
+  edit pedal = @pedals[slot]
+  observe(:ran(Run { job: pedal.oldest_job(), start: @now, ticks, lender }))
+  @now += ticks
+  pedal.work_left -= ticks
+  if payer != slot { pedal.ticks_borrowed += ticks }
+
+  if pedal.work_left == 0 {
+    pedal.finish_job(@now, observe)
+    pedal.load_next_job(@now, work_of, observe)
+    @requeue(slot, observe)
+  }
+
+  @requeue_if_exhausted(payer, observe)
+}
+
+simd fn Scheduler.fire_timer(edit self, slot: Size, work_of: fn(Job) -> Work, observe: fn(Event)) {
+  if @pedals[slot].status is :draining {
+    @vacate(slot)
+  } else {
+    @start_period(slot, work_of, observe)
+  }
+}
+
+// Reports the job that was due now if it's unfinished, and releases the next one.
+inline fn Scheduler.start_period(
+  edit self,
+  slot: Size,
+  work_of: fn(Job) -> Work,
+  observe: fn(Event),
+) {
+  edit pedal = @pedals[slot]
+  if pedal.has_job() {
+    pedal.missed += 1
+    observe(:missed(pedal.newest_job()))
+  }
+
+  // A server whose deadline is still to come has already drawn on this period's budget. That's
+  // forgiven if the processor has been idle since, because then nobody is still owed that time.
+  was_idle = @idle_until > @now - pedal.server.reservation.period
+  if pedal.server.deadline <= @now or was_idle { pedal.server.renew(@now) }
+
+  pedal.open_period(@now)
+  pedal.queued += 1
+  pedal.load_next_job(@now, work_of, observe)
+  if slot < seats {
+    move = @lineup.plan(pedal.server.reservation.period)
+    @lineup.advance(move)
+  } else {
+    @timers.set(slot - seats, pedal.period_end)
+  }
+
+  @requeue(slot, observe)
+}
+
+inline fn Scheduler.requeue_if_exhausted(edit self, slot: Size, observe: fn(Event)) {
+  if @pedals[slot].server.left == 0 { @requeue(slot, observe) }
+}
+
+// Brings the queues up to date after a change to a slot's jobs or budget.
+inline fn Scheduler.requeue(edit self, slot: Size, observe: fn(Event)) {
+  edit pedal = @pedals[slot]
+  if pedal.has_job() and pedal.server.left == 0 { pedal.postpone(observe) }
+
+  is_ready = pedal.has_job() or (@lends_slack and pedal.has_slack())
+  job_fits_lineup = slot < seats and not pedal.is_late()
+  server_fits_lineup = job_fits_lineup and not pedal.is_postponed()
+  if slot < seats {
+    @lineup.mark(slot, is_ready and server_fits_lineup, pedal.has_job() and job_fits_lineup)
+  }
+
+  if is_ready and not server_fits_lineup {
+    @ready.set(slot, pedal.server.deadline)
+  } else {
+    @ready.remove(slot)
+  }
+
+  if pedal.has_job() and not job_fits_lineup {
+    @waiting.set(slot, pedal.rank())
+  } else {
+    @waiting.remove(slot)
+  }
+}
+
+// A runaway may have spent budgets from far in the future. But a budget that's due after every
+// current period never took time that another was owed, so there's no need to wait for it.
+fn Scheduler.share_free_at(self, server: Server) -> Int {
+  var last_period_end: Int = @now
+  for pedal in @pedals {
+    if pedal.status is :playing { last_period_end = max(last_period_end, pedal.period_end) }
+  }
+
+  server.paid_up_at().clamp(@now, last_period_end)
+}
+
+fn Scheduler.vacate(edit self, slot: Size) {
+  @pedals[slot].status = :vacant
+  @shares.release(slot)
+  if slot < seats { @lineup.set(slot, lineups.never_due) } else { @timers.remove(slot - seats) }
+}
