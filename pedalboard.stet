@@ -8,11 +8,12 @@
 pub module
 
 part core/fast_path, core/pedal, core/scheduler
+part core/proofs/fast_path, core/proofs/queues
 
 import ./core/lineup as lineups { Lineup, Places, first_place, seats }
 import ./core/server as servers { Deadline, Reservation, Server }
 import ./core/shares { Shares }
-import ./core/tournament { Entry, Tournament }
+import ./core/tournament { Entry, Tournament, absent }
 
 // The end of the clock, and the longest period: 10^18 ticks, which is 31 years of nanoseconds.
 pub const max_time = servers.max_time
@@ -69,6 +70,9 @@ pub Refusal is Shown {
 
 // The scheduler is a type of its own, since its helpers run while a board's claims don't yet hold.
 pub type Board { scheduler: Scheduler, pub readonly now: Time }
+  claim @now == @scheduler.now
+  // The timers and the queues agree with the table of effects, and no timer is overdue.
+  claim @scheduler.is_consistent(@now)
 
 // Makes a board with slots for `capacity` effects. No other call allocates. Turn `lends_slack` off
 // to see how the same effects would fare without it.
@@ -108,6 +112,7 @@ pub fn Board.stats(self, effect: Effect) -> Stats? {
 // so those misses are reported and those jobs are released.
 pub fn Board.run_until(edit self, end: Time, work_of: fn(Job) -> Work, observe: fn(Event)) {
   require end >= @now
+  claim @now == end
 
   @scheduler.run_until(end, work_of, observe)
   @now = @scheduler.now

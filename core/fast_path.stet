@@ -12,17 +12,28 @@ fn Scheduler.suits_fast_path(self, end: Time) -> Bool {
 }
 
 simd fn Scheduler.play_lineup(edit self, end: Time, work_of: fn(Job) -> Work, observe: fn(Event)) {
+  proved require @is_consistent(@now) and @now <= end and @timers.first() is none
+  claim @now == end and @is_consistent(@now)
+
   var now: Time = @now
 
   // A server in the lineup goes first if its deadline is earlier than this.
   var rival = @ready.first_key()
   loop {
+    invariant @is_consistent(now) and now <= end
+    invariant identical(@timers, old @timers) and rival == @ready.first_key()
+
+    proof lineup_has_first_timer(self, now)
     slot = @lineup.first()
     timer = @lineup.timer(slot)
     stop: Time = min(timer, end)
     move = @lineup.plan(@pedals[slot].server.reservation.period)
 
+    spec planned = self
     while now < stop {
+      invariant @is_consistent(now) and now <= stop
+      invariant @has_timers_of(planned) and rival == @ready.first_key()
+
       ready = @lineup.ready
       waiting = @lineup.waiting
       payer = @lineup.first_of(ready)
@@ -38,8 +49,13 @@ simd fn Scheduler.play_lineup(edit self, end: Time, work_of: fn(Job) -> Work, ob
       payer_place = first_place(ready)
       candidates = if waiting & payer_place != 0 { payer_place } else { waiting }
       runner = @lineup.first_of(candidates)
+      proof lineup_picks_rightly(self, now, payer, candidates)
+      prove @is_right_at(payer, now) and @is_right_at(runner, now)
+      prove stop <= @pedals[payer].period_end and stop <= @pedals[runner].period_end
+      spec (before, start) = (self, now)
       work = @pedals[runner].work_left
       edit paying = @pedals[payer]
+      proof periods_follow_on(paying)
       left = paying.server.left
       ticks: Time = min(min(stop - now, left), work)
       paying.server.spend(now, ticks)
@@ -56,19 +72,31 @@ simd fn Scheduler.play_lineup(edit self, end: Time, work_of: fn(Job) -> Work, ob
         observe(:finished(job, now))
         @lineup.waiting = waiting ^ first_place(candidates)
         if ticks == left { @lineup.ready = ready ^ payer_place }
-        if @lends_slack and not pedal.is_postponed() { continue }
+        if @lends_slack and not pedal.is_postponed() {
+          proof ends_turn(before, self, start, now, payer, runner)
+          continue
+        }
 
         // Whatever budget it has left isn't slack.
         @lineup.ready &= ~first_place(candidates)
         @ready.remove(runner)
       } else {
-        if ticks != left { break }
+        if ticks != left {
+          proof ends_turn(before, self, start, now, payer, runner)
+          break
+        }
+
         @lineup.ready = ready ^ payer_place
-        if payer != runner { continue }
+        if payer != runner {
+          proof ends_turn(before, self, start, now, payer, runner)
+          continue
+        }
+
         pedal.postpone(observe)
         @ready.set(runner, pedal.server.deadline)
       }
 
+      proof ends_turn(before, self, start, now, payer, runner)
       rival = @ready.first_key()
     }
 
@@ -98,11 +126,26 @@ simd fn Scheduler.play_lineup(edit self, end: Time, work_of: fn(Job) -> Work, ob
 // While no job can borrow, runs the first late one on its own budget as the slack runs out. It
 // stops short of anything else, such as that job finishing, and so may do nothing.
 simd fn Scheduler.run_late_job(edit self, stop: Time, observe: fn(Event)) {
+  proved require @can_play(stop - @now) and @lineup.waiting == 0
+  claim @is_consistent(@now) and @has_timers_of(old self) and old @now <= @now <= stop
+
   slot = @waiting.first()?.slot else return
+  proof late_job_is_first(self, slot)
   rival = @ready.first_key()
   var now: Time = @now, ready = @lineup.ready, was_postponed = false
   while ready != 0 {
+    invariant old @now <= now < stop
+    invariant identical(self, Scheduler { ..old self, pedals: @pedals })
+      and @has_timers_of(old self)
+    invariant rows_are_sound(@pedals, now) and @queues_match_but_for(slot, ready)
+    invariant @pedals[slot].is_waiting()
+    invariant was_postponed or @pedals[slot].server.deadline == @ready.key(slot)
+
     owner = @lineup.first_of(ready)
+    proof lineups.first_of_is_earliest(@lineup, ready)
+    proof lineups.marks_combine(@lineup, ready, first_place(ready))
+    prove @right_listing(owner).is_ready and not @right_listing(owner).is_waiting and owner != slot
+    proof periods_follow_on(@pedals[slot])
     slack = @pedals[owner].server.left
     ticks: Time = min(min(stop - now, @pedals[slot].server.left), slack)
     if rival <= @pedals[owner].server.deadline or ticks >= @pedals[slot].work_left { break }

@@ -10,11 +10,11 @@ type Status = vacant | playing | draining
 type Pedal {
   effect: Effect,
   server: Server,
-  period_end: Deadline,
-  work_left: Work = 0,  // This is the oldest unfinished job's, or 0 if there isn't one.
-  work_taken: u64 = 0,  // This is the total of all the jobs that have been asked about.
-  newest: Int = -1,     // The number of the latest job that was released.
-  queued: Int = 0,      // How many jobs are behind the oldest unfinished one.
+  period_end: Deadline,  // For a slot that's draining, this is when it will be free.
+  work_left: Work = 0,   // This is the oldest unfinished job's, or 0 if there isn't one.
+  work_taken: u64 = 0,   // This is the total of all the jobs that have been asked about.
+  newest: Int = -1,      // The number of the latest job that was released.
+  queued: Int = 0,       // How many jobs are behind the oldest unfinished one.
   missed: Int = 0,
   worst_lateness: Int = 0,
   ticks_borrowed: Int = 0,
@@ -87,6 +87,10 @@ inline fn Pedal.postpone(edit self, observe: fn(Event)) {
 
 // Unless a job is under way, asks what the next one needs. One that needs no time finishes at once.
 fn Pedal.load_next_job(edit self, now: Time, work_of: fn(Job) -> Work, observe: fn(Event)) {
+  claim @is_in_period_of(old self) and identical(@server, old @server)
+  claim if old @queued >= 0 { @queued >= 0 and (@has_job() or @queued == 0) }
+  claim @queued + Int(@has_job()) <= old @queued + Int((old self).has_job())
+
   while @work_left == 0 and @queued > 0 {
     @queued -= 1
     @begin_job(work_of(@oldest_job()))

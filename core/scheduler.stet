@@ -18,6 +18,8 @@ type Scheduler {
 }
 
 fn Scheduler.new(capacity: Size, lends_slack: Bool) -> Scheduler {
+  claim result.now == 0 and result.is_consistent(0)
+
   Scheduler {
     now: 0,
     lends_slack,
@@ -33,6 +35,9 @@ fn Scheduler.new(capacity: Size, lends_slack: Bool) -> Scheduler {
 }
 
 fn Scheduler.admit(edit self, budget: Int, period: Int) -> Effect fails Refusal {
+  proved require @is_consistent(@now)
+  claim @now == old @now and @is_consistent(@now)
+
   if not 1 <= budget <= period <= max_time { fail :invalid_reservation }
   reservation = Reservation { budget, period }
   slot = @pedals.find_where(each => each.status is :vacant) else fail :no_free_slot
@@ -47,6 +52,9 @@ fn Scheduler.admit(edit self, budget: Int, period: Int) -> Effect fails Refusal 
 }
 
 fn Scheduler.remove(edit self, effect: Effect) -> Departure? {
+  proved require @is_consistent(@now)
+  claim @now == old @now and @is_consistent(@now)
+
   stats = try @stats(effect)
   free_at = @share_free_at(@pedals[effect.slot].server)
   if effect.slot < seats {
@@ -59,6 +67,7 @@ fn Scheduler.remove(edit self, effect: Effect) -> Departure? {
     @vacate(effect.slot)
   } else {
     @pedals[effect.slot].status = :draining
+    @pedals[effect.slot].period_end = free_at
     @set_timer(effect.slot, free_at)
   }
 
@@ -71,10 +80,21 @@ fn Scheduler.stats(self, effect: Effect) -> Stats? {
 }
 
 fn Scheduler.run_until(edit self, end: Time, work_of: fn(Job) -> Work, observe: fn(Event)) {
+  proved require @is_consistent(@now) and @now <= end
+  claim @now == end and @is_consistent(@now)
+
   while not @suits_fast_path(end) {
+    invariant @is_consistent(@now) and @now <= end
+
     timer = @first_timer()
     stop = min(timer.key, end)
-    while @now < stop { @dispatch(stop - @now, work_of, observe) }
+    spec before = self
+    while @now < stop {
+      invariant @is_consistent(@now) and @now <= stop and @has_timers_of(before)
+
+      @dispatch(stop - @now, work_of, observe)
+    }
+
     if timer.key > end { return }
     @fire_timer(timer.slot, work_of, observe)
   }
@@ -83,6 +103,14 @@ fn Scheduler.run_until(edit self, end: Time, work_of: fn(Job) -> Work, observe: 
 }
 
 fn Scheduler.first_timer(self) -> Entry {
+  proved require @is_consistent(@now)
+  claim @now <= result.key and nothing_is_due_before(@pedals, result.key)
+  claim result.key == right_timer(@pedals, result.slot)
+  claim result.slot >= seats or result.slot == @lineup.first()
+
+  proof lineups.first_is_earliest(@lineup)
+  proof tournament.first_is_smallest(@timers)
+  prove every other in 0..@pedals.size { @timer_of(other) == right_timer(@pedals, other) }
   slot = @lineup.first()
   if @timers.first() is some(high) and high.key < @lineup.timer(slot) {
     Entry { key: high.key, slot: seats + high.slot }
@@ -107,9 +135,36 @@ inline fn Scheduler.first_in(self, places: Places, others: Tournament) -> Size? 
   }
 }
 
+inline fn Scheduler.first_server(self) -> Size? {
+  proved require @is_consistent(@now)
+  claim if result is some(slot) {
+    is_first_server(@pedals, @lends_slack, slot)
+  } else {
+    no_server_is_ready(@pedals, @lends_slack)
+  }
+
+  proof lineups.first_of_is_earliest(@lineup, @lineup.ready)
+  proof tournament.first_is_smallest(@ready)
+  prove every slot in 0..@pedals.size { @listing(slot) == @right_listing(slot) }
+  @first_in(@lineup.ready, @ready)
+}
+
+inline fn Scheduler.first_job(self) -> Size? {
+  proved require @is_consistent(@now)
+  claim if result is some(slot) { is_first_job(@pedals, slot) } else { no_job_is_waiting(@pedals) }
+
+  proof lineups.first_of_is_earliest(@lineup, @lineup.waiting)
+  proof tournament.first_is_smallest(@waiting)
+  prove every slot in 0..@pedals.size { @listing(slot) == @right_listing(slot) }
+  @first_in(@lineup.waiting, @waiting)
+}
+
 // Gives the server with the earliest deadline its turn, for up to `limit` ticks.
 simd fn Scheduler.dispatch(edit self, limit: Time, work_of: fn(Job) -> Work, observe: fn(Event)) {
-  slot = @first_in(@lineup.ready, @ready) else {
+  proved require @can_play(limit)
+  claim @has_played(old self, limit)
+
+  slot = @first_server() else {
     @now += limit
     @idle_until = @now
     return
@@ -131,7 +186,11 @@ inline fn Scheduler.offer_slack(
   work_of: fn(Job) -> Work,
   observe: fn(Event),
 ) {
-  next = @first_in(@lineup.waiting, @waiting)
+  proved require @can_play(limit) and is_first_server(@pedals, @lends_slack, lender)
+  proved require not @pedals[lender].has_job()
+  claim @has_played(old self, limit)
+
+  next = @first_job()
   if next is some(slot) and not @pedals[slot].is_late() {
     @run_job(slot, lender, limit, work_of, observe)
     return
@@ -156,8 +215,15 @@ inline fn Scheduler.run_job(
   work_of: fn(Job) -> Work,
   observe: fn(Event),
 ) {
+  proved require @can_play(limit) and slot < @pedals.size and payer < @pedals.size
+  proved require @pedals[slot].is_waiting() and @pedals[payer].is_ready(@lends_slack)
+  claim @has_played(old self, limit) and differs_only_at(@pedals, old @pedals, slot, payer)
+
+  prove @is_right_at(payer, @now) and @is_right_at(slot, @now)
+  prove @now + limit <= @pedals[payer].period_end and @now + limit <= @pedals[slot].period_end
   wanted = min(@pedals[slot].work_left, limit)
   edit paying = @pedals[payer]
+  proof periods_follow_on(paying)
   ticks = min(wanted, paying.server.left)
   lender = if payer == slot { none } else { some(paying.effect) }
   paying.server.spend(@now, ticks)
@@ -175,9 +241,13 @@ inline fn Scheduler.run_job(
   }
 
   @requeue_if_exhausted(payer, observe)
+  proof ends_turn(old self, self, old @now, @now, payer, slot)
 }
 
 simd fn Scheduler.fire_timer(edit self, slot: Size, work_of: fn(Job) -> Work, observe: fn(Event)) {
+  proved require @can_fire(slot)
+  claim @has_fired(old self, slot)
+
   if @pedals[slot].status is :draining {
     @vacate(slot)
   } else {
@@ -192,7 +262,11 @@ inline fn Scheduler.start_period(
   work_of: fn(Job) -> Work,
   observe: fn(Event),
 ) {
+  proved require @can_fire(slot) and @pedals[slot].status is :playing
+  claim @has_fired(old self, slot)
+
   edit pedal = @pedals[slot]
+  proof periods_follow_on(pedal)
   if pedal.has_job() {
     pedal.missed += 1
     observe(:missed(pedal.newest_job()))
@@ -222,6 +296,24 @@ inline fn Scheduler.requeue_if_exhausted(edit self, slot: Size, observe: fn(Even
 
 // Brings the queues up to date after a change to a slot's jobs or budget.
 inline fn Scheduler.requeue(edit self, slot: Size, observe: fn(Event)) {
+  proved require slot < @pedals.size and @pedals[slot].status is :playing
+  claim @has_timers_of(old self) and differs_only_at(@pedals, old @pedals, slot, slot)
+  claim identical(self, Scheduler {
+    ..old self,
+    lineup: @lineup,
+    pedals: @pedals,
+    ready: @ready,
+    waiting: @waiting,
+  })
+
+  claim @ready.slots() == (old @ready).slots() and @waiting.slots() == (old @waiting).slots()
+  claim identical(@pedals[slot], Pedal { ..(old @pedals)[slot], server: @pedals[slot].server })
+  claim @pedals[slot].has_paid((old @pedals)[slot], 0)
+  claim @listing(slot) == @right_listing(slot)
+  claim every other: Size {
+    other == slot or @listing(other) == (old self).listing(other)
+  }
+
   edit pedal = @pedals[slot]
   if pedal.has_job() and pedal.server.left == 0 { pedal.postpone(observe) }
 
@@ -248,6 +340,9 @@ inline fn Scheduler.requeue(edit self, slot: Size, observe: fn(Event)) {
 // A runaway may have spent budgets from far in the future. But a budget that's due after every
 // current period never took time that another was owed, so there's no need to wait for it.
 fn Scheduler.share_free_at(self, server: Server) -> Int {
+  proved require rows_are_sound(@pedals, @now)
+  claim @now <= result < servers.last_deadline
+
   var last_period_end: Int = @now
   for pedal in @pedals {
     if pedal.status is :playing { last_period_end = max(last_period_end, pedal.period_end) }

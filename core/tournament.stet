@@ -23,6 +23,8 @@ pub spec fn Tournament.slots(self) -> Int { @nodes.size / 2 }
 pub spec fn Tournament.key(self, slot: Int) -> Int {
   opaque
 
+  claim 0 <= slot < @slots() or result == absent
+
   if 0 <= slot < @slots() { @nodes[@slots() + slot].key } else { absent }
 }
 

@@ -1,0 +1,97 @@
+// Why the fast path's shortcuts pick the timer, the server and the job that the general path would.
+
+part of pedalboard
+
+proof fn lineup_has_first_timer(board: Scheduler, now: Time) {
+  spec slot = board.lineup.first()
+  spec timer = board.lineup.timer(slot)
+
+  require board.is_consistent(now), board.timers.first() is none
+
+  claim now <= timer and timer == right_timer(board.pedals, slot)
+  claim nothing_is_due_before(board.pedals, timer)
+  claim every high in seats..board.pedals.size { board.pedals[high].status is :vacant }
+
+  lineups.first_is_earliest(board.lineup)
+  tournament.first_is_smallest(board.timers)
+  prove every other in 0..board.pedals.size {
+    board.timer_of(other) == right_timer(board.pedals, other)
+  }
+}
+
+proof fn lineup_picks_rightly(board: Scheduler, now: Time, payer: Size, candidates: Places) {
+  spec lineup = board.lineup
+  spec ready = lineup.ready
+  spec waiting = lineup.waiting
+  spec runner = lineup.first_of(candidates)
+
+  require board.is_consistent(now), board.timers.first() is none
+  require ready != 0, waiting != 0, payer == lineup.first_of(ready)
+  require payer < board.pedals.size
+    and board.pedals[payer].server.deadline < board.ready.first_key()
+  require candidates == if waiting & first_place(ready) != 0 { first_place(ready) } else { waiting }
+
+  claim is_first_server(board.pedals, board.lends_slack, payer)
+  claim if board.pedals[payer].has_job() {
+    runner == payer
+  } else {
+    is_first_job(board.pedals, runner)
+  }
+
+  claim board.right_listing(payer).is_ready and board.right_listing(runner).is_waiting
+
+  // These are the ways in which the loop clears their marks.
+  claim every slot in 0..seats {
+    lineup.has(waiting ^ first_place(candidates), slot)
+        == (lineup.has(waiting, slot) and slot != runner)
+      and lineup.has(ready ^ first_place(ready), slot)
+        == (lineup.has(ready, slot) and slot != payer)
+      and lineup.has(ready & ~first_place(candidates), slot)
+        == (lineup.has(ready, slot) and slot != runner)
+      and lineup.has((ready ^ first_place(ready)) & ~first_place(candidates), slot)
+        == (lineup.has(ready, slot) and slot != payer and slot != runner)
+  }
+
+  lineup_has_first_timer(board, now)
+  tournament.first_is_smallest(board.ready)
+  lineups.first_of_is_earliest(lineup, ready)
+  lineups.first_of_is_earliest(lineup, candidates)
+  lineups.first_of_is_earliest(lineup, waiting & first_place(ready))
+  lineups.marks_combine(lineup, waiting, first_place(ready))
+  prove (waiting & first_place(ready) != 0) == lineup.has(waiting, payer)
+  prove board.listing(payer) == board.right_listing(payer)
+  prove board.listing(runner) == board.right_listing(runner)
+  prove every slot in 0..board.pedals.size { board.listing(slot) == board.right_listing(slot) }
+  lineups.marks_combine(lineup, waiting, first_place(candidates))
+  lineups.marks_combine(lineup, ready, first_place(ready))
+  lineups.marks_combine(lineup, ready, first_place(candidates))
+  lineups.marks_combine(lineup, ready ^ first_place(ready), first_place(candidates))
+}
+
+proof fn late_job_is_first(board: Scheduler, slot: Size) {
+  require board.is_consistent(board.now), board.lineup.waiting == 0
+  require board.waiting.first() is some(entry) and entry.slot == slot
+  claim is_first_job(board.pedals, slot) and not board.right_listing(slot).is_waiting
+  claim every other: Size { not board.listing(other).is_waiting }
+
+  tournament.first_is_smallest(board.waiting)
+  lineups.first_of_is_earliest(board.lineup, board.lineup.waiting)
+  prove board.listing(slot) == board.right_listing(slot)
+  prove every other in 0..board.pedals.size { board.listing(other) == board.right_listing(other) }
+}
+
+// While a late job runs, its server's key may be out of date, and the ready marks are in a
+// variable.
+spec fn Scheduler.queues_match_but_for(self, late: Size, ready: Places) -> Bool {
+  every slot: Size {
+    (listed, right) = (@listing(slot), @right_listing(slot))
+    right.is_ready == (slot < seats and @lineup.has(ready, slot))
+      and right.is_waiting == listed.is_waiting
+      and right.waiting_key == listed.waiting_key
+      and if slot == late {
+        right.ready_key >= listed.ready_key
+      } else {
+        right.ready_key == listed.ready_key
+      }
+  }
+}

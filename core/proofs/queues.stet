@@ -1,0 +1,238 @@
+// What it means for a scheduler's timers and queues to agree with its table.
+//
+// The fast path keeps the time in a variable of its own, so these are told what time it is.
+
+part of pedalboard
+
+spec fn Scheduler.is_consistent(self, now: Int) -> Bool {
+  @has_room() and rows_are_sound(@pedals, now) and @timers_match() and @queues_match()
+}
+
+spec fn Scheduler.has_room(self) -> Bool {
+  @pedals.size <= min(@timers.slots() + seats, min(@ready.slots(), @waiting.slots()))
+}
+
+// The table.
+
+spec fn rows_are_sound(pedals: [Pedal], now: Int) -> Bool {
+  every slot in 0..pedals.size { pedals[slot].is_sound(slot, now) }
+}
+
+spec fn Pedal.is_sound(self, slot: Int, now: Int) -> Bool {
+  match @status {
+    :vacant => true
+    :draining => now <= @period_end < servers.last_deadline
+    :playing => @effect.slot == slot
+      and @period_start() <= now <= @period_end <= @server.deadline
+      and is_period_end(@server.deadline, @period_end, @server.reservation.period)
+      and if @has_job() {
+        0 <= @queued <= @period_start() and @server.left > 0
+      } else {
+        @queued == 0
+      }
+  }
+}
+
+spec fn Pedal.period_start(self) -> Int { @period_end - @server.reservation.period }
+
+// A deadline is the end of this period or of a later one, until it can't be pushed back any more.
+spec fn is_period_end(deadline: Int, period_end: Int, period: Int) -> Bool {
+  opaque
+
+  require period >= 1
+  claim if deadline == period_end or deadline == servers.last_deadline { result }
+  claim if result and period_end < deadline < servers.last_deadline {
+    period_end + period <= deadline
+  }
+
+  deadline == servers.last_deadline or (deadline - period_end) % period == 0
+}
+
+proof fn periods_follow_on(pedal: Pedal) {
+  spec deadline = pedal.server.deadline
+  spec period_end = pedal.period_end
+  spec period = pedal.server.reservation.period
+
+  require is_period_end(deadline, period_end, period)
+
+  claim is_period_end(min(deadline + period, servers.last_deadline), period_end, period)
+  claim is_period_end(deadline, period_end + period, period)
+}
+
+spec fn Pedal.is_waiting(self) -> Bool { @status is :playing and @work_left > 0 }
+
+// Says whether its server wants a turn, for a job or for slack.
+spec fn Pedal.is_ready(self, lends_slack: Bool) -> Bool {
+  @status is :playing
+    and (@work_left > 0 or (lends_slack and @server.left > 0 and @server.deadline <= @period_end))
+}
+
+spec fn Pedal.urgency(self) -> Int {
+  if @queued > 0 { servers.last_deadline + @queued } else { @period_end }
+}
+
+// The timers.
+
+spec fn Scheduler.timers_match(self) -> Bool {
+  every slot: Size { @timer_of(slot) == right_timer(@pedals, slot) }
+}
+
+spec fn Scheduler.timer_of(self, slot: Size) -> Int {
+  if slot < seats { @lineup.timer(slot) } else { min(@timers.key(slot - seats), lineups.never_due) }
+}
+
+spec fn right_timer(pedals: [Pedal], slot: Size) -> Int {
+  if slot < pedals.size and pedals[slot].status is not :vacant {
+    pedals[slot].period_end
+  } else {
+    lineups.never_due
+  }
+}
+
+spec fn nothing_is_due_before(pedals: [Pedal], stop: Int) -> Bool {
+  every slot in 0..pedals.size {
+    pedals[slot].status is :vacant or stop <= pedals[slot].period_end
+  }
+}
+
+// The queues.
+
+// A slot's marks in the lineup, and its keys in the tournaments.
+spec data Listing {
+  is_ready: Bool = false,
+  is_waiting: Bool = false,
+  ready_key: Int = absent,
+  waiting_key: Int = absent,
+}
+
+spec fn Scheduler.queues_match(self) -> Bool {
+  every slot: Size { @listing(slot) == @right_listing(slot) }
+}
+
+spec fn Scheduler.listing(self, slot: Size) -> Listing {
+  Listing {
+    is_ready: slot < seats and @lineup.has(@lineup.ready, slot),
+    is_waiting: slot < seats and @lineup.has(@lineup.waiting, slot),
+    ready_key: @ready.key(slot),
+    waiting_key: @waiting.key(slot),
+  }
+}
+
+spec fn Scheduler.right_listing(self, slot: Size) -> Listing {
+  if slot >= @pedals.size { return Listing {} }
+  pedal = @pedals[slot]
+  is_ready = pedal.is_ready(@lends_slack)
+  job_fits = slot < seats and pedal.queued <= 0
+  server_fits = job_fits and pedal.server.deadline <= pedal.period_end
+  Listing {
+    is_ready: is_ready and server_fits,
+    is_waiting: pedal.is_waiting() and job_fits,
+    ready_key: if is_ready and not server_fits { pedal.server.deadline } else { absent },
+    waiting_key: if pedal.is_waiting() and not job_fits { pedal.urgency() } else { absent },
+  }
+}
+
+// Says that this is the ready server with the earliest deadline, and the lowest slot of a tie.
+spec fn is_first_server(pedals: [Pedal], lends_slack: Bool, slot: Size) -> Bool {
+  slot < pedals.size and pedals[slot].is_ready(lends_slack) and every other in 0..pedals.size {
+    if pedals[other].is_ready(lends_slack) {
+      pedals[slot].server.deadline + Int(other < slot) <= pedals[other].server.deadline
+    }
+  }
+}
+
+spec fn is_first_job(pedals: [Pedal], slot: Size) -> Bool {
+  slot < pedals.size and pedals[slot].is_waiting() and every other in 0..pedals.size {
+    if pedals[other].is_waiting() {
+      pedals[slot].urgency() + Int(other < slot) <= pedals[other].urgency()
+    }
+  }
+}
+
+spec fn no_server_is_ready(pedals: [Pedal], lends_slack: Bool) -> Bool {
+  every slot in 0..pedals.size { not pedals[slot].is_ready(lends_slack) }
+}
+
+spec fn no_job_is_waiting(pedals: [Pedal]) -> Bool {
+  every slot in 0..pedals.size { not pedals[slot].is_waiting() }
+}
+
+// What a turn on the processor leaves alone.
+spec fn Scheduler.has_timers_of(self, earlier: Scheduler) -> Bool {
+  @lineup.differs_only_in_marks(earlier.lineup)
+    and identical(@timers, earlier.timers)
+    and identical(@shares, earlier.shares)
+    and @lends_slack == earlier.lends_slack
+    and @pedals.size == earlier.pedals.size
+    and every slot in 0..@pedals.size { @pedals[slot].is_in_period_of(earlier.pedals[slot]) }
+}
+
+spec fn Pedal.is_in_period_of(self, earlier: Pedal) -> Bool {
+  @status == earlier.status
+    and @effect == earlier.effect
+    and @server.reservation == earlier.server.reservation
+    and @period_end == earlier.period_end
+}
+
+// Says that its server has spent that many ticks, and been postponed if it needed more.
+spec fn Pedal.has_paid(self, earlier: Pedal, ticks: Int) -> Bool {
+  (server, was) = (@server, earlier.server)
+  if @has_job() and was.left == ticks {
+    server.left == was.reservation.budget
+      and server.deadline == min(was.deadline + was.reservation.period, servers.last_deadline)
+  } else {
+    server.left == was.left - ticks and server.deadline == was.deadline
+  }
+}
+
+spec fn differs_only_at(pedals: [Pedal], earlier: [Pedal], a: Int, b: Int) -> Bool {
+  pedals.size == earlier.size and every slot in 0..pedals.size {
+    slot == a or slot == b or identical(pedals[slot], earlier[slot])
+  }
+}
+
+// The two kinds of step: a turn of up to `limit` ticks, and a timer.
+
+spec fn Scheduler.can_play(self, limit: Int) -> Bool {
+  @is_consistent(@now)
+    and 0 < limit <= max_time - @now
+    and nothing_is_due_before(@pedals, @now + limit)
+}
+
+spec fn Scheduler.has_played(self, earlier: Scheduler, limit: Int) -> Bool {
+  @is_consistent(@now) and @has_timers_of(earlier) and earlier.now < @now <= earlier.now + limit
+}
+
+spec fn Scheduler.can_fire(self, slot: Size) -> Bool {
+  @is_consistent(@now)
+    and right_timer(@pedals, slot) == @now
+    and (slot >= seats or slot == @lineup.first())
+}
+
+spec fn Scheduler.has_fired(self, earlier: Scheduler, slot: Size) -> Bool {
+  @is_consistent(@now)
+    and @now == earlier.now
+    and (slot >= seats or identical(@timers, earlier.timers))
+}
+
+// A turn changes at most two slots, so only those have to be looked at.
+proof fn ends_turn(before: Scheduler, after: Scheduler, start: Time, now: Time, a: Size, b: Size) {
+  require before.is_consistent(start), start <= now, nothing_is_due_before(before.pedals, now)
+  require a < before.pedals.size, b < before.pedals.size
+  require differs_only_at(after.pedals, before.pedals, a, b), after.has_room()
+  require after.lineup.differs_only_in_marks(before.lineup), identical(after.timers, before.timers)
+  require identical(after.shares, before.shares), after.lends_slack == before.lends_slack
+  require every slot: Size {
+    slot == a or slot == b or after.listing(slot) == before.listing(slot)
+  }
+
+  require after.pedals[a].is_in_period_of(before.pedals[a]), after.is_right_at(a, now)
+  require after.pedals[b].is_in_period_of(before.pedals[b]), after.is_right_at(b, now)
+  claim after.is_consistent(now) and after.has_timers_of(before)
+}
+
+spec fn Scheduler.is_right_at(self, slot: Size, now: Int) -> Bool {
+  slot < @pedals.size
+    and @pedals[slot].is_sound(slot, now)
+    and @listing(slot) == @right_listing(slot)
+}
