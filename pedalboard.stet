@@ -8,11 +8,11 @@
 pub module
 
 part core/fast_path, core/pedal, core/scheduler
-part core/proofs/fast_path, core/proofs/queues
+part core/proofs/fast_path, core/proofs/queues, core/proofs/tenants
 
 import ./core/lineup as lineups { Lineup, Places, first_place, seats }
 import ./core/server as servers { Deadline, Reservation, Server }
-import ./core/shares { Shares }
+import ./core/shares { Shares, share_of, whole_processor }
 import ./core/tournament { Entry, Tournament, absent }
 
 // The end of the clock, and the longest period: 10^18 ticks, which is 31 years of nanoseconds.
@@ -71,20 +71,58 @@ pub Refusal is Shown {
 // The scheduler is a type of its own, since its helpers run while a board's claims don't yet hold.
 pub type Board { scheduler: Scheduler, pub readonly now: Time }
   claim @now == @scheduler.now
-  // The timers and the queues agree with the table of effects, and no timer is overdue.
+  // The timers, queues and shares agree with the table of effects, and no timer is overdue.
   claim @scheduler.is_consistent(@now)
+  // The effects that are playing or draining never hold more than the processor.
+  claim reserved(@scheduler.pedals) <= whole_processor()
+
+spec fn Board.pedals(self) -> [Pedal] { @scheduler.pedals }
+
+spec fn Board.is_playing(self, effect: Effect) -> Bool {
+  @pedals().get(effect.slot) is some(pedal) and pedal.status is :playing and pedal.effect == effect
+}
 
 // Makes a board with slots for `capacity` effects. No other call allocates. Turn `lends_slack` off
 // to see how the same effects would fare without it.
 pub fn Board.new(capacity: Size, lends_slack: Bool = true) -> Board {
-  Board { scheduler: Scheduler.new(capacity, lends_slack), now: 0 }
+  claim result.now == 0 and result.pedals().size == capacity
+  claim every pedal in result.pedals() { pedal.status is :vacant }
+
+  scheduler = Scheduler.new(capacity, lends_slack)
+  proof totals_match(scheduler.shares, scheduler.pedals)
+  Board { scheduler, now: 0 }
 }
 
 // Adds an effect that's guaranteed `budget` ticks in every `period`. Its first period starts now.
 pub fn Board.admit(edit self, budget: Int, period: Int) -> Effect fails Refusal {
+  spec was = (old self).pedals()
+
   claim never allocates
 
-  @scheduler.admit(budget, period)
+  // It's refused only for one of these reasons.
+  claim if not 1 <= budget <= period <= max_time {
+    fails :invalid_reservation
+  } else if not was.any(pedal => pedal.status is :vacant) {
+    fails :no_free_slot
+  } else if reserved(was) + share_of(Reservation { budget, period }) > whole_processor() {
+    fails :overcommitted
+  } else {
+    succeeds
+  }
+
+  // It gets what it asked for, in a slot that was free, and no other effect is touched.
+  claim if succeeds {
+    @is_playing(result)
+      and differs_only_at(@pedals(), was, result.slot, result.slot)
+      and was[result.slot].status is :vacant
+      and @pedals()[result.slot].server.reservation == Reservation { budget, period }
+  } else {
+    identical(@pedals(), was)
+  }
+
+  effect = @scheduler.admit(budget, period)
+  proof totals_match(@scheduler.shares, @scheduler.pedals)
+  effect
 }
 
 // Stops an effect and drops its unfinished jobs and its slack, or returns none if it's gone
@@ -93,9 +131,29 @@ pub fn Board.admit(edit self, budget: Int, period: Int) -> Effect fails Refusal 
 // The effect may have had its time early, while others waited. If its share went straight to a new
 // effect they would wait twice, so it stays reserved until `free_at`.
 pub fn Board.remove(edit self, effect: Effect) -> Departure? {
-  claim never allocates
+  spec was = (old self).pedals()
 
-  @scheduler.remove(effect)
+  claim never allocates
+  claim (result is not none) == (old self).is_playing(effect)
+
+  // Its whole share is held until `free_at`, and no other effect is touched.
+  claim differs_only_at(@pedals(), was, effect.slot, effect.slot)
+  claim if result is some(departure) {
+    pedal = @pedals()[effect.slot]
+    if departure.free_at == @now {
+      pedal.status is :vacant
+    } else {
+      pedal.status is :draining
+        and pedal.period_end == departure.free_at
+        and pedal.share() == was[effect.slot].share()
+    }
+  } else {
+    identical(@pedals(), was)
+  }
+
+  departure = @scheduler.remove(effect)
+  proof totals_match(@scheduler.shares, @scheduler.pedals)
+  departure
 }
 
 // Returns none if the effect has been removed.
@@ -114,6 +172,11 @@ pub fn Board.run_until(edit self, end: Time, work_of: fn(Job) -> Work, observe: 
   require end >= @now
   claim @now == end
 
+  // Every period that was due has started, and a share is freed at its `free_at` and no sooner.
+  claim nothing_is_due_before(@pedals(), end + 1)
+  claim has_tenants_of(@pedals(), (old self).pedals(), end)
+
   @scheduler.run_until(end, work_of, observe)
   @now = @scheduler.now
+  proof totals_match(@scheduler.shares, @scheduler.pedals)
 }

@@ -14,6 +14,7 @@ fn Scheduler.suits_fast_path(self, end: Time) -> Bool {
 simd fn Scheduler.play_lineup(edit self, end: Time, work_of: fn(Job) -> Work, observe: fn(Event)) {
   proved require @is_consistent(@now) and @now <= end and @timers.first() is none
   claim @now == end and @is_consistent(@now)
+  claim nothing_is_due_before(@pedals, end + 1) and has_tenants_of(@pedals, old @pedals, end)
 
   var now: Time = @now
 
@@ -21,6 +22,7 @@ simd fn Scheduler.play_lineup(edit self, end: Time, work_of: fn(Job) -> Work, ob
   var rival = @ready.first_key()
   loop {
     invariant @is_consistent(now) and now <= end
+    invariant has_tenants_of(@pedals, old @pedals, end)
     invariant identical(@timers, old @timers) and rival == @ready.first_key()
 
     proof lineup_has_first_timer(self, now)

@@ -41,6 +41,7 @@ fn Scheduler.admit(edit self, budget: Int, period: Int) -> Effect fails Refusal 
   if not 1 <= budget <= period <= max_time { fail :invalid_reservation }
   reservation = Reservation { budget, period }
   slot = @pedals.find_where(each => each.status is :vacant) else fail :no_free_slot
+  proof totals_match(@shares, @pedals)
   if not @shares.reserve(slot, reservation) { fail :overcommitted }
 
   effect = Effect { slot, serial: @admissions }
@@ -82,9 +83,11 @@ fn Scheduler.stats(self, effect: Effect) -> Stats? {
 fn Scheduler.run_until(edit self, end: Time, work_of: fn(Job) -> Work, observe: fn(Event)) {
   proved require @is_consistent(@now) and @now <= end
   claim @now == end and @is_consistent(@now)
+  claim nothing_is_due_before(@pedals, end + 1) and has_tenants_of(@pedals, old @pedals, end)
 
   while not @suits_fast_path(end) {
     invariant @is_consistent(@now) and @now <= end
+    invariant has_tenants_of(@pedals, old @pedals, end)
 
     timer = @first_timer()
     stop = min(timer.key, end)

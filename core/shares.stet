@@ -5,7 +5,7 @@
 
 part proofs/shares
 
-import ./server { Reservation, Time }
+import ./server { Reservation, Time, max_time }
 
 // Shares are compared by their digits in this base, which is larger than any period or table.
 const base = 1 << 60
@@ -15,9 +15,48 @@ data Fraction { top: Time, bottom: Time } where top <= bottom and bottom >= 1
 const no_share = Fraction { top: 0, bottom: 1 }
 
 pub type Shares { held: List<Fraction>, scratch: List<Fraction> }
-  claim is_at_most_one(@held)
+  claim is_at_most_one(@held) and @scratch.size == @held.size
+
+// Claims outside this module count shares in parts, and the processor has this many. Every period
+// divides it, so each share is a whole number of them, and shares add up as integers do.
+pub spec fn whole_processor() -> Int {
+  opaque
+
+  claim result >= 1
+
+  factorial(max_time)
+}
+
+// The parts in a share of one tick in each period.
+pub spec fn tick_share(period: Int) -> Int {
+  opaque
+
+  require 1 <= period <= max_time
+  claim result >= 1 and result * period == whole_processor()
+
+  product_without(max_time, period)
+}
+
+pub spec fn share_of(reservation: Reservation) -> Int {
+  reservation.budget * tick_share(reservation.period)
+}
+
+// The parts that each slot holds.
+pub spec fn Shares.parts(self) -> [Int] {
+  opaque
+
+  in_parts(@held)
+}
+
+pub proof fn never_overcommitted(shares: Shares) {
+  claim shares.parts().sum() <= whole_processor()
+
+  parts_add_up(shares.held)
+}
 
 pub fn Shares.new(slots: Size) -> Shares {
+  claim result.parts().size == slots and every slot in 0..slots { result.parts()[slot] == 0 }
+
   Shares { held: List.filled(slots, no_share), scratch: List.filled(slots, no_share) }
 }
 
@@ -25,10 +64,16 @@ pub fn Shares.new(slots: Size) -> Shares {
 pub fn Shares.reserve(edit self, slot: Size, reservation: Reservation) -> Bool {
   spec wanted =
     (old @held).with_item_at(slot, Fraction { top: reservation.budget, bottom: reservation.period })
+  spec wanted_parts = (old self).parts().with_item_at(slot, share_of(reservation))
 
+  require slot < @held.size
   claim result == is_at_most_one(wanted)
   claim @held == if result { wanted } else { old @held }
+  claim result == (wanted_parts.sum() <= whole_processor())
+  claim @parts() == if result { wanted_parts } else { (old self).parts() }
 
+  prove in_parts(wanted) == wanted_parts
+  proof parts_add_up(wanted)
   share = Fraction { top: reservation.budget, bottom: reservation.period }
   @scratch.copy_from(@held)
   @scratch[slot] = share
@@ -40,6 +85,7 @@ pub fn Shares.reserve(edit self, slot: Size, reservation: Reservation) -> Bool {
 pub fn Shares.release(edit self, slot: Size) {
   require slot < @held.size
   claim @held == (old @held).with_item_at(slot, no_share)
+  claim @parts() == (old self).parts().with_item_at(slot, 0)
 
   proof releasing_keeps_the_limit(@held, slot)
   @held[slot] = no_share
@@ -115,4 +161,25 @@ spec fn numerator(fractions: [Fraction]) -> Int {
 
 spec fn is_at_most_one(fractions: [Fraction]) -> Bool {
   numerator(fractions) <= denominator(fractions)
+}
+
+spec fn in_parts(fractions: [Fraction]) -> [Int] {
+  fractions.map(fraction => fraction.top * tick_share(fraction.bottom))
+}
+
+spec fn factorial(n: Int) -> Int {
+  claim result >= 1
+
+  if n <= 0 { 1 } else { factorial(n - 1) * n }
+}
+
+// Multiplies the numbers from 1 to `n`, except for one.
+spec fn product_without(n: Int, left_out: Int) -> Int {
+  claim result >= 1 and factorial(n) == if 1 <= left_out <= n { result * left_out } else { result }
+
+  if n <= 0 {
+    1
+  } else {
+    product_without(n - 1, left_out) * if n == left_out { 1 } else { n }
+  }
 }

@@ -5,7 +5,11 @@
 part of pedalboard
 
 spec fn Scheduler.is_consistent(self, now: Int) -> Bool {
-  @has_room() and rows_are_sound(@pedals, now) and @timers_match() and @queues_match()
+  @has_room()
+    and rows_are_sound(@pedals, now)
+    and @timers_match()
+    and @queues_match()
+    and shares_match(@shares, @pedals)
 }
 
 spec fn Scheduler.has_room(self) -> Bool {
@@ -212,6 +216,7 @@ spec fn Scheduler.can_fire(self, slot: Size) -> Bool {
 spec fn Scheduler.has_fired(self, earlier: Scheduler, slot: Size) -> Bool {
   @is_consistent(@now)
     and @now == earlier.now
+    and has_tenants_of(@pedals, earlier.pedals, @now)
     and (slot >= seats or identical(@timers, earlier.timers))
 }
 

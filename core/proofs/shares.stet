@@ -51,3 +51,16 @@ proof fn releasing_keeps_the_limit(fractions: [Fraction], slot: Int) {
 
   split_off(fractions, slot)
 }
+
+proof fn parts_add_up(fractions: [Fraction]) {
+  spec total = in_parts(fractions).sum()
+
+  claim total * denominator(fractions) == numerator(fractions) * whole_processor()
+  claim is_at_most_one(fractions) == (total <= whole_processor())
+
+  if fractions.last() is some(last) {
+    others = fractions[..fractions.size - 1]
+    parts_add_up(others)
+    prove total == in_parts(others).sum() + last.top * tick_share(last.bottom)
+  }
+}
