@@ -8,7 +8,7 @@
 pub module
 
 part core/fast_path, core/pedal, core/scheduler
-part core/proofs/fast_path, core/proofs/queues, core/proofs/tenants
+part core/proofs/fast_path, core/proofs/leads, core/proofs/queues, core/proofs/tenants
 
 import ./core/lineup as lineups { Lineup, Places, first_place, seats }
 import ./core/server as servers { Deadline, Reservation, Server }
@@ -75,6 +75,8 @@ pub type Board { scheduler: Scheduler, pub readonly now: Time }
   claim @scheduler.is_consistent(@now)
   // The effects that are playing or draining never hold more than the processor.
   claim reserved(@scheduler.pedals) <= whole_processor()
+  // Every server can still have the rest of its budget before its deadline, whatever comes next.
+  claim @scheduler.is_schedulable(@now)
 
 spec fn Board.pedals(self) -> [Pedal] { @scheduler.pedals }
 
@@ -139,14 +141,7 @@ pub fn Board.remove(edit self, effect: Effect) -> Departure? {
   // Its whole share is held until `free_at`, and no other effect is touched.
   claim differs_only_at(@pedals(), was, effect.slot, effect.slot)
   claim if result is some(departure) {
-    pedal = @pedals()[effect.slot]
-    if departure.free_at == @now {
-      pedal.status is :vacant
-    } else {
-      pedal.status is :draining
-        and pedal.period_end == departure.free_at
-        and pedal.share() == was[effect.slot].share()
-    }
+    @pedals()[effect.slot].drains(was[effect.slot], @now, departure.free_at)
   } else {
     identical(@pedals(), was)
   }

@@ -12,8 +12,8 @@ fn Scheduler.suits_fast_path(self, end: Time) -> Bool {
 }
 
 simd fn Scheduler.play_lineup(edit self, end: Time, work_of: fn(Job) -> Work, observe: fn(Event)) {
-  proved require @is_consistent(@now) and @now <= end and @timers.first() is none
-  claim @now == end and @is_consistent(@now)
+  proved require @is_safe(@now) and @now <= end and @timers.first() is none
+  claim @now == end and @is_safe(@now)
   claim nothing_is_due_before(@pedals, end + 1) and has_tenants_of(@pedals, old @pedals, end)
 
   var now: Time = @now
@@ -21,7 +21,7 @@ simd fn Scheduler.play_lineup(edit self, end: Time, work_of: fn(Job) -> Work, ob
   // A server in the lineup goes first if its deadline is earlier than this.
   var rival = @ready.first_key()
   loop {
-    invariant @is_consistent(now) and now <= end
+    invariant @is_safe(now) and now <= end
     invariant has_tenants_of(@pedals, old @pedals, end)
     invariant identical(@timers, old @timers) and rival == @ready.first_key()
 
@@ -33,7 +33,7 @@ simd fn Scheduler.play_lineup(edit self, end: Time, work_of: fn(Job) -> Work, ob
 
     spec planned = self
     while now < stop {
-      invariant @is_consistent(now) and now <= stop
+      invariant @is_safe(now) and now <= stop
       invariant @has_timers_of(planned) and rival == @ready.first_key()
 
       ready = @lineup.ready
@@ -75,7 +75,7 @@ simd fn Scheduler.play_lineup(edit self, end: Time, work_of: fn(Job) -> Work, ob
         @lineup.waiting = waiting ^ first_place(candidates)
         if ticks == left { @lineup.ready = ready ^ payer_place }
         if @lends_slack and not pedal.is_postponed() {
-          proof ends_turn(before, self, start, now, payer, runner)
+          proof ends_fast_turn(before, self, start, now, payer, runner)
           continue
         }
 
@@ -84,13 +84,13 @@ simd fn Scheduler.play_lineup(edit self, end: Time, work_of: fn(Job) -> Work, ob
         @ready.remove(runner)
       } else {
         if ticks != left {
-          proof ends_turn(before, self, start, now, payer, runner)
+          proof ends_fast_turn(before, self, start, now, payer, runner)
           break
         }
 
         @lineup.ready = ready ^ payer_place
         if payer != runner {
-          proof ends_turn(before, self, start, now, payer, runner)
+          proof ends_fast_turn(before, self, start, now, payer, runner)
           continue
         }
 
@@ -98,11 +98,12 @@ simd fn Scheduler.play_lineup(edit self, end: Time, work_of: fn(Job) -> Work, ob
         @ready.set(runner, pedal.server.deadline)
       }
 
-      proof ends_turn(before, self, start, now, payer, runner)
+      proof ends_fast_turn(before, self, start, now, payer, runner)
       rival = @ready.first_key()
     }
 
     if timer > end { break }
+    spec before = self
     edit pedal = @pedals[slot]
     if pedal.status is not :playing or pedal.has_job() or pedal.server.deadline > now {
       @now = now
@@ -120,6 +121,8 @@ simd fn Scheduler.play_lineup(edit self, end: Time, work_of: fn(Job) -> Work, ob
       observe(:finished(job, now))
       @lineup.mark(slot, is_ready: @lends_slack, is_waiting: false)
     }
+
+    proof timer_keeps_leads(before, self, now, slot)
   }
 
   @now = now
@@ -128,8 +131,8 @@ simd fn Scheduler.play_lineup(edit self, end: Time, work_of: fn(Job) -> Work, ob
 // While no job can borrow, runs the first late one on its own budget as the slack runs out. It
 // stops short of anything else, such as that job finishing, and so may do nothing.
 simd fn Scheduler.run_late_job(edit self, stop: Time, observe: fn(Event)) {
-  proved require @can_play(stop - @now) and @lineup.waiting == 0
-  claim @is_consistent(@now) and @has_timers_of(old self) and old @now <= @now <= stop
+  proved require @can_play(stop - @now) and @is_schedulable(@now) and @lineup.waiting == 0
+  claim @is_safe(@now) and @has_timers_of(old self) and old @now <= @now <= stop
 
   slot = @waiting.first()?.slot else return
   proof late_job_is_first(self, slot)
@@ -140,7 +143,7 @@ simd fn Scheduler.run_late_job(edit self, stop: Time, observe: fn(Event)) {
     invariant identical(self, Scheduler { ..old self, pedals: @pedals })
       and @has_timers_of(old self)
     invariant rows_are_sound(@pedals, now) and @queues_match_but_for(slot, ready)
-    invariant @pedals[slot].is_waiting()
+    invariant @pedals[slot].is_waiting() and @is_schedulable(now)
     invariant was_postponed or @pedals[slot].server.deadline == @ready.key(slot)
 
     owner = @lineup.first_of(ready)
@@ -151,6 +154,8 @@ simd fn Scheduler.run_late_job(edit self, stop: Time, observe: fn(Event)) {
     slack = @pedals[owner].server.left
     ticks: Time = min(min(stop - now, @pedals[slot].server.left), slack)
     if rival <= @pedals[owner].server.deadline or ticks >= @pedals[slot].work_left { break }
+    proof slack_is_first(self, now, slot, ready)
+    spec (before, start) = (self, now)
     @pedals[owner].server.spend(now, ticks)
     place = first_place(ready)
     ready ^= if ticks == slack { place } else { 0 }
@@ -165,6 +170,7 @@ simd fn Scheduler.run_late_job(edit self, stop: Time, observe: fn(Event)) {
       was_postponed = true
     }
 
+    proof turn_keeps_leads(before, self, start, now, owner, slot)
     if now == stop { break }
   }
 

@@ -18,9 +18,9 @@ type Scheduler {
 }
 
 fn Scheduler.new(capacity: Size, lends_slack: Bool) -> Scheduler {
-  claim result.now == 0 and result.is_consistent(0)
+  claim result.now == 0 and result.is_safe(0)
 
-  Scheduler {
+  empty = Scheduler {
     now: 0,
     lends_slack,
     idle_until: 0,
@@ -32,11 +32,14 @@ fn Scheduler.new(capacity: Size, lends_slack: Bool) -> Scheduler {
     ready: Tournament.new(capacity),
     waiting: Tournament.new(capacity),
   }
+
+  proof idle_is_schedulable(empty)
+  empty
 }
 
 fn Scheduler.admit(edit self, budget: Int, period: Int) -> Effect fails Refusal {
-  proved require @is_consistent(@now)
-  claim @now == old @now and @is_consistent(@now)
+  proved require @is_safe(@now)
+  claim @now == old @now and @is_safe(@now)
 
   if not 1 <= budget <= period <= max_time { fail :invalid_reservation }
   reservation = Reservation { budget, period }
@@ -49,12 +52,13 @@ fn Scheduler.admit(edit self, budget: Int, period: Int) -> Effect fails Refusal 
   server = Server.new(reservation, @now)
   @pedals[slot] = Pedal { effect, server, period_end: @now, status: :playing }
   @set_timer(slot, @now)
+  proof timer_keeps_leads(old self, self, @now, slot)
   effect
 }
 
 fn Scheduler.remove(edit self, effect: Effect) -> Departure? {
-  proved require @is_consistent(@now)
-  claim @now == old @now and @is_consistent(@now)
+  proved require @is_safe(@now)
+  claim @now == old @now and @is_safe(@now)
 
   stats = try @stats(effect)
   free_at = @share_free_at(@pedals[effect.slot].server)
@@ -72,6 +76,7 @@ fn Scheduler.remove(edit self, effect: Effect) -> Departure? {
     @set_timer(effect.slot, free_at)
   }
 
+  proof removal_keeps_leads(old self, self, effect.slot, free_at)
   Departure { stats, free_at }
 }
 
@@ -81,19 +86,19 @@ fn Scheduler.stats(self, effect: Effect) -> Stats? {
 }
 
 fn Scheduler.run_until(edit self, end: Time, work_of: fn(Job) -> Work, observe: fn(Event)) {
-  proved require @is_consistent(@now) and @now <= end
-  claim @now == end and @is_consistent(@now)
+  proved require @is_safe(@now) and @now <= end
+  claim @now == end and @is_safe(@now)
   claim nothing_is_due_before(@pedals, end + 1) and has_tenants_of(@pedals, old @pedals, end)
 
   while not @suits_fast_path(end) {
-    invariant @is_consistent(@now) and @now <= end
+    invariant @is_safe(@now) and @now <= end
     invariant has_tenants_of(@pedals, old @pedals, end)
 
     timer = @first_timer()
     stop = min(timer.key, end)
     spec before = self
     while @now < stop {
-      invariant @is_consistent(@now) and @now <= stop and @has_timers_of(before)
+      invariant @is_safe(@now) and @now <= stop and @has_timers_of(before)
 
       @dispatch(stop - @now, work_of, observe)
     }
@@ -164,17 +169,21 @@ inline fn Scheduler.first_job(self) -> Size? {
 
 // Gives the server with the earliest deadline its turn, for up to `limit` ticks.
 simd fn Scheduler.dispatch(edit self, limit: Time, work_of: fn(Job) -> Work, observe: fn(Event)) {
-  proved require @can_play(limit)
-  claim @has_played(old self, limit)
+  proved require @can_play(limit) and @is_schedulable(@now)
+  claim @has_played(old self, limit) and @is_schedulable(@now)
+  claim @idle_until
+    == if no_server_is_ready(old @pedals, @lends_slack) { @now } else { old @idle_until }
 
   slot = @first_server() else {
     @now += limit
     @idle_until = @now
+    proof idle_is_schedulable(self)
     return
   }
 
   if @pedals[slot].has_job() {
     @run_job(slot, slot, limit, work_of, observe)
+    proof turn_keeps_leads(old self, self, old @now, @now, slot, slot)
   } else {
     @offer_slack(slot, limit, work_of, observe)
   }
@@ -190,12 +199,13 @@ inline fn Scheduler.offer_slack(
   observe: fn(Event),
 ) {
   proved require @can_play(limit) and is_first_server(@pedals, @lends_slack, lender)
-  proved require not @pedals[lender].has_job()
-  claim @has_played(old self, limit)
+  proved require not @pedals[lender].has_job() and @is_schedulable(@now)
+  claim @has_played(old self, limit) and @is_schedulable(@now) and @idle_until == old @idle_until
 
   next = @first_job()
   if next is some(slot) and not @pedals[slot].is_late() {
     @run_job(slot, lender, limit, work_of, observe)
+    proof turn_keeps_leads(old self, self, old @now, @now, lender, slot)
     return
   }
 
@@ -206,6 +216,7 @@ inline fn Scheduler.offer_slack(
   if next is some(slot) { @run_job(slot, slot, ticks, work_of, observe) } else { @now += ticks }
   @pedals[lender].server.spend(start, @now - start)
   @requeue_if_exhausted(lender, observe)
+  proof turn_keeps_leads(old self, self, start, @now, lender, next else lender)
 }
 
 // Runs a slot's oldest job at the payer's expense, until it finishes, the payer's budget is
@@ -220,7 +231,7 @@ inline fn Scheduler.run_job(
 ) {
   proved require @can_play(limit) and slot < @pedals.size and payer < @pedals.size
   proved require @pedals[slot].is_waiting() and @pedals[payer].is_ready(@lends_slack)
-  claim @has_played(old self, limit) and differs_only_at(@pedals, old @pedals, slot, payer)
+  claim @has_played(old self, limit) and @has_charged(old self, payer, slot, @now - old @now)
 
   prove @is_right_at(payer, @now) and @is_right_at(slot, @now)
   prove @now + limit <= @pedals[payer].period_end and @now + limit <= @pedals[slot].period_end
@@ -249,13 +260,15 @@ inline fn Scheduler.run_job(
 
 simd fn Scheduler.fire_timer(edit self, slot: Size, work_of: fn(Job) -> Work, observe: fn(Event)) {
   proved require @can_fire(slot)
-  claim @has_fired(old self, slot)
+  claim @has_fired(old self, slot) and @is_schedulable(@now)
 
   if @pedals[slot].status is :draining {
     @vacate(slot)
   } else {
     @start_period(slot, work_of, observe)
   }
+
+  proof timer_keeps_leads(old self, self, @now, slot)
 }
 
 // Reports the job that was due now if it's unfinished, and releases the next one.
@@ -266,7 +279,8 @@ inline fn Scheduler.start_period(
   observe: fn(Event),
 ) {
   proved require @can_fire(slot) and @pedals[slot].status is :playing
-  claim @has_fired(old self, slot)
+  claim @has_fired(old self, slot) and @changes_one_row(old self, slot)
+  claim @pedals[slot].follows_on((old @pedals)[slot], @now, @idle_until)
 
   edit pedal = @pedals[slot]
   proof periods_follow_on(pedal)
@@ -345,6 +359,10 @@ inline fn Scheduler.requeue(edit self, slot: Size, observe: fn(Event)) {
 fn Scheduler.share_free_at(self, server: Server) -> Int {
   proved require rows_are_sound(@pedals, @now)
   claim @now <= result < servers.last_deadline
+  claim server.is_paid_up(result) or periods_end_by(@pedals, result)
+
+  // It's held no longer than that.
+  claim result == @now or not (server.is_paid_up(result - 1) or periods_end_by(@pedals, result - 1))
 
   var last_period_end: Int = @now
   for pedal in @pedals {

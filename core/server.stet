@@ -59,8 +59,14 @@ pub inline fn Server.spend(edit self, now: Time, ticks: Time) {
   @left -= ticks
 }
 
-// Returns the time by which the server's share will have paid for all that it has spent, which is
-// known as its zero-lag time.
+// Says that the server's share will have paid for all that it has spent by that time.
+pub spec fn Server.is_paid_up(self, time: Int) -> Bool {
+  (@deadline - time) * @reservation.budget <= @left * @reservation.period
+}
+
+// Returns the first such time, which is known as its zero-lag time.
 pub fn Server.paid_up_at(self) -> Int {
+  claim @is_paid_up(result) and not @is_paid_up(result - 1)
+
   @deadline - Int(i128(@left) * @reservation.period / @reservation.budget)
 }

@@ -95,3 +95,35 @@ spec fn Scheduler.queues_match_but_for(self, late: Size, ready: Places) -> Bool 
       }
   }
 }
+
+proof fn slack_is_first(board: Scheduler, now: Time, late: Size, ready: Places) {
+  spec owner = board.lineup.first_of(ready)
+
+  require board.has_room(), rows_are_sound(board.pedals, now), board.timers_match()
+  require board.queues_match_but_for(late, ready), ready != 0
+  require owner < board.pedals.size
+    and board.pedals[owner].server.deadline < board.ready.first_key()
+
+  claim is_first_server(board.pedals, board.lends_slack, owner)
+
+  lineups.first_of_is_earliest(board.lineup, ready)
+  tournament.first_is_smallest(board.ready)
+  prove board.right_listing(owner).is_ready
+}
+
+proof fn ends_fast_turn(
+  before: Scheduler,
+  after: Scheduler,
+  start: Time,
+  now: Time,
+  payer: Size,
+  runner: Size,
+) {
+  require before.is_safe(start), is_first_server(before.pedals, before.lends_slack, payer)
+  require after.is_turn_from(before, start, now, payer, runner)
+  require after.has_charged(before, payer, runner, now - start)
+  claim after.is_safe(now) and after.has_timers_of(before)
+
+  ends_turn(before, after, start, now, payer, runner)
+  turn_keeps_leads(before, after, start, now, payer, runner)
+}

@@ -208,7 +208,7 @@ spec fn Scheduler.has_played(self, earlier: Scheduler, limit: Int) -> Bool {
 }
 
 spec fn Scheduler.can_fire(self, slot: Size) -> Bool {
-  @is_consistent(@now)
+  @is_safe(@now)
     and right_timer(@pedals, slot) == @now
     and (slot >= seats or slot == @lineup.first())
 }
@@ -222,18 +222,33 @@ spec fn Scheduler.has_fired(self, earlier: Scheduler, slot: Size) -> Bool {
 
 // A turn changes at most two slots, so only those have to be looked at.
 proof fn ends_turn(before: Scheduler, after: Scheduler, start: Time, now: Time, a: Size, b: Size) {
-  require before.is_consistent(start), start <= now, nothing_is_due_before(before.pedals, now)
-  require a < before.pedals.size, b < before.pedals.size
-  require differs_only_at(after.pedals, before.pedals, a, b), after.has_room()
-  require after.lineup.differs_only_in_marks(before.lineup), identical(after.timers, before.timers)
-  require identical(after.shares, before.shares), after.lends_slack == before.lends_slack
-  require every slot: Size {
-    slot == a or slot == b or after.listing(slot) == before.listing(slot)
-  }
-
-  require after.pedals[a].is_in_period_of(before.pedals[a]), after.is_right_at(a, now)
-  require after.pedals[b].is_in_period_of(before.pedals[b]), after.is_right_at(b, now)
+  require before.is_consistent(start), after.is_turn_from(before, start, now, a, b)
   claim after.is_consistent(now) and after.has_timers_of(before)
+}
+
+spec fn Scheduler.is_turn_from(
+  self,
+  before: Scheduler,
+  start: Int,
+  now: Int,
+  a: Size,
+  b: Size,
+) -> Bool {
+  start <= now
+    and nothing_is_due_before(before.pedals, now)
+    and @has_room()
+    and differs_only_at(@pedals, before.pedals, a, b)
+    and @lineup.differs_only_in_marks(before.lineup)
+    and identical(@timers, before.timers)
+    and identical(@shares, before.shares)
+    and @lends_slack == before.lends_slack
+    and (every slot: Size {
+      slot == a or slot == b or @listing(slot) == before.listing(slot)
+    })
+    and @is_right_at(a, now)
+    and @is_right_at(b, now)
+    and @pedals[a].is_in_period_of(before.pedals[a])
+    and @pedals[b].is_in_period_of(before.pedals[b])
 }
 
 spec fn Scheduler.is_right_at(self, slot: Size, now: Int) -> Bool {

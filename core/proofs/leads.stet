@@ -1,0 +1,406 @@
+// Why a server always gets its whole budget before its deadline.
+//
+// Imagine that each effect ran all the time, at the speed of its share. Its *lead* is how much more
+// it has really had than that, or minus how much less. Looking ahead to some horizon, a lead only
+// counts as far as it will be paid back by then, and a shortfall only if it's due by then.
+//
+// The invariant is that the leads never total less than zero, for any horizon. So the time that
+// one effect is owed is always time that another will give up, and a share that's free can go to a
+// new effect at once. When the horizon is now, no lead counts, so nothing that's due is still owed.
+
+part of pedalboard
+
+spec data Outlook { now: Int, horizon: Int, idle_until: Int, lends_slack: Bool }
+
+spec fn is_schedulable(pedals: [Pedal], now: Int, idle_until: Int, lends_slack: Bool) -> Bool {
+  opaque
+
+  idle_until <= now
+    and (every slot in 0..pedals.size {
+      not (pedals[slot].has_rested(idle_until) and pedals[slot].is_ready(lends_slack))
+    })
+    and every horizon in now..=max_time {
+      total_lead(pedals, Outlook { now, horizon, idle_until, lends_slack }) >= 0
+    }
+}
+
+spec fn Scheduler.is_schedulable(self, now: Int) -> Bool {
+  is_schedulable(@pedals, now, @idle_until, @lends_slack)
+}
+
+spec fn Scheduler.is_safe(self, now: Int) -> Bool { @is_consistent(now) and @is_schedulable(now) }
+
+spec fn Scheduler.outlook(self, now: Int, horizon: Int) -> Outlook {
+  Outlook { now, horizon, idle_until: @idle_until, lends_slack: @lends_slack }
+}
+
+spec fn total_lead(pedals: [Pedal], outlook: Outlook) -> Int {
+  opaque
+
+  pedals.sum(pedal => pedal.lead(outlook))
+}
+
+// A lead of one tick is `whole_processor()`. An effect has none once its debt is to be forgiven.
+spec fn Pedal.lead(self, outlook: Outlook) -> Int {
+  opaque
+
+  Outlook { now, horizon, idle_until, lends_slack } = outlook
+  if @status is :vacant or @has_rested(idle_until) { return 0 }
+  if @status is :draining { return @share() * (min(@period_end, horizon) - now) }
+
+  ahead = @share() * (@server.deadline - now) - @server.left * whole_processor()
+  is_due = @is_ready(lends_slack) and @server.deadline <= horizon
+  min(if is_due { ahead } else { max(ahead, 0) }, @share() * (horizon - now))
+}
+
+// Says that the processor has had no job and no slack at some time in this effect's period.
+spec fn Pedal.has_rested(self, idle_until: Int) -> Bool {
+  @status is :playing and idle_until > @period_start()
+}
+
+// What the invariant gives.
+
+proof fn deadline_is_met(board: Scheduler, now: Time, slot: Size) {
+  require rows_are_sound(board.pedals, now), board.is_schedulable(now), slot < board.pedals.size
+  claim if board.pedals[slot].is_ready(board.lends_slack) {
+    board.pedals[slot].server.deadline > now
+  }
+
+  outlook = board.outlook(now, now)
+  prove total_lead(board.pedals, outlook) >= 0
+  prove every pedal in board.pedals { pedal.lead(outlook) <= 0 } by { unfold pedal.lead(outlook) }
+  total_is_at_most_each(board.pedals, outlook, slot)
+  unfold board.pedals[slot].lead(outlook)
+}
+
+// How each step keeps it.
+
+// The leader's server was first, and has paid for the whole turn. If it's due by the horizon, its
+// lead grows by as much as all the others shrink. If it isn't, none is, so no shortfall counts.
+proof fn turn_keeps_leads(
+  before: Scheduler,
+  after: Scheduler,
+  start: Time,
+  now: Time,
+  leader: Size,
+  runner: Size,
+) {
+  spec was = before.pedals
+  spec pedals = after.pedals
+
+  require rows_are_sound(was, start), before.is_schedulable(start), shares_match(before.shares, was)
+  require rows_are_sound(pedals, now),
+    start <= now,
+    is_first_server(was, before.lends_slack, leader)
+  require after.has_charged(before, leader, runner, now - start)
+
+  claim after.is_schedulable(now)
+
+  totals_match(before.shares, was)
+  prove every horizon in now..=max_time {
+    total_lead(pedals, after.outlook(now, horizon)) >= 0
+  } by {
+    (earlier, outlook) = (before.outlook(start, horizon), after.outlook(now, horizon))
+    if was[leader].server.deadline <= horizon {
+      prove total_lead(was, earlier) >= 0
+      prove every slot in 0..was.size {
+        pedals[slot].lead(outlook) >= was[slot].lead(earlier) - was[slot].share() * (now - start)
+      } by {
+        lead_after_turn(pedals[slot], was[slot], earlier, now)
+      }
+
+      lead_after_turn(pedals[leader], was[leader], earlier, now)
+      leads_add_up(pedals, outlook, was, earlier, leader)
+      prove reserved(was) * (now - start) <= whole_processor() * (now - start)
+    } else {
+      nothing_is_owed(pedals, outlook)
+    }
+  }
+}
+
+// With no server ready, nobody is owed anything, so every debt can be forgiven.
+proof fn idle_is_schedulable(board: Scheduler) {
+  require rows_are_sound(board.pedals, board.now), board.idle_until <= board.now
+  require no_server_is_ready(board.pedals, board.lends_slack)
+  claim board.is_schedulable(board.now)
+
+  prove every horizon in board.now..=max_time {
+    total_lead(board.pedals, board.outlook(board.now, horizon)) >= 0
+  } by {
+    nothing_is_owed(board.pedals, board.outlook(board.now, horizon))
+  }
+}
+
+// No lead is lost when an effect arrives, starts a period or finishes draining.
+proof fn timer_keeps_leads(before: Scheduler, after: Scheduler, now: Time, slot: Size) {
+  require before.is_schedulable(now), after.changes_one_row(before, slot)
+  require before.pedals[slot].is_sound(slot, now)
+  require after.pedals[slot].follows_on(before.pedals[slot], now, before.idle_until)
+  claim after.is_schedulable(now)
+
+  prove before.idle_until <= now
+  prove every horizon in now..=max_time {
+    total_lead(after.pedals, after.outlook(now, horizon)) >= 0
+  } by {
+    outlook = before.outlook(now, horizon)
+    prove total_lead(before.pedals, outlook) >= 0
+    lead_after_timer(after.pedals[slot], before.pedals[slot], slot, outlook)
+    leads_add_up(after.pedals, outlook, before.pedals, outlook, -1)
+  }
+}
+
+// A removed effect pays its lead back by draining. It can stop when every period under way has
+// ended, since no shortfall is due after that, so a later horizon's total is at least that one's.
+proof fn removal_keeps_leads(before: Scheduler, after: Scheduler, slot: Size, free_at: Int) {
+  spec now = before.now
+  spec was = before.pedals
+  spec pedals = after.pedals
+
+  require rows_are_sound(was, now), before.is_schedulable(now), after.changes_one_row(before, slot)
+  require was[slot].status is :playing, pedals[slot].drains(was[slot], now, free_at)
+  require was[slot].server.is_paid_up(free_at) or periods_end_by(was, free_at)
+
+  claim after.is_schedulable(now)
+
+  prove every horizon in now..=max_time {
+    total_lead(pedals, after.outlook(now, horizon)) >= 0
+  } by {
+    outlook = before.outlook(now, horizon)
+    earlier = before.outlook(
+      now,
+      if was[slot].server.is_paid_up(free_at) { horizon } else { min(horizon, free_at) },
+    )
+    prove total_lead(was, earlier) >= 0
+    lead_after_removal(pedals[slot], was[slot], earlier, horizon, free_at)
+    prove every other in 0..was.size { was[other].lead(outlook) >= was[other].lead(earlier) } by {
+      if earlier.horizon < horizon { lead_after_period(was[other], other, earlier, horizon) }
+    }
+
+    leads_add_up(pedals, outlook, was, earlier, -1)
+  }
+}
+
+// The steps that those lemmas are about.
+
+// The payer has paid for these ticks. The runner has paid for them too if it's late.
+spec fn Scheduler.has_charged(
+  self,
+  earlier: Scheduler,
+  payer: Size,
+  runner: Size,
+  ticks: Int,
+) -> Bool {
+  was = earlier.pedals
+  @idle_until == earlier.idle_until
+    and @lends_slack == earlier.lends_slack
+    and differs_only_at(@pedals, was, payer, runner)
+    and max(payer, runner) < was.size
+    and was[payer].is_ready(@lends_slack)
+    and was[runner].is_ready(@lends_slack)
+    and @pedals[payer].is_in_period_of(was[payer])
+    and @pedals[runner].is_in_period_of(was[runner])
+    and @pedals[payer].has_paid(was[payer], ticks)
+    and (@pedals[runner].has_paid(was[runner], ticks) or @pedals[runner].has_paid(was[runner], 0))
+}
+
+spec fn Scheduler.changes_one_row(self, earlier: Scheduler, slot: Size) -> Bool {
+  @idle_until == earlier.idle_until
+    and @lends_slack == earlier.lends_slack
+    and slot < @pedals.size
+    and differs_only_at(@pedals, earlier.pedals, slot, slot)
+}
+
+spec fn Pedal.follows_on(self, was: Pedal, now: Int, idle_until: Int) -> Bool {
+  match was.status {
+    :vacant => @status is :playing and not @has_job() and @server.left == 0
+    :draining => @status is :vacant and was.period_end == now
+    :playing => @status is :playing
+      and @server.reservation == was.server.reservation
+      and @period_start() == was.period_end == now
+      and if was.server.deadline <= now or was.has_rested(idle_until) {
+        @server.left == @server.reservation.budget and @server.deadline == @period_end
+      } else {
+        @has_paid(was, 0)
+      }
+  }
+}
+
+// Says that the slot holds the whole share that it had until `free_at`.
+spec fn Pedal.drains(self, was: Pedal, now: Int, free_at: Int) -> Bool {
+  if free_at == now { return @status is :vacant }
+  @status is :draining and now < free_at == @period_end and @share() == was.share()
+}
+
+spec fn periods_end_by(pedals: [Pedal], time: Int) -> Bool {
+  every slot in 0..pedals.size {
+    pedals[slot].status is not :playing or pedals[slot].period_end <= time
+  }
+}
+
+// One effect's lead.
+
+// What's left of a budget is never more than its share of a period.
+proof fn budget_is_a_period(pedal: Pedal) {
+  spec reservation = pedal.server.reservation
+
+  require pedal.status is :playing
+
+  claim reservation.budget * whole_processor() == pedal.share() * reservation.period
+  claim 0 <= pedal.server.left * whole_processor() <= pedal.share() * reservation.period
+}
+
+// A server that has been postponed has spent all of this period's budget, so it has no shortfall.
+proof fn postponed_is_ahead(pedal: Pedal, slot: Int, now: Int) {
+  require pedal.status is :playing, pedal.is_sound(slot, now), pedal.is_postponed(), now <= max_time
+  claim pedal.share() * (pedal.server.deadline - now) >= pedal.server.left * whole_processor()
+
+  budget_is_a_period(pedal)
+  prove pedal.server.deadline - now >= pedal.server.reservation.period
+}
+
+proof fn lead_after_turn(pedal: Pedal, was: Pedal, earlier: Outlook, now: Int) {
+  spec outlook = Outlook { ..earlier, now }
+  spec ticks = now - earlier.now
+  spec unpaid = was.lead(earlier) - was.share() * ticks
+  spec is_ready = was.is_ready(earlier.lends_slack)
+
+  require earlier.now <= now <= earlier.horizon <= max_time, pedal.is_in_period_of(was)
+  require identical(pedal, was)
+    or (is_ready and (pedal.has_paid(was, ticks) or pedal.has_paid(was, 0)))
+
+  require not (is_ready and was.has_rested(earlier.idle_until))
+
+  claim pedal.lead(outlook) >= unpaid
+  claim if is_ready and was.server.deadline <= earlier.horizon and pedal.has_paid(was, ticks) {
+    pedal.lead(outlook) >= unpaid + whole_processor() * ticks
+  }
+
+  unfold pedal.lead(outlook)
+  unfold was.lead(earlier)
+  if was.status is :playing { budget_is_a_period(was) }
+  prove was.share() * (servers.last_deadline - earlier.horizon - was.server.reservation.period) >= 0
+}
+
+proof fn lead_after_timer(pedal: Pedal, was: Pedal, slot: Int, outlook: Outlook) {
+  require outlook.idle_until <= outlook.now <= outlook.horizon <= max_time
+  require was.is_sound(slot, outlook.now), pedal.follows_on(was, outlook.now, outlook.idle_until)
+  claim pedal.lead(outlook) >= was.lead(outlook)
+
+  unfold pedal.lead(outlook)
+  unfold was.lead(outlook)
+  if was.status is :playing {
+    budget_is_a_period(was)
+    if was.is_postponed() { postponed_is_ahead(was, slot, outlook.now) }
+    prove was.share() * (servers.last_deadline - outlook.horizon - was.server.reservation.period)
+      >= 0
+  }
+}
+
+proof fn lead_after_removal(
+  pedal: Pedal,
+  was: Pedal,
+  earlier: Outlook,
+  horizon: Int,
+  free_at: Int,
+) {
+  spec outlook = Outlook { ..earlier, horizon }
+
+  require was.status is :playing, pedal.drains(was, earlier.now, free_at)
+  require earlier.now <= earlier.horizon <= horizon
+  require was.server.is_paid_up(free_at) or earlier.horizon <= free_at
+
+  claim pedal.lead(outlook) >= was.lead(earlier)
+
+  unfold pedal.lead(outlook)
+  unfold was.lead(earlier)
+  if was.server.is_paid_up(free_at) {
+    Reservation { budget, period } = was.server.reservation
+    prove shares.tick_share(period)
+        * (was.server.left * period - (was.server.deadline - free_at) * budget)
+      >= 0
+    prove was.share() * (was.server.deadline - free_at) <= was.server.left * whole_processor()
+  }
+}
+
+// Beyond the end of its period, an effect's lead only grows with the horizon.
+proof fn lead_after_period(pedal: Pedal, slot: Int, earlier: Outlook, horizon: Int) {
+  spec outlook = Outlook { ..earlier, horizon }
+
+  require pedal.is_sound(slot, earlier.now), earlier.now <= earlier.horizon <= horizon <= max_time
+  require pedal.status is not :playing or pedal.period_end <= earlier.horizon
+
+  claim pedal.lead(outlook) >= pedal.lead(earlier)
+
+  unfold pedal.lead(outlook)
+  unfold pedal.lead(earlier)
+  if pedal.status is :playing and pedal.is_postponed() {
+    postponed_is_ahead(pedal, slot, earlier.now)
+  }
+}
+
+// Their total.
+
+proof fn leads_add_up(
+  pedals: [Pedal],
+  outlook: Outlook,
+  was: [Pedal],
+  earlier: Outlook,
+  payer: Int,
+) {
+  spec ticks = outlook.now - earlier.now
+  spec paid = whole_processor() * ticks
+
+  require pedals.size == was.size
+  require every slot in 0..was.size {
+    pedals[slot].lead(outlook)
+      >= was[slot].lead(earlier) - was[slot].share() * ticks + if slot == payer { paid } else { 0 }
+  }
+
+  claim total_lead(pedals, outlook)
+    >= total_lead(was, earlier)
+      - reserved(was) * ticks
+      + if 0 <= payer < was.size { paid } else { 0 }
+
+  if was.size > 0 {
+    last = was.size - 1
+    leads_add_up(pedals[..last], outlook, was[..last], earlier, payer)
+    splits_off_last(pedals, outlook)
+    splits_off_last(was, earlier)
+  }
+}
+
+proof fn splits_off_last(pedals: [Pedal], outlook: Outlook) {
+  spec last = pedals.size - 1
+
+  require last >= 0
+
+  claim total_lead(pedals, outlook)
+    == total_lead(pedals[..last], outlook) + pedals[last].lead(outlook)
+  claim reserved(pedals) == reserved(pedals[..last]) + pedals[last].share()
+}
+
+proof fn total_is_at_most_each(pedals: [Pedal], outlook: Outlook, slot: Size) {
+  require every pedal in pedals { pedal.lead(outlook) <= 0 }
+  claim total_lead(pedals, outlook)
+    <= if slot < pedals.size { pedals[slot].lead(outlook) } else { 0 }
+
+  if pedals.size > 0 {
+    total_is_at_most_each(pedals[..pedals.size - 1], outlook, slot)
+    splits_off_last(pedals, outlook)
+  }
+}
+
+proof fn nothing_is_owed(pedals: [Pedal], outlook: Outlook) {
+  require rows_are_sound(pedals, outlook.now), outlook.now <= outlook.horizon
+  require every slot in 0..pedals.size {
+    if pedals[slot].is_ready(outlook.lends_slack) { pedals[slot].server.deadline > outlook.horizon }
+  }
+
+  claim total_lead(pedals, outlook) >= 0
+
+  prove every slot in 0..pedals.size { pedals[slot].lead(outlook) >= 0 } by {
+    unfold pedals[slot].lead(outlook)
+  }
+
+  unfold total_lead(pedals, outlook)
+}
