@@ -71,6 +71,12 @@ pub Refusal is Shown {
 // The scheduler is a type of its own, since its helpers run while a board's claims don't yet hold.
 pub type Board { scheduler: Scheduler, pub readonly now: Time }
   claim @now == @scheduler.now
+  // An effect that has never asked for more than its budget has never missed a deadline.
+  claim every pedal in @scheduler.pedals {
+    if pedal.status is :playing and not pedal.has_ever_overrun {
+      pedal.missed == 0 and not pedal.is_late() and @now <= pedal.period_end
+    }
+  }
   // The timers, queues and shares agree with the table of effects, and no timer is overdue.
   claim @scheduler.is_consistent(@now)
   // The effects that are playing or draining never hold more than the processor.
@@ -117,6 +123,7 @@ pub fn Board.admit(edit self, budget: Int, period: Int) -> Effect fails Refusal 
     @is_playing(result)
       and differs_only_at(@pedals(), was, result.slot, result.slot)
       and was[result.slot].status is :vacant
+      and not @pedals()[result.slot].has_ever_overrun
       and @pedals()[result.slot].server.reservation == Reservation { budget, period }
   } else {
     identical(@pedals(), was)
@@ -154,6 +161,8 @@ pub fn Board.remove(edit self, effect: Effect) -> Departure? {
 // Returns none if the effect has been removed.
 pub fn Board.stats(self, effect: Effect) -> Stats? {
   claim never allocates
+  claim (result is not none) == @is_playing(effect)
+  claim if result is some(stats) { stats.missed == 0 or @pedals()[effect.slot].has_ever_overrun }
 
   @scheduler.stats(effect)
 }

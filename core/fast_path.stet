@@ -113,7 +113,7 @@ simd fn Scheduler.play_lineup(edit self, end: Time, work_of: fn(Job) -> Work, ob
     }
 
     pedal.server.renew(now)
-    pedal.open_period(now)
+    pedal.open_period(now, proof_only(@idle_until))
     @lineup.advance(move)
     job = pedal.newest_job()
     pedal.begin_job(work_of(job))

@@ -19,6 +19,9 @@ type Pedal {
   worst_lateness: Int = 0,
   ticks_borrowed: Int = 0,
   status: Status,
+  // Whether a job has asked for more than the budget: ever, and since its debt was last forgiven.
+  has_ever_overrun: ProofOnly<Bool> = proof_only(false),
+  has_overrun: ProofOnly<Bool> = proof_only(false),
 }
 
 fn Pedal.vacant() -> Pedal {
@@ -64,12 +67,15 @@ fn Pedal.stats(self) -> Stats {
   }
 }
 
-inline fn Pedal.open_period(edit self, now: Time) {
+inline fn Pedal.open_period(edit self, now: Time, idle_until: ProofOnly<Time>) {
+  @has_overrun = proof_only(@has_overrun and not @has_rested(idle_until))
   @period_end = now + @server.reservation.period
   @newest += 1
 }
 
 inline fn Pedal.begin_job(edit self, work: Work) {
+  @has_ever_overrun = proof_only(@has_ever_overrun or work > @server.reservation.budget)
+  @has_overrun = proof_only(@has_overrun or work > @server.reservation.budget)
   @work_left = work
   @work_taken += u64(work)
 }
@@ -78,6 +84,14 @@ inline fn Pedal.finish_job(edit self, now: Time, observe: fn(Event)) {
   job = @oldest_job()
   @worst_lateness = max(@worst_lateness, now - job.deadline)
   observe(:finished(job, now))
+}
+
+inline fn Pedal.report_miss(edit self, observe: fn(Event)) {
+  // Only an effect that has run over can miss, and not once its debt has been forgiven.
+  proved require @has_overrun and @has_ever_overrun
+
+  @missed += 1
+  observe(:missed(@newest_job()))
 }
 
 inline fn Pedal.postpone(edit self, observe: fn(Event)) {
@@ -90,8 +104,11 @@ fn Pedal.load_next_job(edit self, now: Time, work_of: fn(Job) -> Work, observe: 
   claim @is_in_period_of(old self) and identical(@server, old @server)
   claim if old @queued >= 0 { @queued >= 0 and (@has_job() or @queued == 0) }
   claim @queued + Int(@has_job()) <= old @queued + Int((old self).has_job())
+  claim @has_asked_since(old self)
 
   while @work_left == 0 and @queued > 0 {
+    invariant @has_asked_since(old self)
+
     @queued -= 1
     @begin_job(work_of(@oldest_job()))
     if @work_left == 0 { @finish_job(now, observe) }

@@ -231,6 +231,7 @@ inline fn Scheduler.run_job(
 ) {
   proved require @can_play(limit) and slot < @pedals.size and payer < @pedals.size
   proved require @pedals[slot].is_waiting() and @pedals[payer].is_ready(@lends_slack)
+  proved require payer == slot or not @pedals[payer].has_job()
   claim @has_played(old self, limit) and @has_charged(old self, payer, slot, @now - old @now)
 
   prove @is_right_at(payer, @now) and @is_right_at(slot, @now)
@@ -282,19 +283,17 @@ inline fn Scheduler.start_period(
   claim @has_fired(old self, slot) and @changes_one_row(old self, slot)
   claim @pedals[slot].follows_on((old @pedals)[slot], @now, @idle_until)
 
+  proof deadline_is_met(self, @now, slot)
   edit pedal = @pedals[slot]
   proof periods_follow_on(pedal)
-  if pedal.has_job() {
-    pedal.missed += 1
-    observe(:missed(pedal.newest_job()))
-  }
+  if pedal.has_job() { pedal.report_miss(observe) }
 
   // A server whose deadline is still to come has already drawn on this period's budget. That's
   // forgiven if the processor has been idle since, because then nobody is still owed that time.
   was_idle = @idle_until > @now - pedal.server.reservation.period
   if pedal.server.deadline <= @now or was_idle { pedal.server.renew(@now) }
 
-  pedal.open_period(@now)
+  pedal.open_period(@now, proof_only(@idle_until))
   pedal.queued += 1
   pedal.load_next_job(@now, work_of, observe)
   if slot < seats {

@@ -27,6 +27,7 @@ spec fn Pedal.is_sound(self, slot: Int, now: Int) -> Bool {
     :vacant => true
     :draining => now <= @period_end < servers.last_deadline
     :playing => @effect.slot == slot
+      and @is_protected_if_fair()
       and @period_start() <= now <= @period_end <= @server.deadline
       and is_period_end(@server.deadline, @period_end, @server.reservation.period)
       and if @has_job() {
@@ -35,6 +36,21 @@ spec fn Pedal.is_sound(self, slot: Int, now: Int) -> Bool {
         @queued == 0
       }
   }
+}
+
+// Unless an effect has run over, this period's budget still covers the only job that it has.
+spec fn Pedal.is_protected_if_fair(self) -> Bool {
+  is_covered = @queued == 0 and @work_left <= @server.left and @server.deadline == @period_end
+  (@has_overrun or is_covered) and (@has_ever_overrun or (@missed == 0 and not @has_overrun))
+}
+
+// Says that any job that it has begun since then fits its budget, or was noted as an overrun.
+spec fn Pedal.has_asked_since(self, was: Pedal) -> Bool {
+  is_unchanged = @has_overrun == was.has_overrun and @has_ever_overrun == was.has_ever_overrun
+  fits = @work_left == was.work_left or @work_left <= @server.reservation.budget
+  @missed == was.missed
+    and (@queued < was.queued or identical(self, was))
+    and ((@has_overrun and @has_ever_overrun) or (is_unchanged and fits))
 }
 
 spec fn Pedal.period_start(self) -> Int { @period_end - @server.reservation.period }
