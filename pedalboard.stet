@@ -7,8 +7,9 @@
 
 pub module
 
-part core/fast_path, core/pedal, core/scheduler
-part core/proofs/fast_path, core/proofs/leads, core/proofs/queues, core/proofs/tenants
+part core/fast_path, core/journal, core/pedal, core/scheduler
+part core/proofs/fast_path, core/proofs/journal, core/proofs/leads
+part core/proofs/queues, core/proofs/steps, core/proofs/tenants
 
 import ./core/lineup as lineups { Lineup, Places, first_place, seats }
 import ./core/server as servers { Deadline, Reservation, Server }
@@ -83,6 +84,8 @@ pub type Board { scheduler: Scheduler, pub readonly now: Time }
   claim reserved(@scheduler.pedals) <= whole_processor()
   // Every server can still have the rest of its budget before its deadline, whatever comes next.
   claim @scheduler.is_schedulable(@now)
+  // Every tick so far has been used by the rules in core/journal.stet.
+  claim @scheduler.journal.accounts_for(@scheduler.pedals, @now)
 
 spec fn Board.pedals(self) -> [Pedal] { @scheduler.pedals }
 

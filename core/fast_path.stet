@@ -52,6 +52,7 @@ simd fn Scheduler.play_lineup(edit self, end: Time, work_of: fn(Job) -> Work, ob
       candidates = if waiting & payer_place != 0 { payer_place } else { waiting }
       runner = @lineup.first_of(candidates)
       proof lineup_picks_rightly(self, now, payer, candidates)
+      proof starts_turn(self, now, payer, runner)
       prove @is_right_at(payer, now) and @is_right_at(runner, now)
       prove stop <= @pedals[payer].period_end and stop <= @pedals[runner].period_end
       spec (before, start) = (self, now)
@@ -65,7 +66,7 @@ simd fn Scheduler.play_lineup(edit self, end: Time, work_of: fn(Job) -> Work, ob
 
       edit pedal = @pedals[runner]
       job = pedal.newest_job()
-      observe(:ran(Run { job, start: now, ticks, lender }))
+      report_run(edit @journal, proof_only(before), Run { job, start: now, ticks, lender }, observe)
       now += ticks
       pedal.work_left = work - ticks
       pedal.ticks_borrowed += if payer == runner { 0 } else { ticks }
@@ -122,7 +123,7 @@ simd fn Scheduler.play_lineup(edit self, end: Time, work_of: fn(Job) -> Work, ob
       @lineup.mark(slot, is_ready: @lends_slack, is_waiting: false)
     }
 
-    proof timer_keeps_leads(before, self, now, slot)
+    proof timer_keeps_rules(before, self, now, slot)
   }
 
   @now = now
@@ -131,7 +132,8 @@ simd fn Scheduler.play_lineup(edit self, end: Time, work_of: fn(Job) -> Work, ob
 // While no job can borrow, runs the first late one on its own budget as the slack runs out. It
 // stops short of anything else, such as that job finishing, and so may do nothing.
 simd fn Scheduler.run_late_job(edit self, stop: Time, observe: fn(Event)) {
-  proved require @can_play(stop - @now) and @is_schedulable(@now) and @lineup.waiting == 0
+  proved require @can_play(stop - @now) and @keeps_rules(@now)
+  proved require @lineup.waiting == 0 and @timers.first() is none
   claim @is_safe(@now) and @has_timers_of(old self) and old @now <= @now <= stop
 
   slot = @waiting.first()?.slot else return
@@ -139,30 +141,31 @@ simd fn Scheduler.run_late_job(edit self, stop: Time, observe: fn(Event)) {
   rival = @ready.first_key()
   var now: Time = @now, ready = @lineup.ready, was_postponed = false
   while ready != 0 {
-    invariant old @now <= now < stop
-    invariant identical(self, Scheduler { ..old self, pedals: @pedals })
+    invariant old @now <= now < stop and nothing_is_due_before(@pedals, stop)
+    invariant shares_match(@shares, @pedals) and @timers_match()
+    invariant identical(self, Scheduler { ..old self, pedals: @pedals, journal: @journal })
       and @has_timers_of(old self)
     invariant rows_are_sound(@pedals, now) and @queues_match_but_for(slot, ready)
-    invariant @pedals[slot].is_waiting() and @is_schedulable(now)
+    invariant is_first_job(@pedals, slot) and @pedals[slot].is_late() and @keeps_rules(now)
     invariant was_postponed or @pedals[slot].server.deadline == @ready.key(slot)
 
     owner = @lineup.first_of(ready)
-    proof lineups.first_of_is_earliest(@lineup, ready)
-    proof lineups.marks_combine(@lineup, ready, first_place(ready))
-    prove @right_listing(owner).is_ready and not @right_listing(owner).is_waiting and owner != slot
+    proof slack_is_first(self, now, slot, ready)
+    prove @pedals[owner].is_sound(owner, now) and @pedals[slot].is_sound(slot, now)
     proof periods_follow_on(@pedals[slot])
     slack = @pedals[owner].server.left
     ticks: Time = min(min(stop - now, @pedals[slot].server.left), slack)
     if rival <= @pedals[owner].server.deadline or ticks >= @pedals[slot].work_left { break }
-    proof slack_is_first(self, now, slot, ready)
-    spec (before, start) = (self, now)
+    proof starts_turn(self, now, owner, slot)
+    spec (before, start, was_ready) = (self, now, ready)
     @pedals[owner].server.spend(now, ticks)
     place = first_place(ready)
     ready ^= if ticks == slack { place } else { 0 }
 
     edit pedal = @pedals[slot]
     pedal.server.spend(now, ticks)
-    observe(:ran(Run { job: pedal.oldest_job(), start: now, ticks, lender: none }))
+    run = Run { job: pedal.oldest_job(), start: now, ticks, lender: none }
+    report_run(edit @journal, proof_only(before), run, observe)
     now += ticks
     pedal.work_left -= ticks
     if pedal.server.left == 0 {
@@ -170,10 +173,12 @@ simd fn Scheduler.run_late_job(edit self, stop: Time, observe: fn(Event)) {
       was_postponed = true
     }
 
-    proof turn_keeps_leads(before, self, start, now, owner, slot)
+    proof ends_late_turn(before, self, start, now, slot, was_ready, ready)
     if now == stop { break }
   }
 
+  spec unlisted = self
   if was_postponed { @ready.set(slot, @pedals[slot].server.deadline) }
   (@now, @lineup.ready) = (now, ready)
+  proof queues_catch_up(unlisted, self, slot)
 }

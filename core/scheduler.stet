@@ -15,6 +15,7 @@ type Scheduler {
   ready: Tournament,    // Servers that have a job or slack, by their own deadlines.
   waiting: Tournament,  // Effects that have a job, by their ranks.
   lends_slack: Bool,
+  journal: ProofOnly<Journal> = proof_only(Journal {}),
 }
 
 fn Scheduler.new(capacity: Size, lends_slack: Bool) -> Scheduler {
@@ -52,7 +53,7 @@ fn Scheduler.admit(edit self, budget: Int, period: Int) -> Effect fails Refusal 
   server = Server.new(reservation, @now)
   @pedals[slot] = Pedal { effect, server, period_end: @now, status: :playing }
   @set_timer(slot, @now)
-  proof timer_keeps_leads(old self, self, @now, slot)
+  proof timer_keeps_rules(old self, self, @now, slot)
   effect
 }
 
@@ -77,6 +78,7 @@ fn Scheduler.remove(edit self, effect: Effect) -> Departure? {
   }
 
   proof removal_keeps_leads(old self, self, effect.slot, free_at)
+  proof change_keeps_journal(old self, self, @now, effect.slot)
   Departure { stats, free_at }
 }
 
@@ -169,21 +171,22 @@ inline fn Scheduler.first_job(self) -> Size? {
 
 // Gives the server with the earliest deadline its turn, for up to `limit` ticks.
 simd fn Scheduler.dispatch(edit self, limit: Time, work_of: fn(Job) -> Work, observe: fn(Event)) {
-  proved require @can_play(limit) and @is_schedulable(@now)
-  claim @has_played(old self, limit) and @is_schedulable(@now)
+  proved require @can_play(limit) and @keeps_rules(@now)
+  claim @has_played(old self, limit) and @keeps_rules(@now)
   claim @idle_until
     == if no_server_is_ready(old @pedals, @lends_slack) { @now } else { old @idle_until }
 
   slot = @first_server() else {
-    @now += limit
+    @rest(limit)
     @idle_until = @now
     proof idle_is_schedulable(self)
     return
   }
 
   if @pedals[slot].has_job() {
+    proof starts_turn(self, @now, slot, slot)
     @run_job(slot, slot, limit, work_of, observe)
-    proof turn_keeps_leads(old self, self, old @now, @now, slot, slot)
+    proof turn_keeps_rules(old self, self, old @now, @now, slot, slot)
   } else {
     @offer_slack(slot, limit, work_of, observe)
   }
@@ -199,13 +202,14 @@ inline fn Scheduler.offer_slack(
   observe: fn(Event),
 ) {
   proved require @can_play(limit) and is_first_server(@pedals, @lends_slack, lender)
-  proved require not @pedals[lender].has_job() and @is_schedulable(@now)
-  claim @has_played(old self, limit) and @is_schedulable(@now) and @idle_until == old @idle_until
+  proved require not @pedals[lender].has_job() and @keeps_rules(@now)
+  claim @has_played(old self, limit) and @keeps_rules(@now) and @idle_until == old @idle_until
 
   next = @first_job()
+  proof if next is some(slot) { starts_turn(self, @now, lender, slot) }
   if next is some(slot) and not @pedals[slot].is_late() {
     @run_job(slot, lender, limit, work_of, observe)
-    proof turn_keeps_leads(old self, self, old @now, @now, lender, slot)
+    proof turn_keeps_rules(old self, self, old @now, @now, lender, slot)
     return
   }
 
@@ -213,10 +217,10 @@ inline fn Scheduler.offer_slack(
   // late effect may run meanwhile, but pays for itself, so that a runaway's deadline still recedes.
   start = @now
   ticks = min(@pedals[lender].server.left, limit)
-  if next is some(slot) { @run_job(slot, slot, ticks, work_of, observe) } else { @now += ticks }
+  if next is some(slot) { @run_job(slot, slot, ticks, work_of, observe) } else { @rest(ticks) }
   @pedals[lender].server.spend(start, @now - start)
   @requeue_if_exhausted(lender, observe)
-  proof turn_keeps_leads(old self, self, start, @now, lender, next else lender)
+  proof turn_keeps_rules(old self, self, start, @now, lender, next else lender)
 }
 
 // Runs a slot's oldest job at the payer's expense, until it finishes, the payer's budget is
@@ -232,6 +236,9 @@ inline fn Scheduler.run_job(
   proved require @can_play(limit) and slot < @pedals.size and payer < @pedals.size
   proved require @pedals[slot].is_waiting() and @pedals[payer].is_ready(@lends_slack)
   proved require payer == slot or not @pedals[payer].has_job()
+  proved require is_turn_of(@pedals, @lends_slack, slot, payer)
+  proved require @journal.until == @now and @pedals[payer].has_unspent_budget(payer, @journal.runs)
+  claim @journal.adds_run_to(old @journal, payer, @now)
   claim @has_played(old self, limit) and @has_charged(old self, payer, slot, @now - old @now)
 
   prove @is_right_at(payer, @now) and @is_right_at(slot, @now)
@@ -244,7 +251,8 @@ inline fn Scheduler.run_job(
   paying.server.spend(@now, ticks)
 
   edit pedal = @pedals[slot]
-  observe(:ran(Run { job: pedal.oldest_job(), start: @now, ticks, lender }))
+  run = Run { job: pedal.oldest_job(), start: @now, ticks, lender }
+  report_run(edit @journal, proof_only(old self), run, observe)
   @now += ticks
   pedal.work_left -= ticks
   if payer != slot { pedal.ticks_borrowed += ticks }
@@ -261,7 +269,7 @@ inline fn Scheduler.run_job(
 
 simd fn Scheduler.fire_timer(edit self, slot: Size, work_of: fn(Job) -> Work, observe: fn(Event)) {
   proved require @can_fire(slot)
-  claim @has_fired(old self, slot) and @is_schedulable(@now)
+  claim @has_fired(old self, slot) and @keeps_rules(@now)
 
   if @pedals[slot].status is :draining {
     @vacate(slot)
@@ -269,7 +277,7 @@ simd fn Scheduler.fire_timer(edit self, slot: Size, work_of: fn(Job) -> Work, ob
     @start_period(slot, work_of, observe)
   }
 
-  proof timer_keeps_leads(old self, self, @now, slot)
+  proof timer_keeps_rules(old self, self, @now, slot)
 }
 
 // Reports the job that was due now if it's unfinished, and releases the next one.

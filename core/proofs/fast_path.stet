@@ -68,12 +68,30 @@ proof fn lineup_picks_rightly(board: Scheduler, now: Time, payer: Size, candidat
   lineups.marks_combine(lineup, ready ^ first_place(ready), first_place(candidates))
 }
 
-proof fn late_job_is_first(board: Scheduler, slot: Size) {
-  require board.is_consistent(board.now), board.lineup.waiting == 0
-  require board.waiting.first() is some(entry) and entry.slot == slot
-  claim is_first_job(board.pedals, slot) and not board.right_listing(slot).is_waiting
-  claim every other: Size { not board.listing(other).is_waiting }
+proof fn ends_fast_turn(
+  before: Scheduler,
+  after: Scheduler,
+  start: Time,
+  now: Time,
+  payer: Size,
+  runner: Size,
+) {
+  require before.is_safe(start), is_first_server(before.pedals, before.lends_slack, payer)
+  require after.is_turn_from(before, start, now, payer, runner)
+  require after.has_charged(before, payer, runner, now - start)
+  require after.journal.adds_run_to(before.journal, payer, now)
+  claim after.is_safe(now) and after.has_timers_of(before)
 
+  ends_turn(before, after, start, now, payer, runner)
+  turn_keeps_rules(before, after, start, now, payer, runner)
+}
+
+proof fn late_job_is_first(board: Scheduler, slot: Size) {
+  require board.is_consistent(board.now), board.lineup.waiting == 0, board.timers.first() is none
+  require board.waiting.first() is some(entry) and entry.slot == slot
+  claim is_first_job(board.pedals, slot) and board.pedals[slot].is_late()
+
+  lineup_has_first_timer(board, board.now)
   tournament.first_is_smallest(board.waiting)
   lineups.first_of_is_earliest(board.lineup, board.lineup.waiting)
   prove board.listing(slot) == board.right_listing(slot)
@@ -83,6 +101,8 @@ proof fn late_job_is_first(board: Scheduler, slot: Size) {
 // While a late job runs, its server's key may be out of date, and the ready marks are in a
 // variable.
 spec fn Scheduler.queues_match_but_for(self, late: Size, ready: Places) -> Bool {
+  opaque
+
   every slot: Size {
     (listed, right) = (@listing(slot), @right_listing(slot))
     right.is_ready == (slot < seats and @lineup.has(ready, slot))
@@ -101,29 +121,65 @@ proof fn slack_is_first(board: Scheduler, now: Time, late: Size, ready: Places) 
 
   require board.has_room(), rows_are_sound(board.pedals, now), board.timers_match()
   require board.queues_match_but_for(late, ready), ready != 0
-  require owner < board.pedals.size
-    and board.pedals[owner].server.deadline < board.ready.first_key()
+  require board.lineup.waiting == 0
 
-  claim is_first_server(board.pedals, board.lends_slack, owner)
+  claim board.right_listing(owner).is_ready and not board.pedals[owner].has_job()
+  claim if board.pedals[owner].server.deadline < board.ready.first_key() {
+    is_first_server(board.pedals, board.lends_slack, owner)
+  }
 
+  lineups.first_of_is_earliest(board.lineup, board.lineup.waiting)
   lineups.first_of_is_earliest(board.lineup, ready)
   tournament.first_is_smallest(board.ready)
   prove board.right_listing(owner).is_ready
 }
 
-proof fn ends_fast_turn(
+proof fn ends_late_turn(
   before: Scheduler,
   after: Scheduler,
   start: Time,
   now: Time,
-  payer: Size,
-  runner: Size,
+  late: Size,
+  was_ready: Places,
+  ready: Places,
 ) {
-  require before.is_safe(start), is_first_server(before.pedals, before.lends_slack, payer)
-  require after.is_turn_from(before, start, now, payer, runner)
-  require after.has_charged(before, payer, runner, now - start)
-  claim after.is_safe(now) and after.has_timers_of(before)
+  spec was = before.pedals
+  spec pedals = after.pedals
+  spec owner = before.lineup.first_of(was_ready)
 
-  ends_turn(before, after, start, now, payer, runner)
-  turn_keeps_leads(before, after, start, now, payer, runner)
+  require rows_are_sound(was, start), before.keeps_rules(start), shares_match(before.shares, was)
+  require before.timers_match(), before.queues_match_but_for(late, was_ready)
+  require is_first_server(was, before.lends_slack, owner), is_first_job(was, late), was_ready != 0
+  require start <= now, nothing_is_due_before(was, now)
+  require identical(after, Scheduler { ..before, pedals, journal: after.journal })
+  require after.has_charged(before, owner, late, now - start),
+    after.has_recorded(before, owner, late, now)
+  require pedals[owner].is_sound(owner, now), not was[owner].has_job(), not pedals[owner].has_job()
+  require pedals[late].is_sound(late, now), 0 < was[late].queued == pedals[late].queued
+  require ready
+    == if pedals[owner].server.left == 0 { was_ready ^ first_place(was_ready) } else { was_ready }
+
+  claim rows_are_sound(pedals, now), after.keeps_rules(now), shares_match(after.shares, pedals)
+  claim after.timers_match(), after.queues_match_but_for(late, ready), is_first_job(pedals, late)
+
+  lineups.first_of_is_earliest(before.lineup, was_ready)
+  lineups.marks_combine(before.lineup, was_ready, first_place(was_ready))
+  prove before.right_listing(owner).is_ready
+  turn_keeps_rules(before, after, start, now, owner, late)
+}
+
+proof fn queues_catch_up(before: Scheduler, after: Scheduler, late: Size) {
+  require before.queues_match_but_for(late, after.lineup.ready), late < before.pedals.size
+  require before.pedals[late].is_waiting(), before.pedals[late].is_late()
+  require identical(after, Scheduler {
+    ..before,
+    now: after.now,
+    lineup: after.lineup,
+    ready: after.ready,
+  })
+
+  require after.lineup.differs_only_in_marks(before.lineup),
+    after.lineup.waiting == before.lineup.waiting
+  require after.ready.is_update(before.ready, late, before.pedals[late].server.deadline)
+  claim after.queues_match()
 }

@@ -28,8 +28,6 @@ spec fn Scheduler.is_schedulable(self, now: Int) -> Bool {
   is_schedulable(@pedals, now, @idle_until, @lends_slack)
 }
 
-spec fn Scheduler.is_safe(self, now: Int) -> Bool { @is_consistent(now) and @is_schedulable(now) }
-
 spec fn Scheduler.outlook(self, now: Int, horizon: Int) -> Outlook {
   Outlook { now, horizon, idle_until: @idle_until, lends_slack: @lends_slack }
 }
@@ -206,6 +204,7 @@ spec fn Scheduler.has_charged(
 spec fn Scheduler.changes_one_row(self, earlier: Scheduler, slot: Size) -> Bool {
   @idle_until == earlier.idle_until
     and @lends_slack == earlier.lends_slack
+    and identical(@journal, earlier.journal)
     and slot < @pedals.size
     and differs_only_at(@pedals, earlier.pedals, slot, slot)
 }

@@ -1,0 +1,84 @@
+// The rules for how each tick is used, which the general path and the fast path both have to prove.
+//
+// The journal is only there for proofs, and takes no room. A board claims that it has every tick so
+// far, and only `report_run` and `Scheduler.rest` add to it, so no step can go round their rules.
+
+part of pedalboard
+
+spec data Journal { until: Int = 0, runs: List<Run> = [] }
+
+// Tells the caller of a run. `before` is the scheduler as it was when the run began.
+inline fn report_run(
+  edit journal: ProofOnly<Journal>,
+  before: ProofOnly<Scheduler>,
+  run: Run,
+  observe: fn(Event),
+) {
+  proved require run.start == journal.until and run.ticks >= 1
+  proved require before.calls_for(run)
+  proved require if run.lender is some(lender) { before.has_slack_for(lender, run, journal.runs) }
+  claim journal.adds_run_to(old journal, payer_of(run), run.start + run.ticks)
+
+  journal = proof_only(Journal { until: run.start + run.ticks, runs: journal.runs + [run] })
+  observe(:ran(run))
+}
+
+// Lets time pass with no job running.
+inline fn Scheduler.rest(edit self, ticks: Time) {
+  // The processor is never idle while a job is waiting.
+  proved require no_job_is_waiting(@pedals)
+
+  @journal = proof_only(Journal { until: @journal.until + ticks, runs: @journal.runs })
+  @now += ticks
+}
+
+// Slack is never spent twice, or after it expires. The lender is still on the board and has no job,
+// the run is inside its period, and all that it has paid for in that period comes to one budget.
+spec fn Scheduler.has_slack_for(self, lender: Effect, run: Run, earlier: [Run]) -> Bool {
+  pedal = @pedals.get(lender.slot) else return false
+  paid = paid_since(earlier, lender.slot, pedal.period_start())
+  @lends_slack
+    and pedal.status is :playing
+    and pedal.effect == lender
+    and not pedal.is_waiting()
+    and pedal.period_start() <= run.start
+    and run.start + run.ticks <= pedal.period_end
+    and paid + run.ticks <= pedal.server.reservation.budget
+}
+
+// Says that this is the job and the payer that README.md's rules pick, going by the table alone,
+// and that the run stops before that could change.
+spec fn Scheduler.calls_for(self, run: Run) -> Bool {
+  pedal = @pedals.get(run.job.effect.slot) else return false
+  period = pedal.server.reservation.period
+  is_turn_of(@pedals, @lends_slack, run.job.effect.slot, payer_of(run))
+    and run.job.effect == pedal.effect
+    and run.job.number == pedal.newest - pedal.queued
+    and run.job.deadline == run.job.release + period == pedal.period_end - pedal.queued * period
+    and run.ticks <= pedal.work_left
+    and nothing_is_due_before(@pedals, run.start + run.ticks)
+}
+
+// The first server runs its own job. If it has none, the most urgent job runs, on that server's
+// slack if it can still be on time, and on its own budget if it's late.
+spec fn is_turn_of(pedals: [Pedal], lends_slack: Bool, runner: Size, payer: Size) -> Bool {
+  opaque
+
+  any first in 0..pedals.size {
+    is_first_server(pedals, lends_slack, first)
+      and if pedals[first].is_waiting() {
+        runner == first and payer == first
+      } else {
+        is_first_job(pedals, runner)
+          and payer == if pedals[runner].queued > 0 { runner } else { first }
+      }
+  }
+}
+
+spec fn payer_of(run: Run) -> Size { (run.lender else run.job.effect).slot }
+
+spec fn paid_since(runs: [Run], slot: Int, time: Int) -> Int {
+  opaque
+
+  runs.sum(run => if payer_of(run) == slot and run.start >= time { Int(run.ticks) } else { 0 })
+}

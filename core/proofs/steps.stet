@@ -1,0 +1,40 @@
+// All that holds between any two of a scheduler's steps. Start here to read the proofs.
+
+part of pedalboard
+
+spec fn Scheduler.is_safe(self, now: Int) -> Bool { @is_consistent(now) and @keeps_rules(now) }
+
+spec fn Scheduler.keeps_rules(self, now: Int) -> Bool {
+  @is_schedulable(now) and @journal.accounts_for(@pedals, now)
+}
+
+proof fn turn_keeps_rules(
+  before: Scheduler,
+  after: Scheduler,
+  start: Time,
+  now: Time,
+  leader: Size,
+  runner: Size,
+) {
+  spec was = before.pedals
+
+  require rows_are_sound(was, start), before.keeps_rules(start), shares_match(before.shares, was)
+  require rows_are_sound(after.pedals, now), is_first_server(was, before.lends_slack, leader)
+  require start <= now, after.has_charged(before, leader, runner, now - start)
+  require after.has_recorded(before, leader, runner, now)
+
+  claim after.keeps_rules(now)
+
+  turn_keeps_leads(before, after, start, now, leader, runner)
+  turn_keeps_journal(before, after, start, now, leader, runner)
+}
+
+proof fn timer_keeps_rules(before: Scheduler, after: Scheduler, now: Time, slot: Size) {
+  require before.keeps_rules(now), after.changes_one_row(before, slot)
+  require before.pedals[slot].is_sound(slot, now)
+  require after.pedals[slot].follows_on(before.pedals[slot], now, before.idle_until)
+  claim after.keeps_rules(now)
+
+  timer_keeps_leads(before, after, now, slot)
+  change_keeps_journal(before, after, now, slot)
+}
