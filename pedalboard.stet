@@ -109,6 +109,7 @@ pub fn Board.admit(edit self, budget: Int, period: Int) -> Effect fails Refusal 
   spec was = (old self).pedals()
 
   claim never allocates
+  claim never panics except [out_of_serials]
 
   // It's refused only for one of these reasons.
   claim if not 1 <= budget <= period <= max_time {
@@ -146,6 +147,7 @@ pub fn Board.remove(edit self, effect: Effect) -> Departure? {
   spec was = (old self).pedals()
 
   claim never allocates
+  claim never panics
   claim (result is not none) == (old self).is_playing(effect)
 
   // Its whole share is held until `free_at`, and no other effect is touched.
@@ -164,6 +166,7 @@ pub fn Board.remove(edit self, effect: Effect) -> Departure? {
 // Returns none if the effect has been removed.
 pub fn Board.stats(self, effect: Effect) -> Stats? {
   claim never allocates
+  claim never panics
   claim (result is not none) == @is_playing(effect)
   claim if result is some(stats) { stats.missed == 0 or @pedals()[effect.slot].has_ever_overrun }
 

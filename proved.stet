@@ -1,17 +1,15 @@
 // This file is only here for its proofs, and the package's users can't import it.
 
-import ./pedalboard { Board, Time, Work }
+import ./pedalboard { Board, Event, Time, Work }
 
-// A caller's closures are free to allocate, so this claim can't go on `run_until` itself.
-pub fn count_misses(edit board: Board, end: Time, works: [Work]) -> Int {
+// A caller's closures are free to allocate or panic, so these claims can't go on `run_until`. The
+// list can hold any answers that a `work_of` could give, so the proofs cover every workload.
+pub fn play_any_workload(edit board: Board, end: Time, edit works: List<Work>) -> Event? {
   require end >= board.now
   claim never allocates
+  claim never panics
 
-  var misses = 0
-  board.run_until(
-    end,
-    job => works[job.effect.slot],
-    event => if event is :missed(_) { misses += 1 },
-  )
-  misses
+  var latest: Event? = none
+  board.run_until(end, _ => works.pop() else 0, event => latest = event)
+  latest
 }

@@ -12,7 +12,7 @@ fn Scheduler.suits_fast_path(self, end: Time) -> Bool {
 }
 
 simd fn Scheduler.play_lineup(edit self, end: Time, work_of: fn(Job) -> Work, observe: fn(Event)) {
-  proved require @is_safe(@now) and @now <= end and @timers.first() is none
+  proved require @is_safe(@now) and @now <= end and @timers.first() is none and @pedals.size > 0
   claim @now == end and @is_safe(@now)
   claim nothing_is_due_before(@pedals, end + 1) and has_tenants_of(@pedals, old @pedals, end)
 

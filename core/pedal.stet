@@ -101,13 +101,14 @@ inline fn Pedal.postpone(edit self, observe: fn(Event)) {
 
 // Unless a job is under way, asks what the next one needs. One that needs no time finishes at once.
 fn Pedal.load_next_job(edit self, now: Time, work_of: fn(Job) -> Work, observe: fn(Event)) {
+  proved require @has_sound_figures(now)
   claim @is_in_period_of(old self) and identical(@server, old @server)
   claim if old @queued >= 0 { @queued >= 0 and (@has_job() or @queued == 0) }
   claim @queued + Int(@has_job()) <= old @queued + Int((old self).has_job())
-  claim @has_asked_since(old self)
+  claim @has_asked_since(old self) and @has_sound_figures(now)
 
   while @work_left == 0 and @queued > 0 {
-    invariant @has_asked_since(old self)
+    invariant @has_asked_since(old self) and @has_sound_figures(now)
 
     @queued -= 1
     @begin_job(work_of(@oldest_job()))

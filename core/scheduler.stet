@@ -49,13 +49,15 @@ fn Scheduler.admit(edit self, budget: Int, period: Int) -> Effect fails Refusal 
   if not @shares.reserve(slot, reservation) { fail :overcommitted }
 
   effect = Effect { slot, serial: @admissions }
-  @admissions += 1
+  @admissions = @admissions.checked_add(1) else out_of_serials()
   server = Server.new(reservation, @now)
   @pedals[slot] = Pedal { effect, server, period_end: @now, status: :playing }
   @set_timer(slot, @now)
   proof timer_keeps_rules(old self, self, @now, slot)
   effect
 }
+
+fn out_of_serials() -> never { panic("a board can't admit more than 2^63 - 1 effects") }
 
 fn Scheduler.remove(edit self, effect: Effect) -> Departure? {
   proved require @is_safe(@now)
@@ -109,6 +111,7 @@ fn Scheduler.run_until(edit self, end: Time, work_of: fn(Job) -> Work, observe: 
     @fire_timer(timer.slot, work_of, observe)
   }
 
+  proof lineup_has_first_timer(self, @now)
   @play_lineup(end, work_of, observe)
 }
 
@@ -130,6 +133,8 @@ fn Scheduler.first_timer(self) -> Entry {
 }
 
 fn Scheduler.set_timer(edit self, slot: Size, timer: Deadline) {
+  proved require @has_room() and slot < @pedals.size
+
   if slot < seats { @lineup.set(slot, timer) } else { @timers.set(slot - seats, timer) }
 }
 
@@ -320,7 +325,7 @@ inline fn Scheduler.requeue_if_exhausted(edit self, slot: Size, observe: fn(Even
 
 // Brings the queues up to date after a change to a slot's jobs or budget.
 inline fn Scheduler.requeue(edit self, slot: Size, observe: fn(Event)) {
-  proved require slot < @pedals.size and @pedals[slot].status is :playing
+  proved require @has_room() and slot < @pedals.size and @pedals[slot].status is :playing
   claim @has_timers_of(old self) and differs_only_at(@pedals, old @pedals, slot, slot)
   claim identical(self, Scheduler {
     ..old self,
@@ -363,7 +368,7 @@ inline fn Scheduler.requeue(edit self, slot: Size, observe: fn(Event)) {
 
 // A runaway may have spent budgets from far in the future. But a budget that's due after every
 // current period never took time that another was owed, so there's no need to wait for it.
-fn Scheduler.share_free_at(self, server: Server) -> Int {
+fn Scheduler.share_free_at(self, server: Server) -> Deadline {
   proved require rows_are_sound(@pedals, @now)
   claim @now <= result < servers.last_deadline
   claim server.is_paid_up(result) or periods_end_by(@pedals, result)
@@ -380,6 +385,8 @@ fn Scheduler.share_free_at(self, server: Server) -> Int {
 }
 
 fn Scheduler.vacate(edit self, slot: Size) {
+  proved require @has_room() and slot < @pedals.size
+
   @pedals[slot].status = :vacant
   @shares.release(slot)
   if slot < seats { @lineup.set(slot, lineups.never_due) } else { @timers.remove(slot - seats) }

@@ -108,7 +108,7 @@ fn fit_in_one(edit fractions: [Fraction]) -> Bool {
   // This is one minus the digits so far, in units of the last digit.
   var room: i128 = 1
   for done in 0..digits {
-    invariant denominator(fractions) == whole and room >= 0
+    invariant denominator(fractions) == whole and 0 <= room <= max(fractions.size, 1)
     invariant room * whole - numerator(fractions) == spare * base.power(done)
 
     room = room * base - take_digits(edit fractions)
@@ -128,6 +128,7 @@ fn take_digits(edit fractions: [Fraction]) -> i128 {
 
   var total: i128 = 0
   for at in 0..fractions.size {
+    invariant 0 <= total <= at * base
     invariant every later in at..fractions.size { fractions[later] == (old fractions)[later] }
     invariant denominator(fractions[..at]) == denominator((old fractions)[..at])
     invariant total * denominator(fractions[..at]) + numerator(fractions[..at])

@@ -68,12 +68,14 @@ pub proof fn first_is_smallest(queue: Tournament) {
 
 // Adds a slot to the queue, or changes its key if it's already there.
 pub fn Tournament.set(edit self, slot: Size, key: Priority) {
+  proved require slot < @slots()
   claim @is_update(old self, slot, key)
 
   @replay(Entry { key, slot })
 }
 
 pub fn Tournament.remove(edit self, slot: Size) {
+  proved require slot < @slots()
   claim @is_update(old self, slot, absent)
 
   @replay(Entry { key: absent, slot })
@@ -81,6 +83,8 @@ pub fn Tournament.remove(edit self, slot: Size) {
 
 // Stores a leaf, and replays each match between it and the root.
 fn Tournament.replay(edit self, leaf: Entry) {
+  proved require leaf.slot < @slots()
+  claim never panics
   claim @is_update(old self, leaf.slot, leaf.key)
 
   var node = @nodes.size / 2 + leaf.slot, key: Key = leaf.key, slot: Size = leaf.slot

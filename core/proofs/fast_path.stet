@@ -9,7 +9,7 @@ proof fn lineup_has_first_timer(board: Scheduler, now: Time) {
   require board.is_consistent(now), board.timers.first() is none
 
   claim now <= timer and timer == right_timer(board.pedals, slot)
-  claim nothing_is_due_before(board.pedals, timer)
+  claim nothing_is_due_before(board.pedals, timer) and slot < max(board.pedals.size, 1)
   claim every high in seats..board.pedals.size { board.pedals[high].status is :vacant }
 
   lineups.first_is_earliest(board.lineup)

@@ -28,6 +28,7 @@ spec fn Pedal.is_sound(self, slot: Int, now: Int) -> Bool {
     :draining => now <= @period_end < servers.last_deadline
     :playing => @effect.slot == slot
       and @is_protected_if_fair()
+      and @has_sound_figures(now)
       and @period_start() <= now <= @period_end <= @server.deadline
       and is_period_end(@server.deadline, @period_end, @server.reservation.period)
       and if @has_job() {
@@ -51,6 +52,15 @@ spec fn Pedal.has_asked_since(self, was: Pedal) -> Bool {
   @missed == was.missed
     and (@queued < was.queued or identical(self, was))
     and ((@has_overrun and @has_ever_overrun) or (is_unchanged and fits))
+}
+
+// No figure can outgrow the clock, so none overflows.
+spec fn Pedal.has_sound_figures(self, now: Int) -> Bool {
+  -1 <= @newest < @period_end
+    and 0 <= @missed <= @newest + 1
+    and 0 <= @queued <= @newest + 1
+    and @queued * @server.reservation.period <= @period_end
+    and 0 <= @ticks_borrowed <= @work_taken - @work_left <= now
 }
 
 spec fn Pedal.period_start(self) -> Int { @period_end - @server.reservation.period }
