@@ -1,0 +1,146 @@
+// Checks a board against NOTES.md's rules as it plays, knowing only what a caller can see. It keeps
+// no history and never counts tick by tick, so a session can be as long and as large as you like.
+
+import big { Integer }
+import pedalboard { Departure, Effect, Event, Job, Run, Stats }
+
+// What the auditor knows of the effect in one slot.
+type Account {
+  effect: Effect,
+  budget: Int,
+  period: Int,
+  admitted_at: Int,
+  free_at: Int? = none,    // This is set when it's removed.
+  work_left: Int? = none,  // This is the oldest unfinished job's, once that has been asked about.
+  has_overrun: Bool = false,
+  paid: Int = 0,  // The ticks that it has paid for in period number `paid_in`.
+  paid_in: Int = 0,
+  last_missed: Int = -1,
+  stats: Stats = Stats {},
+}
+
+fn Account.job(self, number: Int) -> Job {
+  release = @admitted_at + number * @period
+  Job { effect: @effect, number, release, deadline: release + @period }
+}
+
+fn Account.oldest_job(self) -> Job { @job(@stats.finished) }
+
+fn Account.period_at(self, time: Int) -> Int { (time - @admitted_at) / @period }
+
+// `clock` is when the latest run ended, or the latest idle stretch.
+pub type Auditor { lends_slack: Bool, clock: Int = 0, accounts: Map<Int, Account> = Map() }
+
+pub fn Auditor.new(lends_slack: Bool) -> Auditor { Auditor { lends_slack } }
+
+fn Auditor.account(self, effect: Effect) -> edit Account {
+  edit account = @accounts.get(effect.slot) else panic("no effect has had that slot")
+  if account.effect != effect or account.free_at is not none { panic("that effect has gone") }
+  account
+}
+
+fn Auditor.holders(self) -> List<Account> {
+  @accounts.values().filter(account => (account.free_at else Int.max_value()) > @clock)
+}
+
+pub fn Auditor.slots_held(self) -> Int { @holders().size }
+
+// Returns the largest budget that fits beside the shares that are held, which may be 0.
+pub fn Auditor.room_in(self, period: Int) -> Int {
+  var free = Integer.from_int(1), whole = Integer.from_int(1)
+  for account in @holders() {
+    free = free.mul_int(account.period).sub(whole.mul_int(account.budget))
+    whole = whole.mul_int(account.period)
+  }
+
+  free.mul_int(period).div_rounded(whole, :floor)?.to_int() else panic("it's at most the period")
+}
+
+pub fn Auditor.admit(edit self, effect: Effect, budget: Int, period: Int) {
+  expect @holders().all(account => account.effect.slot != effect.slot)
+  @accounts[effect.slot] = Account { effect, budget, period, admitted_at: @clock }
+}
+
+pub fn Auditor.remove(edit self, effect: Effect, departure: Departure) {
+  now = @clock
+  edit account = @account(effect)
+  expect departure.stats == Stats { ..account.stats, released: account.period_at(now) + 1 }
+  expect departure.free_at >= now
+  account.free_at = departure.free_at
+}
+
+pub fn Auditor.ask(edit self, job: Job, work: Int) {
+  @idle_until(max(@clock, job.release))
+  edit account = @account(job.effect)
+  expect job == account.oldest_job() and account.work_left is none
+  account.work_left = work
+  if work > account.budget { account.has_overrun = true }
+}
+
+pub fn Auditor.observe(edit self, event: Event) {
+  match event {
+    :ran(run) => @check_run(run)
+    :finished(job, at) => @check_finish(job, at)
+    :missed(job) => @check_miss(job)
+    :postponed(effect, _) => { expect @account(effect).has_overrun }
+  }
+}
+
+// Call this when `run_until` returns.
+pub fn Auditor.reach(edit self, end: Int) {
+  @idle_until(end)
+  for _, account in @accounts {
+    if account.free_at is none and account.oldest_job().deadline <= end {
+      expect account.last_missed == account.period_at(end) - 1
+    }
+  }
+}
+
+fn Auditor.idle_until(edit self, time: Int) {
+  expect time >= @clock
+  if time == @clock { return }
+  for _, account in @accounts {
+    expect account.free_at is not none or account.oldest_job().release >= time
+  }
+
+  @clock = time
+}
+
+fn Auditor.check_run(edit self, run: Run) {
+  @idle_until(run.start)
+  @clock += run.ticks
+  edit runner = @account(run.job.effect)
+  work = runner.work_left else panic("that job hasn't been asked about")
+  expect run.job == runner.oldest_job() and 1 <= run.ticks <= work
+  runner.work_left = work - run.ticks
+  runner.stats.ticks_run += run.ticks
+  if run.lender is not none { runner.stats.ticks_borrowed += run.ticks }
+
+  expect @lends_slack or run.lender is none
+  edit payer = @account(run.lender else run.job.effect)
+  number = payer.period_at(run.start)
+  if number != payer.paid_in { (payer.paid, payer.paid_in) = (0, number) }
+  payer.paid += run.ticks
+  if run.lender is none { return }
+  expect payer.stats.finished == number + 1 and payer.paid <= payer.budget
+  expect run.start + run.ticks <= payer.job(number).deadline
+}
+
+fn Auditor.check_finish(edit self, job: Job, at: Int) {
+  expect at == @clock
+  edit account = @account(job.effect)
+  expect job == account.oldest_job() and account.work_left == 0
+  expect (at > job.deadline) == (job.number <= account.last_missed)
+  account.work_left = none
+  account.stats.finished += 1
+  account.stats.worst_lateness = max(account.stats.worst_lateness, at - job.deadline)
+}
+
+fn Auditor.check_miss(edit self, job: Job) {
+  expect job.deadline == @clock
+  edit account = @account(job.effect)
+  expect account.has_overrun
+  expect job == account.job(max(account.last_missed + 1, account.stats.finished))
+  account.last_missed = job.number
+  account.stats.missed += 1
+}

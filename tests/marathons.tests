@@ -1,0 +1,117 @@
+// Audits long sessions on large boards, with large ticks and periods that differ a thousandfold.
+
+import pedalboard { Board, Effect, Event, Job, max_time }
+import random { Rng }
+import ./auditor { Auditor }
+
+// Both of the board's closures have to reach the auditor.
+port Stage {
+  ask(job: Job) -> Int
+  observe(event: Event)
+}
+
+type Temper = exact | light | spiky | runaway | stuck
+
+data Player { effect: Effect, budget: Int, temper: Temper }
+
+type Band { auditor: Auditor, rng: Rng, players: Map<Int, Player> = Map() }
+
+Band is Stage {
+  fn ask(edit self, job: Job) -> Int {
+    Player { budget, temper, .. } = @players.get(job.effect.slot) else panic("it has gone")
+    work = match temper {
+      :exact => budget
+      :light => @rng.between(0, budget)
+      :spiky => @rng.between(budget / 2, if @rng.chance(0.1) { 3 * budget } else { budget })
+      :runaway => 5 * budget
+      :stuck => Int.max_value()
+    }
+
+    @auditor.ask(job, work)
+    work
+  }
+
+  fn observe(edit self, event: Event) { @auditor.observe(event) }
+}
+
+// Periods go from `shortest` to about `shortest << octaves`. A session lasts for about `laps` of
+// the longest, and only has the first so many tempers, so that some sessions go idle.
+data Shape { capacity: Size, shortest: Int, octaves: Int, laps: Int, tempers: Int }
+
+type Marathon { shape: Shape, board: Board, band: Band }
+
+fn play_marathon(shape: Shape, edit rng: Rng) {
+  lends_slack = rng.chance(0.8)
+  band = Band { auditor: Auditor.new(lends_slack), rng: random.new(rng.below(1 << 32)) }
+  var marathon = Marathon { shape, board: Board.new(shape.capacity, lends_slack), band }
+
+  length = shape.laps * (shape.shortest << shape.octaves)
+  end = if rng.chance(0.3) { max_time } else { length }
+  marathon.play_until(end - length)
+  while marathon.board.now < end {
+    while marathon.try_to_admit(edit rng) {}
+    marathon.play_until(min(marathon.board.now + (rng.between(0, length / 8) >> rng.below(8)), end))
+    for _ in 0..rng.below(3) { marathon.remove(rng.below(shape.capacity)) }
+  }
+
+  for slot in 0..shape.capacity { marathon.remove(slot) }
+}
+
+// Shares what's free among the free slots, so the last one fills the processor to the tick.
+fn Marathon.try_to_admit(edit self, edit rng: Rng) -> Bool {
+  low = @shape.shortest << rng.below(@shape.octaves)
+  period = if rng.chance(0.5) { low } else { rng.between(low, 2 * low) }
+  free_slots = @shape.capacity - @band.auditor.slots_held()
+  if free_slots == 0 {
+    expect @board.admit(1, period) fails :no_free_slot
+    return false
+  }
+
+  room = @band.auditor.room_in(period)
+  if room < period { expect @board.admit(room + 1, period) fails :overcommitted }
+  if room == 0 { return false }
+
+  budget = room.ceil_div(free_slots)
+  effect = @board.admit(budget, period)
+  @band.auditor.admit(effect, budget, period)
+  temper = Temper.all[rng.below(@shape.tempers)]
+  @band.players[effect.slot] = Player { effect, budget, temper }
+  true
+}
+
+fn Marathon.remove(edit self, slot: Int) {
+  player = @band.players.swap_remove(slot) else return
+  departure = @board.remove(player.effect) else panic("it was playing")
+  @band.auditor.remove(player.effect, departure)
+}
+
+fn Marathon.play_until(edit self, end: Int) {
+  with Stage = edit @band {
+    @board.run_until(end, job => Stage.ask(job), event => Stage.observe(event))
+  }
+
+  @band.auditor.reach(end)
+}
+
+fn play_any_scale(capacities: [Size], octaves: Int, laps: Int, seed: u32) {
+  var rng = random.new(seed)
+  capacity = capacities[rng.below(capacities.size)]
+
+  // The lineup's keys reach 2^25 ticks ahead, and the middle two put periods on both sides of that.
+  scales = [2 * capacity, (1 << 26) >> octaves, 1 << 24, (max_time / laps) >> octaves]
+  shortest = scales[rng.below(scales.size)]
+  tempers = rng.between(3, Temper.all.size)
+  play_marathon(Shape { capacity, shortest, octaves, laps, tempers }, edit rng)
+}
+
+test "a crowded board keeps the rules" (seed: u32) {
+  play_any_scale([30, 48, 64, 65, 130], octaves: 4, laps: 12, seed: seed)
+}
+
+test "a board whose periods differ a thousandfold keeps the rules" (seed: u32) {
+  play_any_scale([3, 12, 36, 70], octaves: 10, laps: 3, seed: seed)
+}
+
+test "a board keeps the rules for hundreds of its longest periods" (seed: u32) {
+  play_any_scale([2, 5, 12, 24], octaves: 2, laps: 400, seed: seed)
+}
