@@ -11,10 +11,10 @@ part core/fast_path, core/journal, core/pedal, core/scheduler
 part core/proofs/fast_path, core/proofs/journal, core/proofs/leads
 part core/proofs/queues, core/proofs/steps, core/proofs/tenants
 
-import ./core/lineup as lineups { Lineup, Places, first_place, seats }
-import ./core/server as servers { Deadline, Reservation, Server }
-import ./core/shares { Shares, share_of, whole_processor }
-import ./core/tournament { Entry, Tournament, absent }
+import ./lineup as lineups { Lineup, Places, first_place, seats }
+import ./server as servers { Deadline, Reservation, Server }
+import ./shares { Shares, share_of, whole_processor }
+import ./tournament { Entry, Tournament, absent }
 
 // The end of the clock, and the longest period: 10^18 ticks, which is 31 years of nanoseconds.
 pub const max_time = servers.max_time

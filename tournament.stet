@@ -3,7 +3,7 @@
 // It's a tournament tree. Unlike a heap, it needs no table of positions to change a slot's key, and
 // each change climbs the same number of levels, so there are no branches to mispredict.
 
-part proofs/tournament
+part core/proofs/tournament
 
 // The key of a slot that isn't in the queue. It loses to every real one.
 pub const absent = Int.max_value()
@@ -67,14 +67,14 @@ pub proof fn first_is_smallest(queue: Tournament) {
 }
 
 // Adds a slot to the queue, or changes its key if it's already there.
-pub fn Tournament.set(edit self, slot: Size, key: Priority) {
+internal fn Tournament.set(edit self, slot: Size, key: Priority) {
   proved require slot < @slots()
   claim @is_update(old self, slot, key)
 
   @replay(Entry { key, slot })
 }
 
-pub fn Tournament.remove(edit self, slot: Size) {
+internal fn Tournament.remove(edit self, slot: Size) {
   proved require slot < @slots()
   claim @is_update(old self, slot, absent)
 

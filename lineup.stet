@@ -4,7 +4,7 @@
 // order also serves as the queues of ready servers and waiting jobs, each of which is just a word
 // with a bit for every place. Only a new period changes the order, in a few vector instructions.
 
-part proofs/lineup
+part core/proofs/lineup
 
 import masks
 import ./server { Deadline, Time, last_deadline }
@@ -185,7 +185,7 @@ pub inline fn Lineup.plan(edit self, period: Time) -> Move {
 }
 
 // Makes a move, and marks its slot as ready and waiting.
-pub inline fn Lineup.advance(edit self, move: Move) {
+internal inline fn Lineup.advance(edit self, move: Move) {
   proved require @is_plan(move, move.timer)
   claim @differs_only_at(old self, move.slot) and @timer(move.slot) == move.timer
   claim @has(@ready, move.slot) and @has(@waiting, move.slot)

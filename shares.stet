@@ -3,7 +3,7 @@
 // The shares are added exactly. Rounding them down would overcommit the processor, and rounding
 // them up would turn away the last of three thirds.
 
-part proofs/shares
+part core/proofs/shares
 
 import ./server { Reservation, Time, max_time }
 

@@ -51,7 +51,7 @@ pub fn Server.can_spend(self, now: Time, ticks: Time) -> Bool {
 }
 
 // Pays for the ticks that start now.
-pub inline fn Server.spend(edit self, now: Time, ticks: Time) {
+internal inline fn Server.spend(edit self, now: Time, ticks: Time) {
   require @can_spend(now, ticks)
   proved require ticks <= @left and now + ticks <= @deadline
   claim @left == old @left - ticks and @deadline == old @deadline
