@@ -46,9 +46,16 @@ spec fn Pedal.lead(self, outlook: Outlook) -> Int {
   if @status is :vacant or @has_rested(idle_until) { return 0 }
   if @status is :draining { return @share() * (min(@period_end, horizon) - now) }
 
-  ahead = @share() * (@server.deadline - now) - @server.left * whole_processor()
+  ahead = @ahead(now)
   is_due = @is_ready(lends_slack) and @server.deadline <= horizon
   min(if is_due { ahead } else { max(ahead, 0) }, @share() * (horizon - now))
+}
+
+// The whole of a playing effect's lead, whenever it's paid back or due.
+spec fn Pedal.ahead(self, now: Int) -> Int {
+  opaque
+
+  @share() * (@server.deadline - now) - @server.left * whole_processor()
 }
 
 // Says that the processor has had no job and no slack at some time in this effect's period.
@@ -251,10 +258,28 @@ proof fn budget_is_a_period(pedal: Pedal) {
 // A server that has been postponed has spent all of this period's budget, so it has no shortfall.
 proof fn postponed_is_ahead(pedal: Pedal, slot: Int, now: Int) {
   require pedal.status is :playing, pedal.is_sound(slot, now), pedal.is_postponed(), now <= max_time
-  claim pedal.share() * (pedal.server.deadline - now) >= pedal.server.left * whole_processor()
+  claim pedal.ahead(now) >= 0
 
   budget_is_a_period(pedal)
   prove pedal.server.deadline - now >= pedal.server.reservation.period
+}
+
+// Each tick that a server pays for puts it a tick ahead, and a postponement changes nothing. But if
+// its deadline can't be pushed back any further, it's already as far ahead as a horizon counts.
+proof fn paying_gets_ahead(pedal: Pedal, was: Pedal, ticks: Int, outlook: Outlook) {
+  spec now = outlook.now
+  spec period = was.server.reservation.period
+
+  require was.status is :playing, pedal.status is :playing, pedal.has_paid(was, ticks)
+  require pedal.server.reservation == was.server.reservation, outlook.horizon <= max_time
+
+  claim pedal.share() == was.share() and pedal.server.deadline >= was.server.deadline
+  claim pedal.ahead(now) == was.ahead(now) + whole_processor() * ticks
+    or (was.server.deadline > max_time
+      and pedal.ahead(now) >= was.share() * (outlook.horizon - now))
+
+  budget_is_a_period(was)
+  prove was.share() * (servers.last_deadline - outlook.horizon - period) >= 0
 }
 
 proof fn lead_after_turn(pedal: Pedal, was: Pedal, earlier: Outlook, now: Int) {
@@ -274,24 +299,36 @@ proof fn lead_after_turn(pedal: Pedal, was: Pedal, earlier: Outlook, now: Int) {
     pedal.lead(outlook) >= unpaid + whole_processor() * ticks
   }
 
+  prove was.ahead(now) == was.ahead(earlier.now) - was.share() * ticks
   unfold pedal.lead(outlook)
   unfold was.lead(earlier)
-  if was.status is :playing { budget_is_a_period(was) }
-  prove was.share() * (servers.last_deadline - earlier.horizon - was.server.reservation.period) >= 0
+  if is_ready and pedal.has_paid(was, ticks) {
+    paying_gets_ahead(pedal, was, ticks, outlook)
+  } else if is_ready and pedal.has_paid(was, 0) {
+    paying_gets_ahead(pedal, was, 0, outlook)
+  }
 }
 
 proof fn lead_after_timer(pedal: Pedal, was: Pedal, slot: Int, outlook: Outlook) {
-  require outlook.idle_until <= outlook.now <= outlook.horizon <= max_time
-  require was.is_sound(slot, outlook.now), pedal.follows_on(was, outlook.now, outlook.idle_until)
+  spec now = outlook.now
+
+  require outlook.idle_until <= now <= outlook.horizon <= max_time
+  require was.is_sound(slot, now), pedal.follows_on(was, now, outlook.idle_until)
+
   claim pedal.lead(outlook) >= was.lead(outlook)
 
-  unfold pedal.lead(outlook)
-  unfold was.lead(outlook)
-  if was.status is :playing {
-    budget_is_a_period(was)
-    if was.is_postponed() { postponed_is_ahead(was, slot, outlook.now) }
-    prove was.share() * (servers.last_deadline - outlook.horizon - was.server.reservation.period)
-      >= 0
+  if was.status is not :playing {
+    prove was.lead(outlook) == 0 by { unfold was.lead(outlook) }
+    prove pedal.lead(outlook) >= 0 by { unfold pedal.lead(outlook) }
+  } else if was.server.deadline <= now or was.has_rested(outlook.idle_until) {
+    prove was.lead(outlook) <= 0 by { unfold was.lead(outlook) }
+    prove pedal.ahead(now) == 0 by { budget_is_a_period(pedal) }
+    prove pedal.lead(outlook) >= 0 by { unfold pedal.lead(outlook) }
+  } else {
+    postponed_is_ahead(was, slot, now)
+    paying_gets_ahead(pedal, was, 0, outlook)
+    unfold pedal.lead(outlook)
+    unfold was.lead(outlook)
   }
 }
 
