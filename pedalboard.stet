@@ -86,6 +86,8 @@ pub type Board { scheduler: Scheduler, pub readonly now: Time }
   claim @scheduler.is_schedulable(@now)
   // Every tick so far has been used by the rules in core/journal.stet.
   claim @scheduler.journal.accounts_for(@scheduler.pedals, @now)
+  // Whether it lends is settled when it's made.
+  claim every method { @scheduler.lends_slack == old @scheduler.lends_slack }
 
 spec fn Board.pedals(self) -> [Pedal] { @scheduler.pedals }
 
@@ -97,6 +99,7 @@ spec fn Board.is_playing(self, effect: Effect) -> Bool {
 // to see how the same effects would fare without it.
 pub fn Board.new(capacity: Size, lends_slack: Bool = true) -> Board {
   claim result.now == 0 and result.pedals().size == capacity
+  claim result.scheduler.lends_slack == lends_slack
   claim every pedal in result.pedals() { pedal.status is :vacant }
 
   scheduler = Scheduler.new(capacity, lends_slack)
@@ -156,6 +159,12 @@ pub fn Board.remove(edit self, effect: Effect) -> Departure? {
     @pedals()[effect.slot].drains(was[effect.slot], @now, departure.free_at)
   } else {
     identical(@pedals(), was)
+  }
+
+  // It isn't held once it has paid for its time, or once every period under way has ended.
+  claim if result is some(departure) and departure.free_at > @now {
+    not was[effect.slot].server.is_paid_up(departure.free_at - 1)
+      and not periods_end_by(was, departure.free_at - 1)
   }
 
   departure = @scheduler.remove(effect)
