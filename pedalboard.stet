@@ -78,6 +78,10 @@ pub type Board { scheduler: Scheduler, pub readonly now: Time }
       pedal.missed == 0 and not pedal.is_late() and @now <= pedal.period_end
     }
   }
+  // A job isn't finished until it has had every tick that it asked for, and it gets no more.
+  claim every pedal in @scheduler.pedals {
+    if pedal.status is :playing { pedal.work_left == pedal.ticks_owed }
+  }
   // The timers, queues and shares agree with the table of effects, and no timer is overdue.
   claim @scheduler.is_consistent(@now)
   // The effects that are playing or draining never hold more than the processor.

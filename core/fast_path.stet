@@ -66,7 +66,8 @@ simd fn Scheduler.play_lineup(edit self, end: Time, work_of: fn(Job) -> Work, ob
 
       edit pedal = @pedals[runner]
       job = pedal.newest_job()
-      report_run(edit @journal, proof_only(before), Run { job, start: now, ticks, lender }, observe)
+      run = Run { job, start: now, ticks, lender }
+      pedal.report_run(edit @journal, proof_only(before), run, observe)
       now += ticks
       pedal.work_left = work - ticks
       pedal.ticks_borrowed += if payer == runner { 0 } else { ticks }
@@ -165,7 +166,7 @@ simd fn Scheduler.run_late_job(edit self, stop: Time, observe: fn(Event)) {
     edit pedal = @pedals[slot]
     pedal.server.spend(now, ticks)
     run = Run { job: pedal.oldest_job(), start: now, ticks, lender: none }
-    report_run(edit @journal, proof_only(before), run, observe)
+    pedal.report_run(edit @journal, proof_only(before), run, observe)
     now += ticks
     pedal.work_left -= ticks
     if pedal.server.left == 0 {

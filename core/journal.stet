@@ -8,18 +8,22 @@ part of pedalboard
 spec data Journal { until: Int = 0, runs: List<Run> = [] }
 
 // Tells the caller of a run. `before` is the scheduler as it was when the run began.
-inline fn report_run(
+inline fn Pedal.report_run(
+  edit self,
   edit journal: ProofOnly<Journal>,
   before: ProofOnly<Scheduler>,
   run: Run,
   observe: fn(Event),
 ) {
-  proved require run.start == journal.until and run.ticks >= 1
+  proved require run.start == journal.until and run.job.effect == @effect
+  proved require 1 <= run.ticks <= @ticks_owed
   proved require before.calls_for(run)
   proved require if run.lender is some(lender) { before.has_slack_for(lender, run, journal.runs) }
   claim journal.adds_run_to(old journal, payer_of(run), run.start + run.ticks)
+  claim @ticks_owed == old @ticks_owed - run.ticks
 
   journal = proof_only(Journal { until: run.start + run.ticks, runs: journal.runs + [run] })
+  @ticks_owed = proof_only(@ticks_owed - run.ticks)
   observe(:ran(run))
 }
 

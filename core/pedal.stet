@@ -22,6 +22,8 @@ type Pedal {
   // Whether a job has asked for more than the budget: ever, and since its debt was last forgiven.
   has_ever_overrun: ProofOnly<Bool> = proof_only(false),
   has_overrun: ProofOnly<Bool> = proof_only(false),
+  // The ticks that its jobs have asked for, less those of the runs that have been reported.
+  ticks_owed: ProofOnly<Int> = proof_only(0),
 }
 
 fn Pedal.vacant() -> Pedal {
@@ -76,6 +78,7 @@ inline fn Pedal.open_period(edit self, now: Time, idle_until: ProofOnly<Time>) {
 inline fn Pedal.begin_job(edit self, work: Work) {
   @has_ever_overrun = proof_only(@has_ever_overrun or work > @server.reservation.budget)
   @has_overrun = proof_only(@has_overrun or work > @server.reservation.budget)
+  @ticks_owed = proof_only(@ticks_owed + work)
   @work_left = work
   @work_taken += u64(work)
 }

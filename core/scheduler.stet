@@ -257,7 +257,7 @@ inline fn Scheduler.run_job(
 
   edit pedal = @pedals[slot]
   run = Run { job: pedal.oldest_job(), start: @now, ticks, lender }
-  report_run(edit @journal, proof_only(old self), run, observe)
+  pedal.report_run(edit @journal, proof_only(old self), run, observe)
   @now += ticks
   pedal.work_left -= ticks
   if payer != slot { pedal.ticks_borrowed += ticks }

@@ -54,13 +54,14 @@ spec fn Pedal.has_asked_since(self, was: Pedal) -> Bool {
     and ((@has_overrun and @has_ever_overrun) or (is_unchanged and fits))
 }
 
-// No figure can outgrow the clock, so none overflows.
+// The figures agree with what was asked and reported. None can outgrow the clock, or overflow.
 spec fn Pedal.has_sound_figures(self, now: Int) -> Bool {
   -1 <= @newest < @period_end
     and 0 <= @missed <= @newest + 1
     and 0 <= @queued <= @newest + 1
     and @queued * @server.reservation.period <= @period_end
     and 0 <= @ticks_borrowed <= @work_taken - @work_left <= now
+    and @work_left == @ticks_owed
 }
 
 spec fn Pedal.period_start(self) -> Int { @period_end - @server.reservation.period }
