@@ -82,6 +82,10 @@ pub type Board { scheduler: Scheduler, pub readonly now: Time }
   claim every pedal in @scheduler.pedals {
     if pedal.status is :playing { pedal.work_left == pedal.ticks_owed }
   }
+  // Every job that has been released has begun, or is still queued.
+  claim every pedal in @scheduler.pedals {
+    if pedal.status is :playing { pedal.jobs_begun + pedal.queued == pedal.newest + 1 }
+  }
   // The timers, queues and shares agree with the table of effects, and no timer is overdue.
   claim @scheduler.is_consistent(@now)
   // The effects that are playing or draining never hold more than the processor.

@@ -124,7 +124,7 @@ simd fn Scheduler.play_lineup(edit self, end: Time, work_of: fn(Job) -> Work, ob
       @lineup.mark(slot, is_ready: @lends_slack, is_waiting: false)
     }
 
-    proof timer_keeps_rules(before, self, now, slot)
+    proof ends_fast_timer(before, self, now, slot)
   }
 
   @now = now

@@ -24,6 +24,8 @@ type Pedal {
   has_overrun: ProofOnly<Bool> = proof_only(false),
   // The ticks that its jobs have asked for, less those of the runs that have been reported.
   ticks_owed: ProofOnly<Int> = proof_only(0),
+  jobs_begun: ProofOnly<Int> = proof_only(0),
+  is_miss_reported: ProofOnly<Bool> = proof_only(false),  // This is about the newest job.
 }
 
 fn Pedal.vacant() -> Pedal {
@@ -70,12 +72,20 @@ fn Pedal.stats(self) -> Stats {
 }
 
 inline fn Pedal.open_period(edit self, now: Time, idle_until: ProofOnly<Time>) {
+  // A period ends on time, with a miss reported exactly if its job is unfinished.
+  proved require now == @period_end and @is_miss_reported == (@work_left > 0)
+
+  @is_miss_reported = proof_only(false)
   @has_overrun = proof_only(@has_overrun and not @has_rested(idle_until))
   @period_end = now + @server.reservation.period
   @newest += 1
 }
 
 inline fn Pedal.begin_job(edit self, work: Work) {
+  // Jobs begin one at a time and in order, so none is skipped.
+  proved require @ticks_owed == 0 and @jobs_begun == @newest - @queued <= servers.last_deadline
+
+  @jobs_begun = proof_only(@jobs_begun + 1)
   @has_ever_overrun = proof_only(@has_ever_overrun or work > @server.reservation.budget)
   @has_overrun = proof_only(@has_overrun or work > @server.reservation.budget)
   @ticks_owed = proof_only(@ticks_owed + work)
@@ -92,7 +102,9 @@ inline fn Pedal.finish_job(edit self, now: Time, observe: fn(Event)) {
 inline fn Pedal.report_miss(edit self, observe: fn(Event)) {
   // Only an effect that has run over can miss, and not once its debt has been forgiven.
   proved require @has_overrun and @has_ever_overrun
+  proved require not @is_miss_reported
 
+  @is_miss_reported = proof_only(true)
   @missed += 1
   observe(:missed(@newest_job()))
 }

@@ -183,3 +183,17 @@ proof fn queues_catch_up(before: Scheduler, after: Scheduler, late: Size) {
   require after.ready.is_update(before.ready, late, before.pedals[late].server.deadline)
   claim after.queues_match()
 }
+
+// A new period changes one slot, so only that one has to be looked at.
+proof fn ends_fast_timer(before: Scheduler, after: Scheduler, now: Time, slot: Size) {
+  require before.is_safe(now), slot < seats, after.changes_one_row(before, slot)
+  require identical(after, Scheduler { ..before, lineup: after.lineup, pedals: after.pedals })
+  require after.lineup.differs_only_at(before.lineup, slot)
+  require after.lineup.timer(slot) == after.pedals[slot].period_end
+  require before.pedals[slot].status is :playing, after.is_right_at(slot, now)
+  require after.pedals[slot].follows_on(before.pedals[slot], now, before.idle_until)
+
+  claim after.is_safe(now)
+
+  timer_keeps_rules(before, after, now, slot)
+}

@@ -62,6 +62,8 @@ spec fn Pedal.has_sound_figures(self, now: Int) -> Bool {
     and @queued * @server.reservation.period <= @period_end
     and 0 <= @ticks_borrowed <= @work_taken - @work_left <= now
     and @work_left == @ticks_owed
+    and @jobs_begun + @queued == @newest + 1
+    and not @is_miss_reported
 }
 
 spec fn Pedal.period_start(self) -> Int { @period_end - @server.reservation.period }
