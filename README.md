@@ -66,12 +66,12 @@ These are proved of the real code, on both the general path and the fast loop, f
 - **Shares.** The effects that are playing or draining never hold more than the processor. A valid effect is admitted exactly when there's a free slot and its share fits, with no rounding. A removed effect's whole share is held until `free_at`, and is freed then.
 - **Slack.** A lender is still on the board and has no job, the loan is inside its period, and all the runs that it has paid for in that period come to at most one budget.
 - **Turns.** Each run has the job and the payer that the rules above pick from the servers' deadlines, and the processor never idles while a job waits. The lineup stays in order with its marks on the right slots, and the queues agree with the table of effects.
-- **No panics or allocation** in admitting, removing, running or reading figures, unless `end` is in the past or a board has had 2^63 - 1 admissions. Your own closures may do either. The check on spending still runs, but can't fail.
+- **No panics, hangs or allocation** in admitting, removing, running or reading figures, unless `end` is in the past or a board has had 2^63 - 1 admissions. Your own closures may do any of those. The check on spending still runs, but can't fail.
 
 Where the proofs stop:
 - They're made for each pair of closures that's passed to `run_until`. proved.stet passes a pair that can play any workload.
 - They take a job's work to be what's given to `begin_job`, and runs and misses to be what `report_run` and `report_miss` tell. That those are just what your closures answer and hear is only tested.
-- That a call ends is only tested.
+- They say that a call ends, but not how soon.
 
 Also only tested: the `finished` and `postponed` events, the figures in `Stats`, and where a run is cut into events. So it's only tested that the tuned board gives exactly the events of the plain one it replaced, on generated sessions with up to 130 slots.
 

@@ -8,7 +8,7 @@
 pub module
 
 part core/fast_path, core/journal, core/pedal, core/scheduler
-part core/proofs/fast_path, core/proofs/journal, core/proofs/leads
+part core/proofs/fast_path, core/proofs/journal, core/proofs/leads, core/proofs/progress
 part core/proofs/queues, core/proofs/steps, core/proofs/tenants
 
 import ./lineup as lineups { Lineup, Places, first_place, seats }
@@ -121,6 +121,7 @@ pub fn Board.admit(edit self, budget: Int, period: Int) -> Effect fails Refusal 
 
   claim never allocates
   claim never panics except [out_of_serials]
+  claim terminates
 
   // It's refused only for one of these reasons.
   claim if not 1 <= budget <= period <= max_time {
@@ -159,6 +160,7 @@ pub fn Board.remove(edit self, effect: Effect) -> Departure? {
 
   claim never allocates
   claim never panics
+  claim terminates
   claim (result is not none) == (old self).is_playing(effect)
 
   // Its whole share is held until `free_at`, and no other effect is touched.
@@ -184,6 +186,7 @@ pub fn Board.remove(edit self, effect: Effect) -> Departure? {
 pub fn Board.stats(self, effect: Effect) -> Stats? {
   claim never allocates
   claim never panics
+  claim terminates
   claim (result is not none) == @is_playing(effect)
   claim if result is some(stats) { stats.missed == 0 or @pedals()[effect.slot].has_ever_overrun }
 

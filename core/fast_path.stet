@@ -24,6 +24,7 @@ simd fn Scheduler.play_lineup(edit self, end: Time, work_of: fn(Job) -> Work, ob
     invariant @is_safe(now) and now <= end
     invariant has_tenants_of(@pedals, old @pedals, end)
     invariant identical(@timers, old @timers) and rival == @ready.first_key()
+    decreases timer_travel(@pedals, end)
 
     proof lineup_has_first_timer(self, now)
     slot = @lineup.first()
@@ -35,6 +36,7 @@ simd fn Scheduler.play_lineup(edit self, end: Time, work_of: fn(Job) -> Work, ob
     while now < stop {
       invariant @is_safe(now) and now <= stop
       invariant @has_timers_of(planned) and rival == @ready.first_key()
+      decreases stop - now
 
       ready = @lineup.ready
       waiting = @lineup.waiting
@@ -110,6 +112,7 @@ simd fn Scheduler.play_lineup(edit self, end: Time, work_of: fn(Job) -> Work, ob
     if pedal.status is not :playing or pedal.has_job() or pedal.server.deadline > now {
       @now = now
       @fire_timer(slot, work_of, observe)
+      proof timers_move_on(@pedals, planned.pedals, slot, end)
       rival = @ready.first_key()
       continue
     }
@@ -125,6 +128,7 @@ simd fn Scheduler.play_lineup(edit self, end: Time, work_of: fn(Job) -> Work, ob
     }
 
     proof ends_fast_timer(before, self, now, slot)
+    proof timers_move_on(@pedals, planned.pedals, slot, end)
   }
 
   @now = now
@@ -149,6 +153,7 @@ simd fn Scheduler.run_late_job(edit self, stop: Time, observe: fn(Event)) {
     invariant rows_are_sound(@pedals, now) and @queues_match_but_for(slot, ready)
     invariant is_first_job(@pedals, slot) and @pedals[slot].is_late() and @keeps_rules(now)
     invariant was_postponed or @pedals[slot].server.deadline == @ready.key(slot)
+    decreases stop - now
 
     owner = @lineup.first_of(ready)
     proof slack_is_first(self, now, slot, ready)

@@ -97,18 +97,21 @@ fn Scheduler.run_until(edit self, end: Time, work_of: fn(Job) -> Work, observe: 
   while not @suits_fast_path(end) {
     invariant @is_safe(@now) and @now <= end
     invariant has_tenants_of(@pedals, old @pedals, end)
+    decreases timer_travel(@pedals, end)
 
     timer = @first_timer()
     stop = min(timer.key, end)
     spec before = self
     while @now < stop {
       invariant @is_safe(@now) and @now <= stop and @has_timers_of(before)
+      decreases stop - @now
 
       @dispatch(stop - @now, work_of, observe)
     }
 
     if timer.key > end { return }
     @fire_timer(timer.slot, work_of, observe)
+    proof timers_move_on(@pedals, before.pedals, timer.slot, end)
   }
 
   proof lineup_has_first_timer(self, @now)
@@ -275,6 +278,7 @@ inline fn Scheduler.run_job(
 simd fn Scheduler.fire_timer(edit self, slot: Size, work_of: fn(Job) -> Work, observe: fn(Event)) {
   proved require @can_fire(slot)
   claim @has_fired(old self, slot) and @keeps_rules(@now)
+  claim has_moved_timer(@pedals, old @pedals, slot)
 
   if @pedals[slot].status is :draining {
     @vacate(slot)
