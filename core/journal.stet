@@ -27,13 +27,15 @@ inline fn Pedal.report_run(
   observe(:ran(run))
 }
 
-// Lets time pass with no job running.
-inline fn Scheduler.rest(edit self, ticks: Time) {
+// Lets time pass with no job running. If there's no slack either, every debt will be forgiven.
+inline fn Scheduler.rest(edit self, ticks: Time, has_slack: Bool) {
   // The processor is never idle while a job is waiting.
   proved require no_job_is_waiting(@pedals)
+  proved require has_slack != no_server_is_ready(@pedals, @lends_slack)
 
   @journal = proof_only(Journal { until: @journal.until + ticks, runs: @journal.runs })
   @now += ticks
+  if not has_slack { @idle_until = @now }
 }
 
 // Slack is never spent twice, or after it expires. The lender is still on the board and has no job,

@@ -185,8 +185,7 @@ simd fn Scheduler.dispatch(edit self, limit: Time, work_of: fn(Job) -> Work, obs
     == if no_server_is_ready(old @pedals, @lends_slack) { @now } else { old @idle_until }
 
   slot = @first_server() else {
-    @rest(limit)
-    @idle_until = @now
+    @rest(limit, has_slack: false)
     proof idle_is_schedulable(self)
     return
   }
@@ -225,7 +224,12 @@ inline fn Scheduler.offer_slack(
   // late effect may run meanwhile, but pays for itself, so that a runaway's deadline still recedes.
   start = @now
   ticks = min(@pedals[lender].server.left, limit)
-  if next is some(slot) { @run_job(slot, slot, ticks, work_of, observe) } else { @rest(ticks) }
+  if next is some(slot) {
+    @run_job(slot, slot, ticks, work_of, observe)
+  } else {
+    @rest(ticks, has_slack: true)
+  }
+
   @pedals[lender].server.spend(start, @now - start)
   @requeue_if_exhausted(lender, observe)
   proof turn_keeps_rules(old self, self, start, @now, lender, next else lender)
