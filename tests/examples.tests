@@ -218,3 +218,25 @@ test "an effect that ran over is protected again once the processor has been idl
   expect timeline(edit board, 30, works) == "AABBBBBBBB" + "AABBBBBBBB"
   expect board.stats(reverb)?.missed == 0
 }
+
+// This is the second open question in NOTES.md. Only the reverb's first job is over its budget.
+test "a debt outlasts its overrun for as long as another effect keeps the processor busy" {
+  var board = Board.new(3)
+  reverb = board.admit(2, 10)
+  stuck = board.admit(1, 100)
+  works: List<List<Int>> = [[30, 2], [endless], [790]]
+  _ = events(edit board, 10_000, works)
+  expect board.stats(reverb)?.missed == 3
+
+  // A thousand periods later the board is filled, and the reverb has to wait behind the newcomer.
+  _ = board.admit(790, 1000)
+  _ = events(edit board, 20_000, works)
+  missed = board.stats(reverb)?.missed else panic("it was admitted")
+  expect missed > 3
+
+  _ = board.remove(stuck)
+  _ = events(edit board, 22_000, works)
+  forgiven = board.stats(reverb)?.missed
+  _ = events(edit board, 40_000, works)
+  expect board.stats(reverb)?.missed == forgiven
+}
