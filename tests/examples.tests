@@ -87,6 +87,28 @@ test "a job that needs no time doesn't wait for a server whose deadline was push
   expect board.stats(looper)?.missed == 0
 }
 
+test "every job of a very long backlog is counted" {
+  var board = Board.new(1), misses = 0, finishes = 0
+  looper = board.admit(1, 1)
+  board.run_until(
+    200_000,
+    job => if job.number == 0 { 200_000 } else { 0 },
+    event => {
+      if event is :missed(_) { misses += 1 }
+      if event is :finished(_, 200_000) { finishes += 1 }
+    },
+  )
+
+  expect (misses, finishes) == (199_999, 200_001)
+  expect board.stats(looper) == Stats {
+    released: 200_001,
+    finished: 200_001,
+    missed: 199_999,
+    worst_lateness: 199_999,
+    ticks_run: 200_000,
+  }
+}
+
 test "each refusal says why" {
   var board = Board.new(2)
   expect board.admit(each(-1, 0, 11), 10) fails :invalid_reservation
