@@ -3,6 +3,7 @@
 ## Open questions
 - **Can an effect's jobs arrive at any time?** SPEC.md speaks of what an effect asks for "each period". We take it that an effect has one job a period, its next block of audio, which is released when the period starts and due when it ends. So an effect misbehaves by running long, even for ever, and not by sending extra jobs. If it could send a second job in a period, it wouldn't be safe to lend what the first one left.
 - **Is an effect protected again after it has run over?** SPEC.md only promises something to one that never does. An overrun that slack doesn't cover comes out of the effect's later budgets, so its next jobs can be late even if they're small. The debt is forgiven once the processor has had no job and no slack, and from its next period the effect is fully protected. But that never happens while another effect is stuck, so one long overrun can then cost misses for ever, even on a board that isn't full. The alternative is to forgive debts whenever only postponed effects have work, which would forgive the stuck one too.
+- **Should a runaway with a tiny budget be quick to play?** Every postponement is an event, so a stuck effect costs a step for each budget of spare time that it gets, and not for each job. The alternative is to report a string of postponements as one, which would change what `observe` hears.
 
 ## Rules that must always hold
 1. An admitted effect that asks for no more than its budget each period never misses a deadline, however badly the others behave.

@@ -47,6 +47,8 @@ The set is twenty minutes of 48 effects, played 10 ms at a time, with one swappe
 
 A board is fastest with up to 64 effects, whatever its capacity. A run or a new period then takes constant time for an effect that's on schedule. For one that's late or postponed, and for effects beyond the 64th, it takes time logarithmic in the capacity. Admitting or removing an effect is linear, except that a total at or extremely near 100% takes quadratic time to settle.
 
+Each budget that's exhausted is a `ran` and a `postponed` event, so a runaway is slower to play the smaller its budget is. One that has a budget of 1 and gets 500 million spare ticks makes a billion events, which take about 10 seconds.
+
 package.counts is a profile of the set, which saves about 5%. After changing the scheduling code, take it again:
 
     stet build demo/set.stet -o tmp/set --profile --for-package -- tmp/set

@@ -25,7 +25,8 @@ pub type Time = servers.Time
 pub type Work = Int where it >= 0
 
 // An admitted effect. Its slot is below the board's capacity, so it can index a table of your own.
-// Slots are reused, but an Effect never refers to a later one. Use it only with its own board.
+// Slots are reused, but an Effect never refers to a later one. Use it only with its own board,
+// since another may take it for one of its own effects.
 pub type Effect { pub readonly slot: Size, serial: Int }
 
 pub Effect is Equal
@@ -54,7 +55,8 @@ pub data Stats {
   ticks_borrowed: Int = 0,  // This is the part of `ticks_run` that was lent by other effects.
 }
 
-// A removed effect's last figures, and when its share and its slot can be given to another.
+// A removed effect's last figures, and when its share and its slot can be given to another. If a
+// period runs past the end of the clock, `free_at` may be past it too, where `run_until` can't go.
 pub data Departure { stats: Stats, free_at: Int }
 
 pub type Refusal = invalid_reservation | no_free_slot | overcommitted
