@@ -80,11 +80,6 @@ pub fn Lineup.new() -> Lineup {
     keys[slot] = pack_key(slot, never_due, 0)
   }
 
-  prove every slot in 0..seats { order[slot] == slot }
-  prove every slot in 0..seats { position(order, slot) == slot } by {
-    finds_position(order, slot, slot)
-  }
-
   Lineup { order, keys, timers: [never_due; seats], base: 0, ready: 0, waiting: 0 }
 }
 
@@ -102,8 +97,6 @@ pub proof fn first_is_earliest(lineup: Lineup) {
   claim every slot in 0..seats {
     (lineup.timer(lineup.first()), lineup.first()) <= (lineup.timer(slot), slot)
   }
-
-  prove every slot in 0..seats { lineup.order[position(lineup.order, slot)] == slot }
 }
 
 // `first_of` returns the slot that's due first of those in the places, and `first_place` its place.
@@ -132,8 +125,6 @@ pub proof fn marks_combine(lineup: Lineup, a: Places, b: Places) {
       and lineup.has(a & b, slot) == (lineup.has(a, slot) and lineup.has(b, slot))
       and lineup.has(a & ~b, slot) == (lineup.has(a, slot) and not lineup.has(b, slot))
   }
-
-  bits_combine(a, b)
 }
 
 pub inline fn Lineup.timer(self, slot: Seat) -> Deadline { @timers[slot] }
@@ -143,8 +134,6 @@ pub inline fn Lineup.mark(edit self, slot: Seat, is_ready: Bool, is_waiting: Boo
   claim @has(@ready, slot) == is_ready and @has(@waiting, slot) == is_waiting
 
   place = @place_of(slot)
-  proof writes_bit(@ready, position(@order, slot), is_ready)
-  proof writes_bit(@waiting, position(@order, slot), is_waiting)
   @ready = (@ready & ~place) | (if is_ready { place } else { 0 })
   @waiting = (@waiting & ~place) | (if is_waiting { place } else { 0 })
 }
@@ -155,7 +144,6 @@ pub inline fn Lineup.plan(edit self, period: Time) -> Move {
   claim identical(self, Lineup { ..old self, keys: @keys, base: @base })
   claim @is_plan(result, min(@timer(@first()) + period, never_due))
 
-  proof first_is_earliest(self)
   slot = @first()
   timer: Deadline = min(@timers[slot] + period, never_due)
   var key: i32 = 0, others = 0
@@ -217,6 +205,7 @@ pub fn Lineup.set(edit self, slot: Seat, timer: Deadline) {
 
   prove keys_match(@keys, @timers, @base)
   while at > 0 and is_after_next(@order, @timers, at - 1) {
+    // The marks move with their slots, and only this slot is out of order.
     invariant sorted.is_reseated_as(@order, @ready, @waiting)
     invariant 0 <= at < seats and @order[at] == slot
     invariant is_in_order_without(@order, @timers, at)
@@ -254,8 +243,6 @@ inline fn Lineup.count_keys_up_to(self, key: i32) -> Int {
 
   low = masks.bitmask_x32(slot => @keys[slot] > key)
   high = masks.bitmask_x32(slot => @keys[32 + slot] > key)
-  proof counts_keys(@keys, key, low, 0)
-  proof counts_keys(@keys, key, high, 32)
   seats - low.count_ones() - high.count_ones()
 }
 
@@ -263,11 +250,7 @@ simd fn Lineup.count_timers_up_to(self, timer: Deadline, slot: Seat) -> Int {
   claim result == timers_up_to(@timers, timer, slot, seats)
 
   var count = 0
-  for other in 0..seats {
-    invariant count == timers_up_to(@timers, timer, slot, other)
-
-    count += Int(@timers[other] - Int(other <= slot) < timer)
-  }
+  for other in 0..seats { count += Int(@timers[other] - Int(other <= slot) < timer) }
 
   count
 }

@@ -210,5 +210,4 @@ pub fn Board.run_until(edit self, end: Time, work_of: fn(Job) -> Work, observe: 
 
   @scheduler.run_until(end, work_of, observe)
   @now = @scheduler.now
-  proof totals_match(@scheduler.shares, @scheduler.pedals)
 }

@@ -72,7 +72,6 @@ pub fn Shares.reserve(edit self, slot: Size, reservation: Reservation) -> Bool {
   claim result == (wanted_parts.sum() <= whole_processor())
   claim @parts() == if result { wanted_parts } else { (old self).parts() }
 
-  prove in_parts(wanted) == wanted_parts
   proof parts_add_up(wanted)
   share = Fraction { top: reservation.budget, bottom: reservation.period }
   @scratch.copy_from(@held)

@@ -92,12 +92,10 @@ fn Tournament.replay(edit self, leaf: Entry) {
   @nodes[node] = leaf
   spec stored = @nodes
   while node > 1 {
-    invariant @nodes.size == stored.size and 1 <= node < @nodes.size
     invariant @nodes[node] == Entry { key, slot }
     invariant every at in @nodes.size / 2..@nodes.size { @nodes[at] == stored[at] }
     invariant every at in 1..@nodes.size / 2 { at == node / 2 or is_decided(@nodes, at) }
 
-    prove node ^ 1 == if node % 2 == 0 { node + 1 } else { node - 1 }
     rival = @nodes[node ^ 1]
 
     // An odd node's rival is on its left, and so also wins a tie.

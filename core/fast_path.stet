@@ -127,6 +127,8 @@ simd fn Scheduler.play_lineup(edit self, end: Time, work_of: fn(Job) -> Work, ob
       @lineup.mark(slot, is_ready: @lends_slack, is_waiting: false)
     }
 
+    // The move that was planned before the turns is the one that this period needed.
+    prove @lineup.timer(slot) == @pedals[slot].period_end
     proof ends_fast_timer(before, self, now, slot)
     proof timers_move_on(@pedals, planned.pedals, slot, end)
   }

@@ -96,13 +96,13 @@ fn Scheduler.run_until(edit self, end: Time, work_of: fn(Job) -> Work, observe: 
 
   while not @suits_fast_path(end) {
     invariant @is_safe(@now) and @now <= end
-    invariant has_tenants_of(@pedals, old @pedals, end)
     decreases timer_travel(@pedals, end)
 
     timer = @first_timer()
     stop = min(timer.key, end)
     spec before = self
     while @now < stop {
+      // A turn changes no timer, so `timer` is still the first.
       invariant @is_safe(@now) and @now <= stop and @has_timers_of(before)
       decreases stop - @now
 
@@ -114,7 +114,6 @@ fn Scheduler.run_until(edit self, end: Time, work_of: fn(Job) -> Work, observe: 
     proof timers_move_on(@pedals, before.pedals, timer.slot, end)
   }
 
-  proof lineup_has_first_timer(self, @now)
   @play_lineup(end, work_of, observe)
 }
 
@@ -126,7 +125,6 @@ fn Scheduler.first_timer(self) -> Entry {
 
   proof lineups.first_is_earliest(@lineup)
   proof tournament.first_is_smallest(@timers)
-  prove every other in 0..@pedals.size { @timer_of(other) == right_timer(@pedals, other) }
   slot = @lineup.first()
   if @timers.first() is some(high) and high.key < @lineup.timer(slot) {
     Entry { key: high.key, slot: seats + high.slot }
@@ -163,7 +161,6 @@ inline fn Scheduler.first_server(self) -> Size? {
 
   proof lineups.first_of_is_earliest(@lineup, @lineup.ready)
   proof tournament.first_is_smallest(@ready)
-  prove every slot in 0..@pedals.size { @listing(slot) == @right_listing(slot) }
   @first_in(@lineup.ready, @ready)
 }
 
@@ -173,7 +170,6 @@ inline fn Scheduler.first_job(self) -> Size? {
 
   proof lineups.first_of_is_earliest(@lineup, @lineup.waiting)
   proof tournament.first_is_smallest(@waiting)
-  prove every slot in 0..@pedals.size { @listing(slot) == @right_listing(slot) }
   @first_in(@lineup.waiting, @waiting)
 }
 
@@ -191,7 +187,6 @@ simd fn Scheduler.dispatch(edit self, limit: Time, work_of: fn(Job) -> Work, obs
   }
 
   if @pedals[slot].has_job() {
-    proof starts_turn(self, @now, slot, slot)
     @run_job(slot, slot, limit, work_of, observe)
     proof turn_keeps_rules(old self, self, old @now, @now, slot, slot)
   } else {

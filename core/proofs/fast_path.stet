@@ -14,9 +14,6 @@ proof fn lineup_has_first_timer(board: Scheduler, now: Time) {
 
   lineups.first_is_earliest(board.lineup)
   tournament.first_is_smallest(board.timers)
-  prove every other in 0..board.pedals.size {
-    board.timer_of(other) == right_timer(board.pedals, other)
-  }
 }
 
 proof fn lineup_picks_rightly(board: Scheduler, now: Time, payer: Size, candidates: Places) {
@@ -62,7 +59,6 @@ proof fn lineup_picks_rightly(board: Scheduler, now: Time, payer: Size, candidat
   prove board.listing(payer) == board.right_listing(payer)
   prove board.listing(runner) == board.right_listing(runner)
   prove every slot in 0..board.pedals.size { board.listing(slot) == board.right_listing(slot) }
-  lineups.marks_combine(lineup, waiting, first_place(candidates))
   lineups.marks_combine(lineup, ready, first_place(ready))
   lineups.marks_combine(lineup, ready, first_place(candidates))
   lineups.marks_combine(lineup, ready ^ first_place(ready), first_place(candidates))
@@ -93,9 +89,6 @@ proof fn late_job_is_first(board: Scheduler, slot: Size) {
 
   lineup_has_first_timer(board, board.now)
   tournament.first_is_smallest(board.waiting)
-  lineups.first_of_is_earliest(board.lineup, board.lineup.waiting)
-  prove board.listing(slot) == board.right_listing(slot)
-  prove every other in 0..board.pedals.size { board.listing(other) == board.right_listing(other) }
 }
 
 // While a late job runs, its server's key may be out of date, and the ready marks are in a
@@ -131,7 +124,6 @@ proof fn slack_is_first(board: Scheduler, now: Time, late: Size, ready: Places) 
   lineups.first_of_is_earliest(board.lineup, board.lineup.waiting)
   lineups.first_of_is_earliest(board.lineup, ready)
   tournament.first_is_smallest(board.ready)
-  prove board.right_listing(owner).is_ready
 }
 
 proof fn ends_late_turn(

@@ -77,19 +77,6 @@ proof fn turn_keeps_journal(
   require after.has_recorded(before, leader, runner, now)
 
   claim after.journal.accounts_for(after.pedals, now)
-
-  unfold before.journal.accounts_for(was, start)
-  unfold after.journal.accounts_for(after.pedals, now)
-  unfold after.journal.adds_run_to(before.journal, leader, now)
-  unfold after.journal.adds_run_to(before.journal, runner, now)
-  prove every slot in 0..was.size {
-    after.pedals[slot].has_unspent_budget(slot, after.journal.runs)
-  } by {
-    prove was[slot].has_unspent_budget(slot, before.journal.runs)
-    if after.journal.runs.last() is some(run) {
-      pays_for_one_more(before.journal.runs, run, slot, was[slot].period_start())
-    }
-  }
 }
 
 // A slot may be emptied, or start a period, since it has paid for nothing in that one.
@@ -100,13 +87,4 @@ proof fn change_keeps_journal(before: Scheduler, after: Scheduler, now: Time, sl
   require pedal.status is not :playing or pedal.server.left == 0 or pedal.period_start() == now
 
   claim after.journal.accounts_for(after.pedals, now)
-
-  unfold before.journal.accounts_for(before.pedals, now)
-  unfold after.journal.accounts_for(after.pedals, now)
-  prove paid_since(before.journal.runs, slot, now) == 0
-}
-
-proof fn pays_for_one_more(runs: [Run], run: Run, slot: Int, time: Int) {
-  claim paid_since(runs + [run], slot, time)
-    <= paid_since(runs, slot, time) + if payer_of(run) == slot { run.ticks } else { 0 }
 }

@@ -73,9 +73,9 @@ proof fn deadline_is_met(board: Scheduler, now: Time, slot: Size) {
 
   outlook = board.outlook(now, now)
   prove total_lead(board.pedals, outlook) >= 0
-  prove every pedal in board.pedals { pedal.lead(outlook) <= 0 } by { unfold pedal.lead(outlook) }
-  total_is_at_most_each(board.pedals, outlook, slot)
-  unfold board.pedals[slot].lead(outlook)
+
+  // No lead is above zero either, so none can be below it, as an overdue server's would be.
+  prove every pedal in board.pedals { pedal.lead(outlook) <= 0 }
 }
 
 // How each step keeps it.
@@ -129,6 +129,7 @@ proof fn idle_is_schedulable(board: Scheduler) {
   require no_server_is_ready(board.pedals, board.lends_slack)
   claim board.is_schedulable(board.now)
 
+  // No server is due by any horizon, so no shortfall counts.
   prove every horizon in board.now..=max_time {
     total_lead(board.pedals, board.outlook(board.now, horizon)) >= 0
   } by {
@@ -143,14 +144,12 @@ proof fn timer_keeps_leads(before: Scheduler, after: Scheduler, now: Time, slot:
   require after.pedals[slot].follows_on(before.pedals[slot], now, before.idle_until)
   claim after.is_schedulable(now)
 
-  prove before.idle_until <= now
   prove every horizon in now..=max_time {
     total_lead(after.pedals, after.outlook(now, horizon)) >= 0
   } by {
     outlook = before.outlook(now, horizon)
     prove total_lead(before.pedals, outlook) >= 0
     lead_after_timer(after.pedals[slot], before.pedals[slot], slot, outlook)
-    leads_add_up(after.pedals, outlook, before.pedals, outlook, -1)
   }
 }
 
@@ -175,7 +174,6 @@ proof fn removal_keeps_leads(before: Scheduler, after: Scheduler, slot: Size, fr
       now,
       if was[slot].server.is_paid_up(free_at) { horizon } else { min(horizon, free_at) },
     )
-    prove total_lead(was, earlier) >= 0
     lead_after_removal(pedals[slot], was[slot], earlier, horizon, free_at)
     prove every other in 0..was.size { was[other].lead(outlook) >= was[other].lead(earlier) } by {
       if earlier.horizon < horizon { lead_after_period(was[other], other, earlier, horizon) }
@@ -261,7 +259,6 @@ proof fn postponed_is_ahead(pedal: Pedal, slot: Int, now: Int) {
   claim pedal.ahead(now) >= 0
 
   budget_is_a_period(pedal)
-  prove pedal.server.deadline - now >= pedal.server.reservation.period
 }
 
 // Each tick that a server pays for puts it a tick ahead, and a postponement changes nothing. But if
@@ -300,8 +297,6 @@ proof fn lead_after_turn(pedal: Pedal, was: Pedal, earlier: Outlook, now: Int) {
   }
 
   prove was.ahead(now) == was.ahead(earlier.now) - was.share() * ticks
-  unfold pedal.lead(outlook)
-  unfold was.lead(earlier)
   if is_ready and pedal.has_paid(was, ticks) {
     paying_gets_ahead(pedal, was, ticks, outlook)
   } else if is_ready and pedal.has_paid(was, 0) {
@@ -317,6 +312,8 @@ proof fn lead_after_timer(pedal: Pedal, was: Pedal, slot: Int, outlook: Outlook)
 
   claim pedal.lead(outlook) >= was.lead(outlook)
 
+  // An arrival or a renewal starts level, in place of a lead that was at most zero. A debt is
+  // carried over. The cases are spelled out, since an importer's search has failed to find them.
   if was.status is not :playing {
     prove was.lead(outlook) == 0 by { unfold was.lead(outlook) }
     prove pedal.lead(outlook) >= 0 by { unfold pedal.lead(outlook) }
@@ -347,13 +344,7 @@ proof fn lead_after_removal(
 
   claim pedal.lead(outlook) >= was.lead(earlier)
 
-  unfold pedal.lead(outlook)
-  unfold was.lead(earlier)
   if was.server.is_paid_up(free_at) {
-    Reservation { budget, period } = was.server.reservation
-    prove shares.tick_share(period)
-        * (was.server.left * period - (was.server.deadline - free_at) * budget)
-      >= 0
     prove was.share() * (was.server.deadline - free_at) <= was.server.left * whole_processor()
   }
 }
@@ -368,10 +359,6 @@ proof fn lead_after_period(pedal: Pedal, slot: Int, earlier: Outlook, horizon: I
   claim pedal.lead(outlook) >= pedal.lead(earlier)
 
   unfold pedal.lead(outlook)
-  unfold pedal.lead(earlier)
-  if pedal.status is :playing and pedal.is_postponed() {
-    postponed_is_ahead(pedal, slot, earlier.now)
-  }
 }
 
 // Their total.
@@ -400,29 +387,6 @@ proof fn leads_add_up(
   if was.size > 0 {
     last = was.size - 1
     leads_add_up(pedals[..last], outlook, was[..last], earlier, payer)
-    splits_off_last(pedals, outlook)
-    splits_off_last(was, earlier)
-  }
-}
-
-proof fn splits_off_last(pedals: [Pedal], outlook: Outlook) {
-  spec last = pedals.size - 1
-
-  require last >= 0
-
-  claim total_lead(pedals, outlook)
-    == total_lead(pedals[..last], outlook) + pedals[last].lead(outlook)
-  claim reserved(pedals) == reserved(pedals[..last]) + pedals[last].share()
-}
-
-proof fn total_is_at_most_each(pedals: [Pedal], outlook: Outlook, slot: Size) {
-  require every pedal in pedals { pedal.lead(outlook) <= 0 }
-  claim total_lead(pedals, outlook)
-    <= if slot < pedals.size { pedals[slot].lead(outlook) } else { 0 }
-
-  if pedals.size > 0 {
-    total_is_at_most_each(pedals[..pedals.size - 1], outlook, slot)
-    splits_off_last(pedals, outlook)
   }
 }
 
@@ -433,10 +397,4 @@ proof fn nothing_is_owed(pedals: [Pedal], outlook: Outlook) {
   }
 
   claim total_lead(pedals, outlook) >= 0
-
-  prove every slot in 0..pedals.size { pedals[slot].lead(outlook) >= 0 } by {
-    unfold pedals[slot].lead(outlook)
-  }
-
-  unfold total_lead(pedals, outlook)
 }

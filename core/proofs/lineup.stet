@@ -91,17 +91,12 @@ spec fn is_right_move(move: Move, order: Order, timers: Timers, base: Int) -> Bo
 proof fn finds_position(order: Order, slot: Int, at: Int) {
   require 0 <= at < seats, every other in 0..seats { (order[other] == slot) == (other == at) }
   claim position(order, slot) == at
-
-  unfold position(order, slot)
-  prove order[..seats][at] == slot
 }
 
 proof fn swapping_keeps_seats(was: Order, order: Order, at: Int) {
   require is_seating(was), 0 <= at < seats - 1, order[at] == was[at + 1], order[at + 1] == was[at]
   require every other in 0..seats { at <= other <= at + 1 or order[other] == was[other] }
-  claim every slot in 0..seats { position(order, slot) == swapped(position(was, slot), at) } by {
-    finds_position(order, slot, swapped(position(was, slot), at))
-  }
+  claim every slot in 0..seats { position(order, slot) == swapped(position(was, slot), at) }
 
   claim is_seating(order)
 }
@@ -136,9 +131,6 @@ proof fn moving_keeps_order(
 
   claim is_seating(order) and is_in_order(order, timers)
 
-  unfold is_right_move(move, was, old_timers, base)
-  unfold is_in_order(was, old_timers)
-  unfold is_in_order(order, timers)
   prove every slot in 0..seats {
     position(order, slot) == rotated(position(was, slot), move.place)
   } by {
@@ -184,7 +176,6 @@ proof fn keys_count_timers(
   claim keys_up_to(keys, key_for(timer, slot, base), slots)
     == timers_up_to(timers, timer, slot, slots)
 
-  unfold keys_match(keys, timers, base)
   if slots > 0 {
     keys_count_timers(keys, timers, base, timer, slot, slots - 1)
   }
@@ -207,17 +198,6 @@ proof fn places_are_full(order: Order, place: Int) {
   if place > 0 { places_are_full(order, place - 1) }
 }
 
-proof fn counts_agree(order: Order, timers: Timers, timer: Int, slot: Int, place: Int, slots: Int) {
-  require 0 <= slots <= seats
-  require every other in 0..seats {
-    is_due_by(timers, other, timer, slot) == (position(order, other) < place)
-  }
-
-  claim timers_up_to(timers, timer, slot, slots) == seated_before(order, place, slots)
-
-  if slots > 0 { counts_agree(order, timers, timer, slot, place, slots - 1) }
-}
-
 // The slots that are due by some time are the first so many in the order.
 proof fn counts_a_prefix(order: Order, timers: Timers, timer: Int, slot: Int) {
   require is_seating(order), is_in_order(order, timers)
@@ -225,50 +205,12 @@ proof fn counts_a_prefix(order: Order, timers: Timers, timer: Int, slot: Int) {
     is_due_by(timers, order[at], timer, slot) == (at < timers_up_to(timers, timer, slot, seats))
   }
 
-  unfold is_in_order(order, timers)
   place = order[..seats].find_where(other => not is_due_by(timers, other, timer, slot)) else seats
   prove every at in 0..seats { is_due_by(timers, order[at], timer, slot) == (at < place) }
-  counts_agree(order, timers, timer, slot, place, seats)
   places_are_full(order, place)
 }
 
-spec fn ones_below(mask: u32, bits: Int) -> Int {
-  if bits <= 0 { 0 } else { ones_below(mask, bits - 1) + Int(has_bit(mask, bits - 1)) }
-}
-
-proof fn counts_ones(mask: u32) {
-  claim mask.count_ones() == ones_below(mask, 32)
-
-  prove every bits in 0..32 {
-    (u64(mask) & ((u64(2) << bits) - 1)).count_ones()
-      == (u64(mask) & ((u64(1) << bits) - 1)).count_ones() + Int(has_bit(mask, bits))
-  } by bits
-
-  prove every bits in 0..33 {
-    (u64(mask) & ((u64(1) << bits) - 1)).count_ones() == ones_below(mask, bits)
-  }
-}
-
-proof fn counts_keys(keys: SeatKeys, key: Int, later: u32, from: Int) {
-  require 0 <= from <= 32, every bit in 0..32 { has_bit(later, bit) == (keys[from + bit] > key) }
-  claim keys_up_to(keys, key, from + 32) == keys_up_to(keys, key, from) + 32 - later.count_ones()
-
-  counts_ones(later)
-  prove every bits in 0..33 {
-    keys_up_to(keys, key, from + bits)
-      == keys_up_to(keys, key, from) + bits - ones_below(later, bits)
-  }
-}
-
 // The masks.
-
-proof fn bits_combine(a: Places, b: Places) {
-  claim every bit in 0..64 {
-    has_bit(a ^ b, bit) == (has_bit(a, bit) != has_bit(b, bit))
-      and has_bit(a & b, bit) == (has_bit(a, bit) and has_bit(b, bit))
-      and has_bit(a & ~b, bit) == (has_bit(a, bit) and not has_bit(b, bit))
-  } by bits
-}
 
 proof fn isolates_first_bit(places: Places) {
   claim every bit in 0..64 {
@@ -279,15 +221,6 @@ proof fn isolates_first_bit(places: Places) {
 proof fn is_one_bit(places: Places, at: Place) {
   require every bit in 0..64 { has_bit(places, bit) == (bit == at) }
   claim places == u64(1) << at by bits
-}
-
-proof fn writes_bit(places: Places, at: Place, is_set: Bool) {
-  spec place = u64(1) << at
-
-  claim every bit in 0..64 {
-    has_bit((places & ~place) | (if is_set { place } else { 0 }), bit)
-      == if bit == at { is_set } else { has_bit(places, bit) }
-  } by bits
 }
 
 proof fn rotates_bits(places: Places, to: Place) {

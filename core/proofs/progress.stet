@@ -26,10 +26,5 @@ proof fn timers_move_on(pedals: [Pedal], earlier: [Pedal], moved: Size, end: Tim
   if pedals.size > 0 {
     last = pedals.size - 1
     timers_move_on(pedals[..last], earlier[..last], moved, end)
-    prove right_timer(pedals, last) >= right_timer(earlier, last) + Int(last == moved)
-    unfold timer_travel(pedals, end)
-    unfold timer_travel(earlier, end)
-    unfold timer_travel(pedals[..last], end)
-    unfold timer_travel(earlier[..last], end)
   }
 }

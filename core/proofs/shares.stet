@@ -61,6 +61,5 @@ proof fn parts_add_up(fractions: [Fraction]) {
   if fractions.last() is some(last) {
     others = fractions[..fractions.size - 1]
     parts_add_up(others)
-    prove total == in_parts(others).sum() + last.top * tick_share(last.bottom)
   }
 }

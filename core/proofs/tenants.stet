@@ -23,7 +23,6 @@ proof fn totals_match(held: Shares, pedals: [Pedal]) {
   claim held.parts().sum() == reserved(pedals) <= whole_processor()
 
   shares.never_overcommitted(held)
-  prove held.parts() == pedals.map(pedal => pedal.share())
 }
 
 // Says that no effect has come or gone, except for those that have drained by now.

@@ -46,9 +46,7 @@ proof fn holds_winner(nodes: [Entry], at: Int, from: Int, width: Int) {
       and every slot in from..winner.slot { winner.key < nodes[leaves + slot].key }
   }
 
-  unfold is_played_out(nodes)
   if width > 1 {
-    prove at < leaves and is_decided(nodes, at)
     holds_winner(nodes, 2 * at, from, width / 2)
     holds_winner(nodes, 2 * at + 1, from + width / 2, width / 2)
   }
