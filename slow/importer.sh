@@ -17,6 +17,7 @@ import audio/pedalboard { Board, Effect, Time }
 fn misses_by(edit board: Board, effect: Effect, end: Time) -> Int? {
   claim never allocates
   claim never panics
+  claim terminates
 
   if end < board.now { return none }
   board.run_until(end, _ => 3, _ => {})
