@@ -65,7 +65,7 @@ package.counts is a profile of the set, which saves about 5%. After changing the
 These are proved of the real code, on both the general path and the fast loop, for any number of effects and any order of calls:
 - **No misses.** An effect that has never asked for more than its budget never misses. One that has run over is protected again from its first period after the processor has had no job and no slack.
 - **Jobs.** An effect's jobs begin in order, none is skipped, and each has exactly the ticks that it asked for before the next begins. When a period ends, one miss is reported if its job is unfinished, and none otherwise.
-- **Shares.** The effects that are playing or draining never hold more than the processor. A valid effect is admitted exactly when there's a free slot and its share fits, with no rounding. A removed effect's whole share is held until `free_at`, and is freed then.
+- **Shares.** The effects that are playing or draining never hold more than the processor. A valid effect is admitted exactly when there's a free slot and its share fits, with no rounding. A removed effect's whole share is held until `free_at`, and is freed then, which is no later than the rule on leaving says.
 - **Slack.** A lender is still on the board and has no job, the loan is inside its period, and all the runs that it has paid for in that period come to at most one budget.
 - **Turns.** Each run has the job and the payer that the rules above pick from the servers' deadlines, and the processor never idles while a job waits. The lineup stays in order with its marks on the right slots, and the queues agree with the table of effects.
 - **No panics, hangs or allocation** in admitting, removing, running or reading figures, unless `end` is in the past or a board has had 2^63 - 1 admissions. Your own closures may do any of those. The check on spending still runs, but can't fail.
@@ -75,6 +75,6 @@ Where the proofs stop:
 - They take a job's work to be what's given to `begin_job`, and runs and misses to be what `report_run` and `report_miss` tell. That those are just what your closures answer and hear is only tested.
 - They say that a call ends, but not how soon.
 
-Also only tested: the `finished` and `postponed` events, the figures in `Stats`, and where a run is cut into events. So it's only tested that the tuned board gives exactly the events of the plain one it replaced, on generated sessions with up to 130 slots.
+Also only tested: which job a `missed` event names, that an effect's first period starts at once, that an `Effect` is never taken for a later one, the `finished` and `postponed` events, the figures in `Stats`, and where a run is cut into events. So it's only tested that the tuned board gives exactly the events of the plain one it replaced, on generated sessions with up to 130 slots.
 
 Tests also audit random sessions on tightly packed boards against the rules. Small ones are compared tick by tick with a plain scheduler. Large ones have up to 130 slots, ticks up to the end of the clock, periods that differ a thousandfold, or 400 of their longest periods, and their auditor shares no scheduling code with the board. Another test swaps runaway effects in and out to try to steal time.
