@@ -107,33 +107,51 @@ simd fn Scheduler.play_lineup(edit self, end: Time, work_of: fn(Job) -> Work, ob
     }
 
     if timer > end { break }
-    spec before = self
-    edit pedal = @pedals[slot]
+    pedal = @pedals[slot]
     if pedal.status is not :playing or pedal.has_job() or pedal.server.deadline > now {
       @now = now
       @fire_timer(slot, work_of, observe)
-      proof timers_move_on(@pedals, planned.pedals, slot, end)
       rival = @ready.first_key()
-      continue
+    } else {
+      @start_fast_period(slot, move, now, work_of, observe)
     }
 
-    pedal.server.renew(now)
-    pedal.open_period(now, proof_only(@idle_until))
-    @lineup.advance(move)
-    job = pedal.newest_job()
-    pedal.begin_job(work_of(job))
-    if not pedal.has_job() {
-      observe(:finished(job, now))
-      @lineup.mark(slot, is_ready: @lends_slack, is_waiting: false)
-    }
-
-    // The move that was planned before the turns is the one that this period needed.
-    prove @lineup.timer(slot) == @pedals[slot].period_end
-    proof ends_fast_timer(before, self, now, slot)
     proof timers_move_on(@pedals, planned.pedals, slot, end)
   }
 
   @now = now
+}
+
+// Starts the next period of an effect that has no job and no debt, by a move that was planned
+// earlier.
+inline fn Scheduler.start_fast_period(
+  edit self,
+  slot: Size,
+  move: lineups.Move,
+  now: Time,
+  work_of: fn(Job) -> Work,
+  observe: fn(Event),
+) {
+  proved require @is_safe(now) and slot < @pedals.size and slot == @lineup.first()
+  proved require @pedals[slot].status is :playing and not @pedals[slot].has_job()
+  proved require @pedals[slot].server.deadline <= now == @pedals[slot].period_end
+  proved require @lineup.is_plan(move, now + @pedals[slot].server.reservation.period)
+  claim @is_safe(now) and has_tenants_of(@pedals, old @pedals, now)
+  claim has_moved_timer(@pedals, old @pedals, slot)
+  claim identical(@timers, old @timers) and identical(@ready, old @ready)
+
+  edit pedal = @pedals[slot]
+  pedal.server.renew(now)
+  pedal.open_period(now, proof_only(@idle_until))
+  @lineup.advance(move)
+  job = pedal.newest_job()
+  pedal.begin_job(work_of(job))
+  if not pedal.has_job() {
+    observe(:finished(job, now))
+    @lineup.mark(slot, is_ready: @lends_slack, is_waiting: false)
+  }
+
+  proof ends_fast_timer(old self, self, now, slot)
 }
 
 // While no job can borrow, runs the first late one on its own budget as the slack runs out. It
