@@ -3,6 +3,7 @@
 // Each effect has one job a period, and a constant-bandwidth server that guarantees it a budget. An
 // effect that runs over has its server's deadline pushed back, so it can't make the others late.
 // What an early finisher leaves of its budget is slack, which is lent out until its period ends.
+// A live effect drops a job that's late, where an ordinary one plays it and falls behind.
 // Time is counted in whole ticks, of whatever length you like.
 
 pub module
@@ -42,7 +43,9 @@ pub type Event =
   | ran(Run)
   // The effect exhausted its budget, and its server has this new deadline.
   | postponed(Effect, Int)
-  | missed(Job)  // The job's deadline has just come, and it's unfinished. It keeps running.
+  // The job's deadline has just come, and it's unfinished. It keeps running, unless it's live.
+  | missed(Job)
+  | dropped(Job, Work)  // The live job that has just missed still lacked this many ticks.
   | finished(Job, Time)
 
 // What has happened to an effect since it was admitted.
@@ -50,9 +53,11 @@ pub data Stats {
   released: Int = 0,
   finished: Int = 0,
   missed: Int = 0,
+  dropped: Int = 0,         // These jobs count as missed too, and not as finished.
   worst_lateness: Int = 0,  // This is in ticks, and covers the jobs that have finished.
   ticks_run: Int = 0,
   ticks_borrowed: Int = 0,  // This is the part of `ticks_run` that was lent by other effects.
+  ticks_wasted: Int = 0,    // This is the part of `ticks_run` that went to jobs that were dropped.
 }
 
 // A removed effect's last figures, and when its share and its slot can be given to another. If a
@@ -118,7 +123,10 @@ pub fn Board.new(capacity: Size, lends_slack: Bool = true) -> Board {
 }
 
 // Adds an effect that's guaranteed `budget` ticks in every `period`. Its first period starts now.
-pub fn Board.admit(edit self, budget: Int, period: Int) -> Effect fails Refusal {
+//
+// If it's live, a job that's unfinished at its deadline is dropped.
+pub fn Board.admit(edit self, budget: Int, period: Int, is_live: Bool = false) -> Effect
+    fails Refusal {
   spec was = (old self).pedals()
 
   claim never allocates
@@ -147,12 +155,12 @@ pub fn Board.admit(edit self, budget: Int, period: Int) -> Effect fails Refusal 
     identical(@pedals(), was)
   }
 
-  effect = @scheduler.admit(budget, period)
+  effect = @scheduler.admit(budget, period, is_live)
   proof totals_match(@scheduler.shares, @scheduler.pedals)
   effect
 }
 
-// Stops an effect and drops its unfinished jobs and its slack, or returns none if it's gone
+// Stops an effect and abandons its unfinished jobs and its slack, or returns none if it's gone
 // already.
 //
 // The effect may have had its time early, while others waited. If its share went straight to a new
@@ -198,8 +206,8 @@ pub fn Board.stats(self, effect: Effect) -> Stats? {
 // Plays until the clock reads `end`, jumping from each event to the next.
 //
 // `work_of` is asked once for each job, as soon as it's released and its effect's earlier jobs have
-// finished. `observe` is told each event in order of time. Whatever is due at `end` itself is done,
-// so those misses are reported and those jobs are released.
+// finished or been dropped. `observe` is told each event in order of time. Whatever is due at `end`
+// itself is done, so those misses are reported and those jobs are released.
 pub fn Board.run_until(edit self, end: Time, work_of: fn(Job) -> Work, observe: fn(Event)) {
   require end >= @now
   claim @now == end

@@ -36,9 +36,9 @@ fn Twins.new(capacity: Size, lends_slack: Bool) -> Twins {
   Twins { tuned: Board.new(capacity, lends_slack), plain: PlainBoard.new(capacity, lends_slack) }
 }
 
-fn Twins.admit(edit self, budget: Int, period: Int, temper: Temper) {
-  effect = @plain.admit(budget, period) catch refusal {
-    _ = @tuned.admit(budget, period) catch same {
+fn Twins.admit(edit self, budget: Int, period: Int, temper: Temper, is_live: Bool) {
+  effect = @plain.admit(budget, period, is_live) catch refusal {
+    _ = @tuned.admit(budget, period, is_live) catch same {
       expect same == refusal
       return
     }
@@ -46,7 +46,7 @@ fn Twins.admit(edit self, budget: Int, period: Int, temper: Temper) {
     panic("only the plain board refused")
   }
 
-  expect @tuned.admit(budget, period) == effect
+  expect @tuned.admit(budget, period, is_live) == effect
   @tenants[effect.slot] = Tenant { effect, budget, temper }
 }
 
@@ -83,24 +83,34 @@ fn ask(tenants: Map<Int, Tenant>, job: Job, edit rng: Rng) -> Int {
 
 test "the boards agree on a stretch of a set, in nanoseconds" {
   var twins = Twins.new(48, lends_slack: true), rng = random.new(1)
+  live_slots = each(0, 24, 48)
   for round in 0..30 {
-    for slot in twins.tenants.size..48 { admit_for_set(edit twins, slot, edit rng) }
+    for slot in twins.tenants.size..48 {
+      admit_for_set(edit twins, slot, slot < live_slots, edit rng)
+    }
+
     twins.run_until(twins.plain.now + 10_000_000)
     if round % 3 == 0 { continue }
     slot = rng.below(48)
     twins.run_until(twins.remove(slot) else panic("the board is full"))
-    admit_for_set(edit twins, slot, edit rng)
+    admit_for_set(edit twins, slot, slot < live_slots, edit rng)
   }
 }
 
-fn admit_for_set(edit twins: Twins, slot: Int, edit rng: Rng) {
+fn admit_for_set(edit twins: Twins, slot: Int, is_live: Bool, edit rng: Rng) {
   block = (32 << rng.below(4)) * 1_000_000_000 / 48_000
   period = if slot % 2 == 0 { rng.between(500_000, 6_000_000) } else { block }
   temper = if slot == 0 { :runaway } else { [Temper.light, :light, :exact, :spiky][slot / 2 % 4] }
-  twins.admit(period / 48, period, temper)
+  twins.admit(period / 48, period, temper, is_live)
 }
 
-test "the boards agree on generated sessions" (seed: u32) {
+test "the boards agree on generated sessions" (seed: u32) { play_twins(seed, live_chance: 0.0) }
+
+test "the boards agree on generated sessions with live effects" (seed: u32) {
+  play_twins(seed, live_chance: [0.2, 0.6, 1.0][seed % 3])
+}
+
+fn play_twins(seed: u32, live_chance: F64) {
   var rng = random.new(seed)
   capacity = [1, 2, 3, 8, 9, 17, 33, 48, 63, 64, 65, 70, 130][rng.below(13)]
   var twins = Twins.new(capacity, lends_slack: rng.chance(0.8))
@@ -116,7 +126,7 @@ test "the boards agree on generated sessions" (seed: u32) {
       period = if is_harmonic { longest >> rng.below(3) } else { rng.between(longest / 4, longest) }
       fair = max(period / capacity, 1)
       budget = if rng.chance(0.8) { fair } else { rng.between(fair / 4 + 1, 2 * fair) }
-      twins.admit(budget, period, Temper.all[rng.below(tempers)])
+      twins.admit(budget, period, Temper.all[rng.below(tempers)], rng.chance(live_chance))
     }
 
     for _ in 0..rng.below(3) { _ = twins.remove(rng.below(capacity)) }
@@ -129,16 +139,21 @@ test "the boards agree on generated sessions" (seed: u32) {
 // The plain board.
 
 // An effect's row in the board's table. Its unfinished jobs are the ones numbered from
-// `stats.finished` up to `stats.released`, so a backlog of any length takes no room.
+// `jobs_gone()` up to `stats.released`, so a backlog of any length takes no room.
 type PlainPedal {
   effect: Effect,
   admitted_at: Time,
+  is_live: Bool,
   server: Server,
   work_left: Work = 0,  // This is the oldest unfinished job's, or 0 if there isn't one.
+  work_done: Int = 0,   // So is this.
+  last_finished: Int = -1,
   stats: Stats = Stats {},
 }
 
-fn PlainPedal.backlog(self) -> Int { @stats.released - @stats.finished }
+fn PlainPedal.jobs_gone(self) -> Int { @stats.finished + @stats.dropped }
+
+fn PlainPedal.backlog(self) -> Int { @stats.released - @jobs_gone() }
 
 fn PlainPedal.has_job(self) -> Bool { @backlog() > 0 }
 
@@ -151,12 +166,15 @@ fn PlainPedal.has_slack(self) -> Bool {
   not @has_job() and @server.left > 0 and @server.deadline == @period_end()
 }
 
-fn PlainPedal.is_late(self) -> Bool { @backlog() > 1 }
+// Counts the jobs after the last one to finish and before the newest. They're overdue or dropped.
+fn PlainPedal.jobs_behind(self) -> Int { @stats.released - @last_finished - 2 }
+
+fn PlainPedal.is_late(self) -> Bool { @jobs_behind() > 0 }
 
 // Jobs that can still be on time come first, by their own deadlines and not their servers'. Late
 // effects follow, starting with the one that's closest to catching up.
 fn PlainPedal.rank(self) -> Int {
-  if @is_late() { servers.last_deadline + @backlog() } else { @period_end() }
+  if @is_late() { servers.last_deadline + @jobs_behind() } else { @period_end() }
 }
 
 fn PlainPedal.job(self, number: Int) -> Job {
@@ -165,13 +183,21 @@ fn PlainPedal.job(self, number: Int) -> Job {
   Job { effect: @effect, number, release, deadline: release + period }
 }
 
-fn PlainPedal.oldest_job(self) -> Job { @job(@stats.finished) }
+fn PlainPedal.oldest_job(self) -> Job { @job(@jobs_gone()) }
 
 fn PlainPedal.finish_job(edit self, now: Time, observe: fn(Event)) {
   job = @oldest_job()
+  (@last_finished, @work_done) = (job.number, 0)
   @stats.finished += 1
   @stats.worst_lateness = max(@stats.worst_lateness, now - job.deadline)
   observe(:finished(job, now))
+}
+
+fn PlainPedal.drop_job(edit self, observe: fn(Event)) {
+  observe(:dropped(@oldest_job(), @work_left))
+  @stats.dropped += 1
+  @stats.ticks_wasted += @work_done
+  (@work_left, @work_done) = (0, 0)
 }
 
 // Unless a job is under way, asks what the next one needs. One that needs no time finishes at once.
@@ -218,7 +244,7 @@ fn PlainBoard.new(capacity: Size, lends_slack: Bool = true) -> PlainBoard {
 }
 
 // Adds an effect that's guaranteed `budget` ticks in every `period`. Its first period starts now.
-fn PlainBoard.admit(edit self, budget: Int, period: Int) -> Effect fails Refusal {
+fn PlainBoard.admit(edit self, budget: Int, period: Int, is_live: Bool) -> Effect fails Refusal {
   if not 1 <= budget <= period <= max_time { fail :invalid_reservation }
   reservation = Reservation { budget, period }
   slot = @slots.find_where(each => each is :vacant) else fail :no_free_slot
@@ -227,12 +253,12 @@ fn PlainBoard.admit(edit self, budget: Int, period: Int) -> Effect fails Refusal
   effect = Effect { slot, serial: @admissions }
   @admissions += 1
   server = Server.new(reservation, @now)
-  @slots[slot] = :playing(PlainPedal { effect, admitted_at: @now, server })
+  @slots[slot] = :playing(PlainPedal { effect, admitted_at: @now, is_live, server })
   @timers.set(slot, @now)
   effect
 }
 
-// Stops an effect and drops its unfinished jobs and its slack, or returns none if it's gone
+// Stops an effect and abandons its unfinished jobs and its slack, or returns none if it's gone
 // already.
 //
 // The effect may have had its time early, while others waited. If its share went straight to a new
@@ -349,6 +375,7 @@ fn PlainBoard.run_job(
   observe(:ran(Run { job: pedal.oldest_job(), start: @now, ticks, lender }))
   @now += ticks
   pedal.work_left -= ticks
+  pedal.work_done += ticks
   pedal.stats.ticks_run += ticks
   if payer != slot { pedal.stats.ticks_borrowed += ticks }
 
@@ -367,6 +394,7 @@ fn PlainBoard.start_period(edit self, slot: Size, work_of: fn(Job) -> Work, obse
   if pedal.has_job() {
     pedal.stats.missed += 1
     observe(:missed(pedal.job(pedal.stats.released - 1)))
+    if pedal.is_live { pedal.drop_job(observe) }
   }
 
   // A server whose deadline is still to come has already drawn on this period's budget. That's

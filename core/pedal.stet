@@ -12,13 +12,18 @@ type Pedal {
   server: Server,
   period_end: Deadline,  // For a slot that's draining, this is when it will be free.
   work_left: Work = 0,   // This is the oldest unfinished job's, or 0 if there isn't one.
-  work_taken: u64 = 0,   // This is the total of all the jobs that have been asked about.
+  work_asked: Work = 0,  // This is all that the latest job to begin needed.
+  work_taken: u64 = 0,   // The total of the jobs that have begun, less what dropped ones lacked.
   newest: Int = -1,      // The number of the latest job that was released.
   queued: Int = 0,       // How many jobs are behind the oldest unfinished one.
+  drop_streak: Int = 0,  // How many jobs have been dropped since one last finished.
   missed: Int = 0,
+  dropped: Int = 0,
   worst_lateness: Int = 0,
   ticks_borrowed: Int = 0,
+  ticks_wasted: Int = 0,
   status: Status,
+  is_live: Bool = false,
   // Whether a job has asked for more than the budget: ever, and since its debt was last forgiven.
   has_ever_overrun: ProofOnly<Bool> = proof_only(false),
   has_overrun: ProofOnly<Bool> = proof_only(false),
@@ -40,12 +45,17 @@ fn Pedal.is_postponed(self) -> Bool { @server.deadline > @period_end }
 // What's left of a later period's budget isn't slack, since that period's job may need it.
 fn Pedal.has_slack(self) -> Bool { not @has_job() and @server.left > 0 and not @is_postponed() }
 
-fn Pedal.is_late(self) -> Bool { @queued > 0 }
+// A live effect has no queue, but its drops count against it, or a stuck one would take the slack.
+fn Pedal.jobs_behind(self) -> Int {
+  if @is_live { @drop_streak } else { @queued }
+}
+
+fn Pedal.is_late(self) -> Bool { @jobs_behind() > 0 }
 
 // Jobs that can still be on time come first, by their own deadlines and not their servers'. Late
 // effects follow, starting with the one that's closest to catching up.
 fn Pedal.rank(self) -> Int {
-  if @is_late() { servers.last_deadline + @queued } else { @period_end }
+  if @is_late() { servers.last_deadline + @jobs_behind() } else { @period_end }
 }
 
 // Returns the job that was released `age` periods before the newest.
@@ -63,11 +73,13 @@ fn Pedal.stats(self) -> Stats {
   released = @newest + 1
   Stats {
     released,
-    finished: released - @queued - Int(@has_job()),
+    finished: released - @dropped - @queued - Int(@has_job()),
     missed: @missed,
+    dropped: @dropped,
     worst_lateness: @worst_lateness,
     ticks_run: Int(@work_taken - u64(@work_left)),
     ticks_borrowed: @ticks_borrowed,
+    ticks_wasted: @ticks_wasted,
   }
 }
 
@@ -90,12 +102,14 @@ inline fn Pedal.begin_job(edit self, work: Work) {
   @has_overrun = proof_only(@has_overrun or work > @server.reservation.budget)
   @ticks_owed = proof_only(@ticks_owed + work)
   @work_left = work
+  @work_asked = work
   @work_taken += u64(work)
 }
 
 inline fn Pedal.finish_job(edit self, now: Time, observe: fn(Event)) {
   job = @oldest_job()
   @worst_lateness = max(@worst_lateness, now - job.deadline)
+  @drop_streak = 0
   observe(:finished(job, now))
 }
 
@@ -107,6 +121,18 @@ inline fn Pedal.report_miss(edit self, observe: fn(Event)) {
   @is_miss_reported = proof_only(true)
   @missed += 1
   observe(:missed(@newest_job()))
+}
+
+inline fn Pedal.drop_job(edit self, observe: fn(Event)) {
+  lacking = @work_left
+  @is_miss_reported = proof_only(false)
+  @ticks_owed = proof_only(0)
+  @work_left = 0
+  @work_taken -= u64(lacking)
+  @ticks_wasted += @work_asked - lacking
+  @dropped += 1
+  @drop_streak += 1
+  observe(:dropped(@newest_job(), lacking))
 }
 
 inline fn Pedal.postpone(edit self, observe: fn(Event)) {

@@ -38,7 +38,7 @@ fn Scheduler.new(capacity: Size, lends_slack: Bool) -> Scheduler {
   empty
 }
 
-fn Scheduler.admit(edit self, budget: Int, period: Int) -> Effect fails Refusal {
+fn Scheduler.admit(edit self, budget: Int, period: Int, is_live: Bool) -> Effect fails Refusal {
   proved require @is_safe(@now)
   claim @now == old @now and @is_safe(@now)
 
@@ -51,7 +51,7 @@ fn Scheduler.admit(edit self, budget: Int, period: Int) -> Effect fails Refusal 
   effect = Effect { slot, serial: @admissions }
   @admissions = @admissions.checked_add(1) else out_of_serials()
   server = Server.new(reservation, @now)
-  @pedals[slot] = Pedal { effect, server, period_end: @now, status: :playing }
+  @pedals[slot] = Pedal { effect, server, period_end: @now, status: :playing, is_live }
   @set_timer(slot, @now)
   proof timer_keeps_rules(old self, self, @now, slot)
   effect
@@ -288,7 +288,8 @@ simd fn Scheduler.fire_timer(edit self, slot: Size, work_of: fn(Job) -> Work, ob
   proof timer_keeps_rules(old self, self, @now, slot)
 }
 
-// Reports the job that was due now if it's unfinished, and releases the next one.
+// Reports the job that was due now if it's unfinished, drops it if it's live, and releases the
+// next.
 inline fn Scheduler.start_period(
   edit self,
   slot: Size,
@@ -302,7 +303,10 @@ inline fn Scheduler.start_period(
   proof deadline_is_met(self, @now, slot)
   edit pedal = @pedals[slot]
   proof periods_follow_on(pedal)
-  if pedal.has_job() { pedal.report_miss(observe) }
+  if pedal.has_job() {
+    pedal.report_miss(observe)
+    if pedal.is_live { pedal.drop_job(observe) }
+  }
 
   // A server whose deadline is still to come has already drawn on this period's budget. That's
   // forgiven if the processor has been idle since, because then nobody is still owed that time.

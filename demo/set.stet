@@ -21,6 +21,7 @@ fn Tally.count(edit self, event: Event) {
     :ran(_) => @runs += 1
     :postponed(_, _) => @postponed += 1
     :missed(_) => @missed += 1
+    :dropped(_, _) => panic("no effect in the set is live")
     :finished(_, _) => @finished += 1
   }
 }

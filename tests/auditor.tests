@@ -82,6 +82,7 @@ pub fn Auditor.observe(edit self, event: Event) {
     :ran(run) => @check_run(run)
     :finished(job, at) => @check_finish(job, at)
     :missed(job) => @check_miss(job)
+    :dropped(_, _) => panic("no effect is live")
     :postponed(effect, _) => { expect @account(effect).has_overrun }
   }
 }

@@ -1,30 +1,7 @@
 // Small schedules that were worked out by hand.
 
-import pedalboard { Board, Event, Stats, max_time }
-
-const endless = Int.max_value()
-
-// Plays until `end`, and draws a letter for each tick: A for slot 0, B for slot 1, and a dot for
-// none. `works` lists the work of each slot's jobs, and the last one in a list repeats.
-fn timeline(edit board: Board, end: Int, works: [List<Int>]) -> Text {
-  start = board.now
-  var line = ""
-  for event in events(edit board, end, works) {
-    :ran(run) = event else continue
-    line.add(".".repeat(run.start - start - line.size))
-    line.add("ABC"[run.job.effect.slot..run.job.effect.slot + 1].repeat(run.ticks))
-  }
-
-  line.pad_end(end - start, '.')
-}
-
-fn events(edit board: Board, end: Int, works: [List<Int>]) -> List<Event> {
-  var seen = List<Event>()
-  board.run_until(end, job => work_at(works[job.effect.slot], job.number), e => seen.push(e))
-  seen
-}
-
-fn work_at(works: [Int], number: Int) -> Int { works[min(number, works.size - 1)] }
+import pedalboard { Board, Stats, max_time }
+import ./timelines { endless, events, timeline }
 
 // Makes a full board from each effect's (budget, period).
 fn board_of(reservations: [(Int, Int)]) -> Board {
@@ -241,7 +218,7 @@ test "an effect that ran over is protected again once the processor has been idl
   expect board.stats(reverb)?.missed == 0
 }
 
-// This is the second open question in NOTES.md. Only the reverb's first job is over its budget.
+// Only the reverb's first job is over its budget.
 test "a debt outlasts its overrun for as long as another effect keeps the processor busy" {
   var board = Board.new(3)
   reverb = board.admit(2, 10)

@@ -1,0 +1,27 @@
+// Plays a board on jobs that are listed by hand, and shows what happened.
+
+import pedalboard { Board, Event }
+
+pub const endless = Int.max_value()
+
+// Plays until `end`, and draws a letter for each tick: A for slot 0, B for slot 1, and a dot for
+// none. `works` lists the work of each slot's jobs, and the last one in a list repeats.
+pub fn timeline(edit board: Board, end: Int, works: [List<Int>]) -> Text {
+  start = board.now
+  var line = ""
+  for event in events(edit board, end, works) {
+    :ran(run) = event else continue
+    line.add(".".repeat(run.start - start - line.size))
+    line.add("ABC"[run.job.effect.slot..run.job.effect.slot + 1].repeat(run.ticks))
+  }
+
+  line.pad_end(end - start, '.')
+}
+
+pub fn events(edit board: Board, end: Int, works: [List<Int>]) -> List<Event> {
+  var seen = List<Event>()
+  board.run_until(end, job => work_at(works[job.effect.slot], job.number), e => seen.push(e))
+  seen
+}
+
+fn work_at(works: [Int], number: Int) -> Int { works[min(number, works.size - 1)] }
