@@ -13,6 +13,7 @@ part core/proofs/fast_path, core/proofs/journal, core/proofs/leads, core/proofs/
 part core/proofs/queues, core/proofs/steps, core/proofs/tenants
 
 import ./lineup as lineups { Lineup, Places, first_place, seats }
+import ./roster { Roster }
 import ./server as servers { Deadline, Reservation, Server }
 import ./shares { Shares, share_of, whole_processor }
 import ./tournament { Entry, Tournament, absent }
@@ -36,12 +37,14 @@ pub Effect is Equal
 pub data Job { effect: Effect, number: Int, release: Int, deadline: Int }
 
 // A job had the processor for `ticks` ticks, which is at least one. If there's a lender, they came
-// out of its slack and not out of the job's own budget.
-pub data Run { job: Job, start: Time, ticks: Time, lender: Effect? }
+// out of its slack and not out of the job's own budget. A free run has no lender, and came out of
+// nobody's budget.
+pub data Run { job: Job, start: Time, ticks: Time, lender: Effect?, is_free: Bool = false }
 
 pub type Event =
   | ran(Run)
-  // The effect exhausted its budget, and its server has this new deadline.
+  // The effect exhausted its budget, and its server has this new deadline. If it's live, it's
+  // spent: it can't touch the new budget before its next period, but may borrow or run free.
   | postponed(Effect, Int)
   // The job's deadline has just come, and it's unfinished. It keeps running, unless it's live.
   | missed(Job)
@@ -58,6 +61,7 @@ pub data Stats {
   ticks_run: Int = 0,
   ticks_borrowed: Int = 0,  // This is the part of `ticks_run` that was lent by other effects.
   ticks_wasted: Int = 0,    // This is the part of `ticks_run` that went to jobs that were dropped.
+  ticks_free: Int = 0,      // This is the part of `ticks_run` that came out of nobody's budget.
 }
 
 // A removed effect's last figures, and when its share and its slot can be given to another. If a
@@ -124,7 +128,8 @@ pub fn Board.new(capacity: Size, lends_slack: Bool = true) -> Board {
 
 // Adds an effect that's guaranteed `budget` ticks in every `period`. Its first period starts now.
 //
-// If it's live, a job that's unfinished at its deadline is dropped.
+// If it's live, a job that's unfinished at its deadline is dropped, and it never draws on a later
+// period's budget. So each of its jobs that fits the budget is on time, whatever came before.
 pub fn Board.admit(edit self, budget: Int, period: Int, is_live: Bool = false) -> Effect
     fails Refusal {
   spec was = (old self).pedals()

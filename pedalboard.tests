@@ -148,6 +148,7 @@ type PlainPedal {
   work_left: Work = 0,  // This is the oldest unfinished job's, or 0 if there isn't one.
   work_done: Int = 0,   // So is this.
   last_finished: Int = -1,
+  is_spent: Bool = false,
   stats: Stats = Stats {},
 }
 
@@ -218,12 +219,12 @@ fn PlainSlot.pedal(self) -> edit PlainPedal {
 type PlainBoard {
   now: Time,
   lends_slack: Bool,
-  idle_until: Time,  // The end of the latest stretch with no job to run and no slack to use up.
+  idle_until: Time,  // The end of the latest stretch with no server that wanted a turn.
   admissions: Int,
   slots: List<PlainSlot>,
   shares: Shares,
   timers: Tournament,   // Every slot in use, by when its period ends or it has drained.
-  ready: Tournament,    // The servers that have a job or slack, by their own deadlines.
+  ready: Tournament,    // The servers that want a turn, by their own deadlines.
   waiting: Tournament,  // The effects that have a job, by their ranks.
 }
 
@@ -318,6 +319,12 @@ fn PlainBoard.run_until(edit self, end: Time, work_of: fn(Job) -> Work, observe:
 
 // Gives the server with the earliest deadline its turn, for up to `limit` ticks.
 fn PlainBoard.dispatch(edit self, limit: Time, work_of: fn(Job) -> Work, observe: fn(Event)) {
+  if @waiting.first() is some(job) and @slots[job.slot].pedal().is_spent and @is_time_free() {
+    @run_free(job.slot, limit, observe)
+    if @ready.first() is none { @idle_until = @now }
+    return
+  }
+
   slot = @ready.first()?.slot else {
     @now += limit
     @idle_until = @now
@@ -329,6 +336,17 @@ fn PlainBoard.dispatch(edit self, limit: Time, work_of: fn(Job) -> Work, observe
   } else {
     @offer_slack(slot, limit, work_of, observe)
   }
+}
+
+fn PlainBoard.wants_turn(self, pedal: PlainPedal) -> Bool {
+  not pedal.is_spent and (pedal.has_job() or (@lends_slack and pedal.has_slack()))
+}
+
+fn PlainBoard.is_time_free(self) -> Bool {
+  @slots.all(slot => {
+    :playing(pedal) = slot else return true
+    not @wants_turn(pedal) or pedal.server.deadline > pedal.period_end()
+  })
 }
 
 // Slack stays in its owner's server and keeps its turn, so to everyone else it's as if the owner
@@ -350,7 +368,12 @@ fn PlainBoard.offer_slack(
   // late effect may run meanwhile, but pays for itself, so that a runaway's deadline still recedes.
   start = @now
   ticks = min(@slots[lender].pedal().server.left, limit)
-  if next is some(slot) { @run_job(slot, slot, ticks, work_of, observe) } else { @now += ticks }
+  match next {
+    some(slot) if @slots[slot].pedal().is_spent => @run_free(slot, ticks, observe)
+    some(slot) => @run_job(slot, slot, ticks, work_of, observe)
+    none => @now += ticks
+  }
+
   @slots[lender].pedal().server.spend(start, @now - start)
   @requeue_if_exhausted(lender, observe)
 }
@@ -388,6 +411,19 @@ fn PlainBoard.run_job(
   @requeue_if_exhausted(payer, observe)
 }
 
+fn PlainBoard.run_free(edit self, slot: Size, limit: Time, observe: fn(Event)) {
+  edit pedal = @slots[slot].pedal()
+  ticks = min(pedal.work_left, limit)
+  observe(:ran(Run { job: pedal.oldest_job(), start: @now, ticks, lender: none, is_free: true }))
+  @now += ticks
+  pedal.work_left -= ticks
+  pedal.work_done += ticks
+  pedal.stats.ticks_run += ticks
+  pedal.stats.ticks_free += ticks
+  if pedal.work_left == 0 { pedal.finish_job(@now, observe) }
+  @requeue(slot, observe)
+}
+
 // Reports the job that was due now if it's unfinished, and releases the next one.
 fn PlainBoard.start_period(edit self, slot: Size, work_of: fn(Job) -> Work, observe: fn(Event)) {
   edit pedal = @slots[slot].pedal()
@@ -400,7 +436,8 @@ fn PlainBoard.start_period(edit self, slot: Size, work_of: fn(Job) -> Work, obse
   // A server whose deadline is still to come has already drawn on this period's budget. That's
   // forgiven if the processor has been idle since, because then nobody is still owed that time.
   was_idle = @idle_until > @now - pedal.server.reservation.period
-  if pedal.server.deadline <= @now or was_idle { pedal.server.renew(@now) }
+  if pedal.server.deadline <= @now or was_idle or pedal.is_live { pedal.server.renew(@now) }
+  pedal.is_spent = false
 
   pedal.stats.released += 1
   pedal.load_next_job(@now, work_of, observe)
@@ -417,12 +454,13 @@ fn PlainBoard.requeue(edit self, slot: Size, observe: fn(Event)) {
   edit pedal = @slots[slot].pedal()
   if pedal.has_job() and pedal.server.left == 0 {
     pedal.server.postpone()
+    pedal.is_spent = pedal.is_live
     observe(:postponed(pedal.effect, pedal.server.deadline))
   }
 
-  is_ready = pedal.has_job() or (@lends_slack and pedal.has_slack())
-  if is_ready { @ready.set(slot, pedal.server.deadline) } else { @ready.remove(slot) }
   if pedal.has_job() { @waiting.set(slot, pedal.rank()) } else { @waiting.remove(slot) }
+  deadline = pedal.server.deadline
+  if @wants_turn(@slots[slot].pedal()) { @ready.set(slot, deadline) } else { @ready.remove(slot) }
 }
 
 // A runaway may have spent budgets from far in the future. But a budget that's due after every

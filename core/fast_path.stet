@@ -99,7 +99,7 @@ simd fn Scheduler.play_lineup(edit self, end: Time, work_of: fn(Job) -> Work, ob
         }
 
         pedal.postpone(observe)
-        @ready.set(runner, pedal.server.deadline)
+        if not pedal.is_live { @ready.set(runner, pedal.server.deadline) }
       }
 
       proof ends_fast_turn(before, self, start, now, payer, runner)
@@ -155,7 +155,7 @@ inline fn Scheduler.start_fast_period(
 }
 
 // While no job can borrow, runs the first late one on its own budget as the slack runs out. It
-// stops short of anything else, such as that job finishing, and so may do nothing.
+// stops short of anything else, such as that job finishing or being live, and so may do nothing.
 simd fn Scheduler.run_late_job(edit self, stop: Time, observe: fn(Event)) {
   proved require @can_play(stop - @now) and @keeps_rules(@now)
   proved require @lineup.waiting == 0 and @timers.first() is none
@@ -163,6 +163,7 @@ simd fn Scheduler.run_late_job(edit self, stop: Time, observe: fn(Event)) {
 
   slot = @waiting.first()?.slot else return
   proof late_job_is_first(self, slot)
+  if @pedals[slot].is_live { return }
   rival = @ready.first_key()
   var now: Time = @now, ready = @lineup.ready, was_postponed = false
   while ready != 0 {
@@ -204,7 +205,11 @@ simd fn Scheduler.run_late_job(edit self, stop: Time, observe: fn(Event)) {
   }
 
   spec unlisted = self
-  if was_postponed { @ready.set(slot, @pedals[slot].server.deadline) }
+  if was_postponed {
+    @ready.set(slot, @pedals[slot].server.deadline)
+    @unpostponed.set(slot, false)
+  }
+
   (@now, @lineup.ready) = (now, ready)
   proof queues_catch_up(unlisted, self, slot)
 }

@@ -22,6 +22,7 @@ type Pedal {
   worst_lateness: Int = 0,
   ticks_borrowed: Int = 0,
   ticks_wasted: Int = 0,
+  ticks_free: Int = 0,
   status: Status,
   is_live: Bool = false,
   // Whether a job has asked for more than the budget: ever, and since its debt was last forgiven.
@@ -41,6 +42,10 @@ fn Pedal.vacant() -> Pedal {
 fn Pedal.has_job(self) -> Bool { @work_left > 0 }
 
 fn Pedal.is_postponed(self) -> Bool { @server.deadline > @period_end }
+
+// A live effect's server sits out the rest of the period once it's postponed. So it's only
+// postponed once, and starts the next period with a whole budget that's due at that period's end.
+fn Pedal.is_spent(self) -> Bool { @is_live and @is_postponed() }
 
 // What's left of a later period's budget isn't slack, since that period's job may need it.
 fn Pedal.has_slack(self) -> Bool { not @has_job() and @server.left > 0 and not @is_postponed() }
@@ -80,6 +85,7 @@ fn Pedal.stats(self) -> Stats {
     ticks_run: Int(@work_taken - u64(@work_left)),
     ticks_borrowed: @ticks_borrowed,
     ticks_wasted: @ticks_wasted,
+    ticks_free: @ticks_free,
   }
 }
 

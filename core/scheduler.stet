@@ -7,13 +7,14 @@ part of pedalboard
 type Scheduler {
   lineup: Lineup,
   now: Time,
-  idle_until: Time,  // The end of the latest stretch with no job to run and no slack to use up.
+  idle_until: Time,  // The end of the latest stretch with no server that wanted a turn.
   admissions: Int,
   pedals: List<Pedal>,
   shares: Shares,
   timers: Tournament,   // Slots in use, less 64, by when their periods end or they have drained.
-  ready: Tournament,    // Servers that have a job or slack, by their own deadlines.
+  ready: Tournament,    // Servers that have a job or slack and aren't spent, by their deadlines.
   waiting: Tournament,  // Effects that have a job, by their ranks.
+  unpostponed: Roster,  // The servers in `ready` that are on this period's budget.
   lends_slack: Bool,
   journal: ProofOnly<Journal> = proof_only(Journal {}),
 }
@@ -32,6 +33,7 @@ fn Scheduler.new(capacity: Size, lends_slack: Bool) -> Scheduler {
     timers: Tournament.new(max(capacity - seats, 0)),
     ready: Tournament.new(capacity),
     waiting: Tournament.new(capacity),
+    unpostponed: Roster.new(capacity),
   }
 
   proof idle_is_schedulable(empty)
@@ -71,6 +73,7 @@ fn Scheduler.remove(edit self, effect: Effect) -> Departure? {
 
   @ready.remove(effect.slot)
   @waiting.remove(effect.slot)
+  @unpostponed.set(effect.slot, false)
   if free_at == @now {
     @vacate(effect.slot)
   } else {
@@ -173,14 +176,30 @@ inline fn Scheduler.first_job(self) -> Size? {
   @first_in(@lineup.waiting, @waiting)
 }
 
-// Gives the server with the earliest deadline its turn, for up to `limit` ticks.
+// Time is free while every server that wants a turn is postponed, since none of them is owed any.
+// It only goes to the first job in line, and only if that's spent.
+inline fn Scheduler.free_runner(self) -> Size? {
+  if @lineup.ready != 0 or not @unpostponed.is_empty() { return none }
+  slot = try @first_job()
+  if @pedals[slot].is_spent() { slot } else { none }
+}
+
+// Gives the server with the earliest deadline its turn, for up to `limit` ticks, unless it's free
+// time.
 simd fn Scheduler.dispatch(edit self, limit: Time, work_of: fn(Job) -> Work, observe: fn(Event)) {
   proved require @can_play(limit) and @keeps_rules(@now)
   claim @has_played(old self, limit) and @keeps_rules(@now)
   claim @idle_until
     == if no_server_is_ready(old @pedals, @lends_slack) { @now } else { old @idle_until }
 
-  slot = @first_server() else {
+  first = @first_server()
+  if @free_runner() is some(runner) {
+    @run_free(runner, limit, observe)
+    if first is none { @idle_until = @now }
+    return
+  }
+
+  slot = first else {
     @rest(limit, has_slack: false)
     proof idle_is_schedulable(self)
     return
@@ -217,12 +236,13 @@ inline fn Scheduler.offer_slack(
 
   // With no borrower, the slack runs out as time passes, since saving it would delay later jobs. A
   // late effect may run meanwhile, but pays for itself, so that a runaway's deadline still recedes.
+  // One that's spent has nothing to pay with, and runs free.
   start = @now
   ticks = min(@pedals[lender].server.left, limit)
-  if next is some(slot) {
-    @run_job(slot, slot, ticks, work_of, observe)
-  } else {
-    @rest(ticks, has_slack: true)
+  match next {
+    some(slot) if @pedals[slot].is_spent() => @run_free(slot, ticks, observe)
+    some(slot) => @run_job(slot, slot, ticks, work_of, observe)
+    none => @rest(ticks, has_slack: true)
   }
 
   @pedals[lender].server.spend(start, @now - start)
@@ -274,6 +294,22 @@ inline fn Scheduler.run_job(
   proof ends_turn(old self, self, old @now, @now, payer, slot)
 }
 
+// Runs a spent job on nobody's budget, until it finishes or `limit` ticks have passed.
+simd fn Scheduler.run_free(edit self, slot: Size, limit: Time, observe: fn(Event)) {
+  edit pedal = @pedals[slot]
+  ticks = min(pedal.work_left, limit)
+  run = Run { job: pedal.newest_job(), start: @now, ticks, lender: none, is_free: true }
+  pedal.report_run(edit @journal, proof_only(old self), run, observe)
+  @now += ticks
+  pedal.work_left -= ticks
+  pedal.ticks_free += ticks
+
+  if pedal.work_left == 0 {
+    pedal.finish_job(@now, observe)
+    @requeue(slot, observe)
+  }
+}
+
 simd fn Scheduler.fire_timer(edit self, slot: Size, work_of: fn(Job) -> Work, observe: fn(Event)) {
   proved require @can_fire(slot)
   claim @has_fired(old self, slot) and @keeps_rules(@now)
@@ -309,7 +345,8 @@ inline fn Scheduler.start_period(
   }
 
   // A server whose deadline is still to come has already drawn on this period's budget. That's
-  // forgiven if the processor has been idle since, because then nobody is still owed that time.
+  // forgiven if there's been a time since when no server wanted a turn, because then nobody is
+  // still owed that time.
   was_idle = @idle_until > @now - pedal.server.reservation.period
   if pedal.server.deadline <= @now or was_idle { pedal.server.renew(@now) }
 
@@ -353,7 +390,7 @@ inline fn Scheduler.requeue(edit self, slot: Size, observe: fn(Event)) {
   edit pedal = @pedals[slot]
   if pedal.has_job() and pedal.server.left == 0 { pedal.postpone(observe) }
 
-  is_ready = pedal.has_job() or (@lends_slack and pedal.has_slack())
+  is_ready = if pedal.has_job() { not pedal.is_spent() } else { @lends_slack and pedal.has_slack() }
   job_fits_lineup = slot < seats and not pedal.is_late()
   server_fits_lineup = job_fits_lineup and not pedal.is_postponed()
   if slot < seats {
@@ -366,6 +403,7 @@ inline fn Scheduler.requeue(edit self, slot: Size, observe: fn(Event)) {
     @ready.remove(slot)
   }
 
+  @unpostponed.set(slot, is_ready and not server_fits_lineup and not pedal.is_postponed())
   if pedal.has_job() and not job_fits_lineup {
     @waiting.set(slot, pedal.rank())
   } else {

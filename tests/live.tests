@@ -1,7 +1,24 @@
 // Small schedules with live effects, which were worked out by hand.
 
-import pedalboard { Board, Stats }
-import ./timelines { endless, events, timeline }
+import pedalboard { Board, Effect, Event, Run, Stats, max_time }
+import ./timelines { draw, endless, events, timeline }
+
+// Returns when each of the matching runs started and ended.
+fn spans(seen: [Event], matches: fn(Run) -> Bool) -> List<(Int, Int)> {
+  seen.filter_map(event => {
+    :ran(run) = event else return none
+    if matches(run) { some((Int(run.start), run.start + run.ticks)) } else { none }
+  })
+}
+
+// Returns each deadline that the effect was postponed to.
+fn postponements(seen: [Event], effect: Effect) -> List<Int> {
+  seen.filter_map(e => if e is :postponed(who, to) and who == effect { some(to) } else { none })
+}
+
+fn missed_deadlines(seen: [Event]) -> List<Int> {
+  seen.filter_map(event => if event is :missed(job) { some(job.deadline) } else { none })
+}
 
 test "a live job that's unfinished at its deadline is dropped, and the next one is on time" {
   var board = Board.new(2)
@@ -26,8 +43,7 @@ test "an effect is ordinary by default, so the same overrun costs it its next jo
   var board = Board.new(2)
   reverb = board.admit(2, 5)
   _ = board.admit(3, 5)
-  seen = events(edit board, 10, [[9, 2], [3]])
-  expect seen.filter_map(e => if e is :missed(job) { some(job.deadline) } else { none }) == [5, 10]
+  expect missed_deadlines(events(edit board, 10, [[9, 2], [3]])) == [5, 10]
   expect board.stats(reverb) == Stats { released: 3, missed: 2, ticks_run: 4 }
 }
 
@@ -49,4 +65,135 @@ test "a live effect can't borrow after a drop, until it has finished a job" {
   expect board.stats(reverb)?.ticks_borrowed == 0
   _ = events(edit board, 15, works)
   expect board.stats(reverb)?.ticks_borrowed == 2
+}
+
+test "a spent job runs free when no server wants a turn, even with lending off" {
+  var board = Board.new(1, lends_slack: false)
+  reverb = board.admit(2, 5, is_live: true)
+  seen = events(edit board, 10, [[5, 6, 0]])
+  expect draw(seen, 0, 10) == "AAAAA" + "AAAAA"
+  expect spans(seen, run => run.is_free and run.lender is none) == [(2, 5), (7, 10)]
+  expect postponements(seen, reverb) == [10, 15]
+  expect seen.any(event => event is :finished(job, 5) and job.number == 0)
+  expect seen.last_items(3) is [:missed(late), :dropped(same, 1), :finished(next, 10)]
+    and (late.number, same.number, next.number) == (1, 1, 2)
+
+  expect board.stats(reverb) == Stats {
+    released: 3,
+    finished: 2,
+    missed: 1,
+    dropped: 1,
+    ticks_run: 10,
+    ticks_wasted: 5,
+    ticks_free: 6,
+  }
+}
+
+test "a live job borrows, uses its own budget, waits for the others and then runs free" {
+  var board = Board.new(3)
+  gate = board.admit(3, 10)
+  reverb = board.admit(2, 10, is_live: true)
+  _ = board.admit(3, 10)
+  seen = events(edit board, 10, [[1], [6], [3]])
+  expect draw(seen, 0, 10) == "ABBBBCCCBB"
+  expect spans(seen, run => run.lender == gate) == [(1, 3)]
+  expect spans(seen, run => run.job.effect == reverb and run.lender is none and not run.is_free)
+    == [(3, 5)]
+  expect spans(seen, run => run.is_free) == [(8, 10)]
+  expect missed_deadlines(seen).is_empty()
+}
+
+test "a spent job runs free ahead of a server that has been postponed" {
+  var board = Board.new(2)
+  reverb = board.admit(2, 10, is_live: true)
+  stuck = board.admit(1, 10)
+  seen = events(edit board, 10, [[7], [endless]])
+  expect draw(seen, 0, 10) == "AABAAAAABB"
+  expect spans(seen, run => run.is_free) == [(3, 8)]
+  expect seen.any(event => event is :finished(job, 8) and job.effect == reverb)
+  expect postponements(seen, reverb) == [20] and postponements(seen, stuck) == [20, 30, 40]
+  expect missed_deadlines(seen) == [10] and board.stats(stuck)?.missed == 1
+}
+
+test "time isn't free while any server is on this period's budget, even if it isn't the first" {
+  var board = Board.new(3)
+  _ = board.admit(1, 10, is_live: true)
+  _ = board.admit(1, 10)
+  _ = board.admit(2, 35)
+  expect timeline(edit board, 10, [[endless], [endless], [2]]) == "ABBBCCAAAA"
+}
+
+test "a stuck live effect doesn't soak up the slack, but runs free while the rest runs out" {
+  var board = Board.new(3)
+  stuck = board.admit(1, 10, is_live: true)
+  reverb = board.admit(2, 10, is_live: true)
+  cabinet = board.admit(7, 10)
+  seen = events(edit board, 20, [[endless], [2, 5], [7, 1]])
+  expect draw(seen, 0, 20) == "ABBCCCCCCC" + "ABBCBBBAAA"
+  expect spans(seen, run => run.job.effect == reverb and run.lender == cabinet) == [(14, 17)]
+  expect spans(seen, run => run.is_free) == [(17, 20)]
+  expect board.stats(reverb)?.missed == 0
+  expect board.stats(stuck)
+    == Stats { released: 3, missed: 2, dropped: 2, ticks_run: 5, ticks_wasted: 5, ticks_free: 3 }
+}
+
+test "one drop ties with one overdue job, and the lower slot goes first" {
+  is_first_live = each(true, false)
+  var board = Board.new(3)
+  _ = board.admit(1, 10, is_live: is_first_live)
+  _ = board.admit(1, 10, is_live: not is_first_live)
+  _ = board.admit(8, 10)
+  expect timeline(edit board, 20, [[endless], [endless], [8, 1]]) == "ABCCCCCCCC" + "ABCAAAAAAA"
+}
+
+test "time in which only spent effects have jobs forgives debts" {
+  var board = Board.new(2)
+  reverb = board.admit(2, 10)
+  stuck = board.admit(1, 10, is_live: true)
+  seen = events(edit board, 20, [[5, 2], [endless]])
+  expect draw(seen, 0, 20) == "AABAAABBBB" + "AABBBBBBBB"
+  expect postponements(seen, reverb) == [20, 30]
+  expect seen.any(event => event is :finished(job, 6) and job.effect == reverb)
+  expect spans(seen, run => run.is_free) == [(6, 10), (13, 20)]
+  expect board.stats(stuck)
+    == Stats { released: 3, missed: 2, dropped: 2, ticks_run: 13, ticks_wasted: 13, ticks_free: 11 }
+}
+
+test "a removed live effect doesn't pay for free time, and its last job isn't dropped" {
+  var board = Board.new(2)
+  stuck = board.admit(2, 10, is_live: true)
+  _ = board.admit(1, 50)
+  expect timeline(edit board, 7, [[endless], [1]]) == "AABAAAA"
+  departure = board.remove(stuck) else panic("it was admitted")
+  expect departure.free_at == 10
+  expect departure.stats == Stats { released: 1, ticks_run: 6, ticks_free: 4 }
+}
+
+test "a stuck live effect with a tiny budget takes a few events a period" {
+  var board = Board.new(1)
+  stuck = board.admit(1, 1_000_000, is_live: true)
+  seen = events(edit board, 2_000_000_000, [[endless]])
+  expect postponements(seen, stuck).size == 2000 and seen.size == 5 * 2000
+  expect board.stats(stuck) == Stats {
+    released: 2001,
+    missed: 2000,
+    dropped: 2000,
+    ticks_run: 2_000_000_000,
+    ticks_wasted: 2_000_000_000,
+    ticks_free: 1_999_998_000,
+  }
+}
+
+test "a live effect that exhausts its budget at its deadline is postponed before it misses" {
+  var board = Board.new(1)
+  _ = board.admit(5, 5, is_live: true)
+  expect events(edit board, 10, [[6, 5]])
+    is [:ran(_), :postponed(_, 10), :missed(_), :dropped(_, 1), :ran(_), :finished(_, 10)]
+}
+
+test "a live effect with the longest period can be played to the end of the clock" {
+  var board = Board.new(1)
+  stuck = board.admit(1, max_time, is_live: true)
+  _ = events(edit board, max_time, [[endless]])
+  expect board.stats(stuck)?.ticks_wasted == max_time
 }

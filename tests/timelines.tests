@@ -8,8 +8,12 @@ pub const endless = Int.max_value()
 // none. `works` lists the work of each slot's jobs, and the last one in a list repeats.
 pub fn timeline(edit board: Board, end: Int, works: [List<Int>]) -> Text {
   start = board.now
+  draw(events(edit board, end, works), start, end)
+}
+
+pub fn draw(seen: [Event], start: Int, end: Int) -> Text {
   var line = ""
-  for event in events(edit board, end, works) {
+  for event in seen {
     :ran(run) = event else continue
     line.add(".".repeat(run.start - start - line.size))
     line.add("ABC"[run.job.effect.slot..run.job.effect.slot + 1].repeat(run.ticks))
