@@ -1,9 +1,9 @@
 // A slow, plain scheduler that decides afresh at every tick, to compare with the real one.
 
-import pedalboard { Effect }
+import pedalboard { Effect, Run }
 import ./sessions { Session, Tenant, play_sessions }
 
-data Tick { time: Int, runner: Effect, lender: Effect? }
+data Tick { time: Int, runner: Effect, lender: Effect? = none, is_free: Bool = false }
 
 type PlainJob { number: Int, deadline: Int, done: Int = 0 }
 
@@ -14,15 +14,18 @@ type PlainEffect {
   budget_left: Int = 0,
   deadline: Int = 0,
   has_seen_idle: Bool = false,
+  drops_since_finish: Int = 0,
 }
 
 // Releases and retires jobs, and refills the budget, ready for the tick that starts now.
 fn PlainEffect.prepare(edit self, now: Int) {
   request = @tenant.request
   if (now - request.at) % request.period == 0 {
+    @retire()
+    if request.is_live and @jobs.pop() is not none { @drops_since_finish += 1 }
     @period_end = now + request.period
     @jobs.push(PlainJob { number: (now - request.at) / request.period, deadline: @period_end })
-    if @deadline <= now or @has_seen_idle {
+    if @deadline <= now or @has_seen_idle or request.is_live {
       @budget_left = request.budget
       @deadline = @period_end
     }
@@ -30,11 +33,29 @@ fn PlainEffect.prepare(edit self, now: Int) {
     @has_seen_idle = false
   }
 
-  while @jobs.size > 0 and @jobs[0].done == @tenant.works[@jobs[0].number] { @jobs.remove(0) }
-  if @jobs.size > 0 and @budget_left == 0 {
+  @retire()
+  if @jobs.size > 0 and @budget_left == 0 and not request.is_live {
     @budget_left = request.budget
     @deadline += request.period
   }
+}
+
+fn PlainEffect.retire(edit self) {
+  while @jobs.size > 0 and @jobs[0].done == @tenant.works[@jobs[0].number] {
+    @jobs.remove(0)
+    @drops_since_finish = 0
+  }
+}
+
+// Only a live effect is ever left with a job and no budget.
+fn PlainEffect.is_spent(self) -> Bool { @jobs.size > 0 and @budget_left == 0 }
+
+fn PlainEffect.wants_turn(self, lends_slack: Bool) -> Bool {
+  (@jobs.size > 0 and not @is_spent()) or (lends_slack and @has_slack())
+}
+
+fn PlainEffect.jobs_behind(self, now: Int) -> Int {
+  @drops_since_finish + @jobs.count(job => job.deadline <= now)
 }
 
 fn PlainEffect.has_slack(self) -> Bool {
@@ -57,12 +78,39 @@ fn lowest(
   best
 }
 
-fn choose_payer(effects: [PlainEffect], lends_slack: Bool) -> Int? {
-  lowest(effects, e => e.jobs.size > 0 or (lends_slack and e.has_slack()), e => e.deadline)
+fn first_in_line(effects: [PlainEffect], now: Int) -> Int? {
+  lowest(effects, e => e.jobs.size > 0 and e.jobs_behind(now) == 0, e => e.jobs[0].deadline)
+    else lowest(effects, e => e.jobs.size > 0, e => e.jobs_behind(now))
 }
 
-fn choose_borrower(effects: [PlainEffect], now: Int) -> Int? {
-  lowest(effects, e => e.jobs.size > 0 and e.jobs[0].deadline > now, e => e.jobs[0].deadline)
+fn PlainEffect.work(edit self, now: Int) -> Tick {
+  @jobs[0].done += 1
+  Tick { time: now, runner: @tenant.effect }
+}
+
+// Returns none if the processor is idle.
+fn play_tick(edit effects: [PlainEffect], now: Int, lends_slack: Bool) -> Tick? {
+  turn = lowest(effects, e => e.wants_turn(lends_slack), e => e.deadline)
+  if turn is none {
+    for edit effect in effects { effect.has_seen_idle = true }
+  }
+
+  first = first_in_line(effects, now)
+  is_time_free = effects.all(e => not e.wants_turn(lends_slack) or e.deadline > e.period_end)
+  if first is some(runner) and effects[runner].is_spent() and is_time_free {
+    return Tick { ..effects[runner].work(now), is_free: true }
+  }
+
+  payer = try turn
+  effects[payer].budget_left -= 1
+  if effects[payer].jobs.size > 0 { return effects[payer].work(now) }
+
+  runner = try first
+  lender = effects[payer].tenant.effect
+  if effects[runner].jobs_behind(now) == 0 { return Tick { ..effects[runner].work(now), lender } }
+  if effects[runner].is_spent() { return Tick { ..effects[runner].work(now), is_free: true } }
+  effects[runner].budget_left -= 1
+  effects[runner].work(now)
 }
 
 fn plain_schedule(session: Session) -> List<Tick> {
@@ -75,26 +123,7 @@ fn plain_schedule(session: Session) -> List<Tick> {
     effects.retain(e => e.tenant.removed_at > now)
     effects.sort_by(e => e.tenant.effect.slot)
     for edit effect in effects { effect.prepare(now) }
-
-    payer = choose_payer(effects, session.lends_slack) else {
-      for edit effect in effects { effect.has_seen_idle = true }
-      continue
-    }
-
-    effects[payer].budget_left -= 1
-    var runner = payer, lender: Effect? = none
-    if effects[payer].jobs.is_empty() {
-      if choose_borrower(effects, now) is some(borrower) {
-        runner = borrower
-        lender = effects[payer].tenant.effect
-      } else {
-        runner = lowest(effects, e => e.jobs.size > 0, e => e.jobs.size) else continue
-        effects[runner].budget_left -= 1
-      }
-    }
-
-    effects[runner].jobs[0].done += 1
-    ticks.push(Tick { time: now, runner: effects[runner].tenant.effect, lender })
+    if play_tick(edit effects, now, session.lends_slack) is some(tick) { ticks.push(tick) }
   }
 
   ticks
@@ -103,7 +132,8 @@ fn plain_schedule(session: Session) -> List<Tick> {
 test "the board agrees with a plain scheduler on every tick" (seed: u32) {
   for session in play_sessions(seed) {
     ticks = session.runs().flat_map(run => List.filled_by(run.ticks, offset => {
-      Tick { time: run.start + offset, runner: run.job.effect, lender: run.lender }
+      Run { job, start, lender, is_free, .. } = run
+      Tick { time: start + offset, runner: job.effect, lender, is_free }
     }))
 
     expect ticks == plain_schedule(session)

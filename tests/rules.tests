@@ -12,10 +12,17 @@ fn jobs_due(tenant: Tenant) -> List<Job> {
   })
 }
 
-fn finish_times(session: Session, tenant: Tenant) -> List<Int> {
+// Returns when each of the effect's jobs finished or was dropped.
+fn end_times(session: Session, tenant: Tenant) -> List<Int> {
   var times = List<Int>()
   for event in session.events {
-    if event is :finished(job, at) and job.effect == tenant.effect {
+    (job, at) = match event {
+      :finished(done, time) => (done, Int(time))
+      :dropped(lost, _) => (lost, lost.deadline)
+      else => continue
+    }
+
+    if job.effect == tenant.effect {
       expect job.number == times.size
       times.push(at)
     }
@@ -24,12 +31,23 @@ fn finish_times(session: Session, tenant: Tenant) -> List<Int> {
   times
 }
 
-// Returns when the processor last stopped being idle, as of `time`.
+fn drops(session: Session, tenant: Tenant) -> List<Job> {
+  session.events.filter_map(event => {
+    if event is :dropped(job, _) and job.effect == tenant.effect { some(job) } else { none }
+  })
+}
+
+fn ticks_of(runs: [Run], matches: fn(Run) -> Bool) -> Int {
+  runs.sum(run => if matches(run) { Int(run.ticks) } else { 0 })
+}
+
+// Returns when the processor last stopped being idle or running a job for free, as of `time`.
 fn busy_since(runs: [Run], time: Int) -> Int {
   var since = 0, busy_until = 0
   for run in runs {
     if busy_until < run.start <= time { since = run.start }
     busy_until = run.start + run.ticks
+    if run.is_free and busy_until <= time { since = busy_until }
   }
 
   since
@@ -49,6 +67,27 @@ test "an effect that keeps to its budget gets all its time before each deadline"
         own = runs.filter(run => run.job == job)
         expect own.sum(run => Int(run.ticks)) == tenant.works[job.number]
         expect own.all(run => job.release <= run.start and run.start + run.ticks <= job.deadline)
+      }
+    }
+  }
+}
+
+test "a live job that fits its budget is on time, and no other outlasts its period" (seed: u32) {
+  for session in play_sessions(seed) {
+    runs = session.runs()
+    for tenant in session.tenants {
+      if not tenant.request.is_live { continue }
+      budget = tenant.request.budget
+      for job in jobs_due(tenant) {
+        own = runs.filter(run => run.job == job)
+        work = tenant.works[job.number]
+        expect work > budget or ticks_of(own, _ => true) == work
+        expect own.all(run => job.release <= run.start and run.start + run.ticks <= job.deadline)
+
+        // It has a whole budget and no more, and only runs free once that's gone.
+        paid = ticks_of(own, run => run.lender is none and not run.is_free)
+        expect paid <= budget
+        expect paid == budget or (ticks_of(own, run => not run.is_free) == work)
       }
     }
   }
@@ -79,8 +118,9 @@ test "slack is never spent twice, or after it expires" (seed: u32) {
     runs = session.runs()
     for tenant in session.tenants {
       request = tenant.request
-      finished = finish_times(session, tenant)
-      paid = runs.filter(run => (run.lender else run.job.effect) == tenant.effect)
+      finished = end_times(session, tenant)
+      paid =
+        runs.filter(run => not run.is_free and (run.lender else run.job.effect) == tenant.effect)
       for at, loan in paid {
         if loan.lender is none { continue }
         number = (loan.start - request.at) / request.period
@@ -89,7 +129,7 @@ test "slack is never spent twice, or after it expires" (seed: u32) {
         expect loan.start + loan.ticks <= min(release + request.period, tenant.removed_at)
 
         // The lender has paid no more than it was due in this period, nor in all the periods that
-        // have started since the processor was last idle.
+        // have started since debts could last have been forgiven.
         idle_until = busy_since(runs, loan.start)
         for first in [number, max(idle_until - request.at, 0).ceil_div(request.period)] {
           spent = paid[..at + 1].filter(run => run.start >= request.at + first * request.period)
@@ -108,10 +148,10 @@ test "exactly one job runs whenever any is waiting" (seed: u32) {
     }
 
     for tenant in session.tenants {
-      finished = finish_times(session, tenant)
+      ended = end_times(session, tenant)
       for tick in tenant.request.at..tenant.removed_at {
         newest = (tick - tenant.request.at) / tenant.request.period
-        if newest >= finished.size or finished[newest] > tick { wanted[tick] = 1 }
+        if newest >= ended.size or ended[newest] > tick { wanted[tick] = 1 }
       }
     }
 
@@ -125,20 +165,31 @@ test "every miss is reported once, and every job is counted" (seed: u32) {
     misses =
       session.events.filter_map(event => if event is :missed(job) { some(job) } else { none })
     for tenant in session.tenants {
-      finished = finish_times(session, tenant)
+      ended = end_times(session, tenant)
       due = jobs_due(tenant)
-      late = due.filter(job => job.number >= finished.size or finished[job.number] > job.deadline)
-      expect misses.filter(job => job.effect == tenant.effect) == late
-
       own = runs.filter(run => run.job.effect == tenant.effect)
-      lateness = late.filter_map(job => finished.get(job.number).map(at => at - job.deadline))
+      dropped = due.filter(job => {
+        tenant.request.is_live and ticks_of(own, run => run.job == job) < tenant.works[job.number]
+      })
+
+      late = due.filter(job => {
+        dropped.has(job) or job.number >= ended.size or ended[job.number] > job.deadline
+      })
+
+      expect misses.filter(job => job.effect == tenant.effect) == late
+      expect drops(session, tenant) == dropped
+
+      lateness = late.filter_map(job => ended.get(job.number).map(at => at - job.deadline))
       expect tenant.stats == Stats {
         released: due.size + 1,
-        finished: finished.size,
+        finished: ended.size - dropped.size,
         missed: late.size,
+        dropped: dropped.size,
         worst_lateness: lateness.max() else 0,
         ticks_run: own.sum(run => Int(run.ticks)),
         ticks_borrowed: own.filter(run => run.lender is not none).sum(run => Int(run.ticks)),
+        ticks_wasted: ticks_of(own, run => dropped.has(run.job)),
+        ticks_free: ticks_of(own, run => run.is_free),
       }
     }
   }

@@ -11,7 +11,7 @@ pub const whole_processor = 2520
 
 pub type Temper = exact | light | erratic | stuck
 
-pub data Request { budget: Int, period: Int, temper: Temper, at: Int }
+pub data Request { budget: Int, period: Int, temper: Temper, is_live: Bool, at: Int }
 
 pub fn Request.share(self) -> Int { @budget * (whole_processor / @period) }
 
@@ -40,12 +40,14 @@ pub fn Session.runs(self) -> List<Run> {
   @events.filter_map(event => if event is :ran(run) { some(run) } else { none })
 }
 
+// Ten of them have no live effects, six mix both kinds, and two have only live ones.
 pub fn play_sessions(seed: u32) -> List<Session> {
   var rng = random.new(seed)
-  List.filled_by(10, _ => play_session(edit rng))
+  live_chances = List.filled(10, 0.0) + List.filled(6, 0.5) + List.filled(2, 1.0)
+  live_chances.map(live_chance => play_session(live_chance, edit rng))
 }
 
-fn play_session(edit rng: Rng) -> Session {
+fn play_session(live_chance: F64, edit rng: Rng) -> Session {
   var session = Session { capacity: rng.between(1, 9), lends_slack: rng.chance(0.8) }
   var board = Board.new(session.capacity, session.lends_slack)
   churn = [0.0, 0.02, 0.1, 0.5][rng.below(4)]
@@ -55,7 +57,7 @@ fn play_session(edit rng: Rng) -> Session {
       if tenant.request.temper != :exact and rng.chance(churn) { tenant.leave(edit board) }
     }
 
-    session.squeeze_in(edit board, edit rng)
+    session.squeeze_in(edit board, rng.chance(live_chance), edit rng)
     end = board.now + rng.between(1, longest_step)
     var events = List<Event>()
     board.run_until(end, job => session.make_up_work(job, edit rng), event => events.push(event))
@@ -75,12 +77,12 @@ fn Tenant.leave(edit self, edit board: Board) {
 }
 
 // Offers smaller and smaller budgets until one is admitted.
-fn Session.squeeze_in(edit self, edit board: Board, edit rng: Rng) {
+fn Session.squeeze_in(edit self, edit board: Board, is_live: Bool, edit rng: Rng) {
   period = periods[rng.below(periods.size)]
   temper = Temper.all[rng.below(Temper.all.size)]
   for budget in reverse 1..=rng.between(1, period) {
-    request = Request { budget, period, temper, at: board.now }
-    effect = board.admit(budget, period) catch reason {
+    request = Request { budget, period, temper, is_live, at: board.now }
+    effect = board.admit(budget, period, is_live) catch reason {
       @rejections.push(Rejection { request, reason, earlier_tenants: @tenants.size })
       continue
     }
