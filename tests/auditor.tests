@@ -2,17 +2,20 @@
 // no history and never counts tick by tick, so a session can be as long and as large as you like.
 
 import big { Integer }
-import pedalboard { Departure, Effect, Event, Job, Run, Stats }
+import pedalboard { Departure, Effect, Event, Job, Run, Stats, max_time }
 
 // What the auditor knows of the effect in one slot.
 type Account {
   effect: Effect,
   budget: Int,
   period: Int,
+  is_live: Bool,
   admitted_at: Int,
   free_at: Int? = none,    // This is set when it's removed.
   work_left: Int? = none,  // This is the oldest unfinished job's, once that has been asked about.
-  has_overrun: Bool = false,
+  work_done: Int = 0,
+  has_overrun: Bool = false,  // For a live effect, this is about its latest job alone.
+  is_spent: Bool = false,
   paid: Int = 0,  // The ticks that it has paid for in period number `paid_in`.
   paid_in: Int = 0,
   last_missed: Int = -1,
@@ -24,12 +27,19 @@ fn Account.job(self, number: Int) -> Job {
   Job { effect: @effect, number, release, deadline: release + @period }
 }
 
-fn Account.oldest_job(self) -> Job { @job(@stats.finished) }
+fn Account.oldest_job(self) -> Job { @job(@stats.finished + @stats.dropped) }
+
+fn Account.end_job(edit self) { (@work_left, @work_done, @is_spent) = (none, 0, false) }
 
 fn Account.period_at(self, time: Int) -> Int { (time - @admitted_at) / @period }
 
 // `clock` is when the latest run ended, or the latest idle stretch.
-pub type Auditor { lends_slack: Bool, clock: Int = 0, accounts: Map<Int, Account> = Map() }
+pub type Auditor {
+  lends_slack: Bool,
+  clock: Int = 0,
+  accounts: Map<Int, Account> = Map(),
+  to_drop: Job? = none,  // A live job that has just missed.
+}
 
 pub fn Auditor.new(lends_slack: Bool) -> Auditor { Auditor { lends_slack } }
 
@@ -56,9 +66,9 @@ pub fn Auditor.room_in(self, period: Int) -> Int {
   free.mul_int(period).div_rounded(whole, :floor)?.to_int() else panic("it's at most the period")
 }
 
-pub fn Auditor.admit(edit self, effect: Effect, budget: Int, period: Int) {
+pub fn Auditor.admit(edit self, effect: Effect, budget: Int, period: Int, is_live: Bool) {
   expect @holders().all(account => account.effect.slot != effect.slot)
-  @accounts[effect.slot] = Account { effect, budget, period, admitted_at: @clock }
+  @accounts[effect.slot] = Account { effect, budget, period, is_live, admitted_at: @clock }
 }
 
 pub fn Auditor.remove(edit self, effect: Effect, departure: Departure) {
@@ -74,21 +84,23 @@ pub fn Auditor.ask(edit self, job: Job, work: Int) {
   edit account = @account(job.effect)
   expect job == account.oldest_job() and account.work_left is none
   account.work_left = work
-  if work > account.budget { account.has_overrun = true }
+  account.has_overrun = work > account.budget or (account.has_overrun and not account.is_live)
 }
 
 pub fn Auditor.observe(edit self, event: Event) {
+  expect (event is :dropped(_, _)) == (@to_drop is not none)
   match event {
     :ran(run) => @check_run(run)
     :finished(job, at) => @check_finish(job, at)
     :missed(job) => @check_miss(job)
-    :dropped(_, _) => panic("no effect is live")
-    :postponed(effect, _) => { expect @account(effect).has_overrun }
+    :dropped(job, lacking) => @check_drop(job, lacking)
+    :postponed(effect, deadline) => @check_postponement(effect, deadline)
   }
 }
 
 // Call this when `run_until` returns.
 pub fn Auditor.reach(edit self, end: Int) {
+  expect @to_drop is none
   @idle_until(end)
   for _, account in @accounts {
     if account.free_at is none and account.oldest_job().deadline <= end {
@@ -114,7 +126,16 @@ fn Auditor.check_run(edit self, run: Run) {
   work = runner.work_left else panic("that job hasn't been asked about")
   expect run.job == runner.oldest_job() and 1 <= run.ticks <= work
   runner.work_left = work - run.ticks
+  runner.work_done += run.ticks
   runner.stats.ticks_run += run.ticks
+  if runner.is_live { expect run.start + run.ticks <= run.job.deadline }
+  if run.lender is none { expect run.is_free == runner.is_spent }
+  if run.is_free {
+    expect run.lender is none
+    runner.stats.ticks_free += run.ticks
+    return
+  }
+
   if run.lender is not none { runner.stats.ticks_borrowed += run.ticks }
 
   expect @lends_slack or run.lender is none
@@ -122,8 +143,9 @@ fn Auditor.check_run(edit self, run: Run) {
   number = payer.period_at(run.start)
   if number != payer.paid_in { (payer.paid, payer.paid_in) = (0, number) }
   payer.paid += run.ticks
+  if payer.is_live { expect payer.paid <= payer.budget }
   if run.lender is none { return }
-  expect payer.stats.finished == number + 1 and payer.paid <= payer.budget
+  expect payer.oldest_job().number == number + 1 and payer.paid <= payer.budget
   expect run.start + run.ticks <= payer.job(number).deadline
 }
 
@@ -132,7 +154,7 @@ fn Auditor.check_finish(edit self, job: Job, at: Int) {
   edit account = @account(job.effect)
   expect job == account.oldest_job() and account.work_left == 0
   expect (at > job.deadline) == (job.number <= account.last_missed)
-  account.work_left = none
+  account.end_job()
   account.stats.finished += 1
   account.stats.worst_lateness = max(account.stats.worst_lateness, at - job.deadline)
 }
@@ -141,7 +163,27 @@ fn Auditor.check_miss(edit self, job: Job) {
   expect job.deadline == @clock
   edit account = @account(job.effect)
   expect account.has_overrun
-  expect job == account.job(max(account.last_missed + 1, account.stats.finished))
+  expect job == account.job(max(account.last_missed + 1, account.oldest_job().number))
   account.last_missed = job.number
   account.stats.missed += 1
+  if account.is_live { @to_drop = job }
+}
+
+fn Auditor.check_drop(edit self, job: Job, lacking: Int) {
+  expect @to_drop.take() == job
+  edit account = @account(job.effect)
+  expect job == account.oldest_job() and account.work_left == lacking and lacking > 0
+  account.stats.dropped += 1
+  account.stats.ticks_wasted += account.work_done
+  account.end_job()
+}
+
+fn Auditor.check_postponement(edit self, effect: Effect, deadline: Int) {
+  edit account = @account(effect)
+  expect account.has_overrun
+  if not account.is_live { return }
+  job = account.oldest_job()
+  expect not account.is_spent and (account.paid, account.paid_in) == (account.budget, job.number)
+  expect deadline == min(job.deadline + account.period, 2 * max_time + 1)
+  account.is_spent = true
 }

@@ -36,7 +36,14 @@ Band is Stage {
 
 // Periods go from `shortest` to about `shortest << octaves`. A session lasts for about `laps` of
 // the longest, and only has the first so many tempers, so that some sessions go idle.
-data Shape { capacity: Size, shortest: Int, octaves: Int, laps: Int, tempers: Int }
+data Shape {
+  capacity: Size,
+  shortest: Int,
+  octaves: Int,
+  laps: Int,
+  tempers: Int,
+  live_chance: F64,
+}
 
 type Marathon { shape: Shape, board: Board, band: Band }
 
@@ -72,8 +79,9 @@ fn Marathon.try_to_admit(edit self, edit rng: Rng) -> Bool {
   if room == 0 { return false }
 
   budget = room.ceil_div(free_slots)
-  effect = @board.admit(budget, period)
-  @band.auditor.admit(effect, budget, period)
+  is_live = rng.chance(@shape.live_chance)
+  effect = @board.admit(budget, period, is_live)
+  @band.auditor.admit(effect, budget, period, is_live)
   temper = Temper.all[rng.below(@shape.tempers)]
   @band.players[effect.slot] = Player { effect, budget, temper }
   true
@@ -93,7 +101,7 @@ fn Marathon.play_until(edit self, end: Int) {
   @band.auditor.reach(end)
 }
 
-fn play_any_scale(capacities: [Size], octaves: Int, laps: Int, seed: u32) {
+fn play_any_scale(capacities: [Size], octaves: Int, laps: Int, seed: u32, live_chance: F64 = 0.0) {
   var rng = random.new(seed)
   capacity = capacities[rng.below(capacities.size)]
 
@@ -101,7 +109,7 @@ fn play_any_scale(capacities: [Size], octaves: Int, laps: Int, seed: u32) {
   scales = [2 * capacity, (1 << 26) >> octaves, 1 << 24, (max_time / laps) >> octaves]
   shortest = scales[rng.below(scales.size)]
   tempers = rng.between(3, Temper.all.size)
-  play_marathon(Shape { capacity, shortest, octaves, laps, tempers }, edit rng)
+  play_marathon(Shape { capacity, shortest, octaves, laps, tempers, live_chance }, edit rng)
 }
 
 test "a crowded board keeps the rules" (seed: u32) {
@@ -114,4 +122,12 @@ test "a board whose periods differ a thousandfold keeps the rules" (seed: u32) {
 
 test "a board keeps the rules for hundreds of its longest periods" (seed: u32) {
   play_any_scale([2, 5, 12, 24], octaves: 2, laps: 400, seed: seed)
+}
+
+test "a crowded board with live effects keeps the rules" (seed: u32) {
+  play_any_scale([30, 64, 65, 130], octaves: 4, laps: 12, seed: seed, live_chance: 0.5)
+}
+
+test "live effects whose periods differ a thousandfold keep the rules" (seed: u32) {
+  play_any_scale([3, 12, 36], octaves: 10, laps: 3, seed: seed, live_chance: 0.8)
 }

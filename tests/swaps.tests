@@ -8,7 +8,13 @@ const endless = Int.max_value()
 // A victim and a bystander have a third of the processor each. The last third goes to one thief
 // after another, each of which takes all it can for `stay` ticks, and is replaced at the first
 // chance.
-fn victim_misses(periods: [Int; 3], bystander_work: Int, stay: Int, lends_slack: Bool) -> Int? {
+fn victim_misses(
+  periods: [Int; 3],
+  bystander_work: Int,
+  stay: Int,
+  lends_slack: Bool,
+  is_thief_live: Bool,
+) -> Int? {
   var board = Board.new(4, lends_slack)
   victim = board.admit(periods[0] / 3, periods[0])
   _ = board.admit(periods[1] / 3, periods[1])
@@ -17,7 +23,8 @@ fn victim_misses(periods: [Int; 3], bystander_work: Int, stay: Int, lends_slack:
   var thief: Effect? = none, leaves_at = 0
   for now in 0..100 {
     if now == leaves_at and thief is some(effect) { _ = board.remove(effect) }
-    newcomer = some(board.admit(periods[2] / 3, periods[2])) catch :overcommitted { none }
+    period = periods[2]
+    newcomer = some(board.admit(period / 3, period, is_thief_live)) catch :overcommitted { none }
     if newcomer is not none {
       thief = newcomer
       leaves_at = now + stay
@@ -31,10 +38,12 @@ fn victim_misses(periods: [Int; 3], bystander_work: Int, stay: Int, lends_slack:
 
 test "no way of swapping runaways makes a steady effect late" {
   periods = [each(3, 6, 15, 36), each(3, 9, 24), each(3, 6, 12, 45)]
+  is_thief_live = each(false, true)
   for bystander_work in [0, 1, periods[1] / 3, endless] {
     for stay in 1..=20 {
-      expect victim_misses(periods, bystander_work, stay, lends_slack: true) == 0
-      expect victim_misses(periods, bystander_work, stay, lends_slack: false) == 0
+      for lends_slack in [true, false] {
+        expect victim_misses(periods, bystander_work, stay, lends_slack, is_thief_live) == 0
+      }
     }
   }
 }
