@@ -27,11 +27,12 @@ pub fn Roster.is_empty(self) -> Bool {
   @count == 0
 }
 
-internal fn Roster.set(edit self, slot: Size, is_member: Bool) {
+internal inline fn Roster.set(edit self, slot: Size, is_member: Bool) {
   proved require slot < @slots()
   claim @slots() == (old self).slots() and @has(slot) == is_member
   claim every other in 0..@slots() { other == slot or @has(other) == (old self).has(other) }
 
-  @count += Int(is_member) - Int(@members[slot])
+  if @members[slot] == is_member { return }
+  @count += if is_member { 1 } else { -1 }
   @members[slot] = is_member
 }

@@ -48,14 +48,14 @@ fn Pedal.is_postponed(self) -> Bool { @server.deadline > @period_end }
 fn Pedal.is_spent(self) -> Bool { @is_live and @is_postponed() }
 
 // What's left of a later period's budget isn't slack, since that period's job may need it.
-fn Pedal.has_slack(self) -> Bool { not @has_job() and @server.left > 0 and not @is_postponed() }
-
-// A live effect has no queue, but its drops count against it, or a stuck one would take the slack.
-fn Pedal.jobs_behind(self) -> Int {
-  if @is_live { @drop_streak } else { @queued }
+inline fn Pedal.has_slack(self) -> Bool {
+  not @has_job() and @server.left > 0 and not @is_postponed()
 }
 
-fn Pedal.is_late(self) -> Bool { @jobs_behind() > 0 }
+// A live effect has no queue, but its drops count against it, or a stuck one would take the slack.
+fn Pedal.jobs_behind(self) -> Int { max(@queued, @drop_streak) }
+
+fn Pedal.is_late(self) -> Bool { @queued > 0 or @drop_streak > 0 }
 
 // Jobs that can still be on time come first, by their own deadlines and not their servers'. Late
 // effects follow, starting with the one that's closest to catching up.
@@ -129,7 +129,7 @@ inline fn Pedal.report_miss(edit self, observe: fn(Event)) {
   observe(:missed(@newest_job()))
 }
 
-inline fn Pedal.drop_job(edit self, observe: fn(Event)) {
+fn Pedal.drop_job(edit self, observe: fn(Event)) {
   lacking = @work_left
   @is_miss_reported = proof_only(false)
   @ticks_owed = proof_only(0)

@@ -16,6 +16,8 @@ type Scheduler {
   waiting: Tournament,  // Effects that have a job, by their ranks.
   unpostponed: Roster,  // The servers in `ready` that are on this period's budget.
   lends_slack: Bool,
+  // Until a live effect is admitted, no turn has to look for free time.
+  has_had_live: Bool = false,
   journal: ProofOnly<Journal> = proof_only(Journal {}),
 }
 
@@ -54,6 +56,7 @@ fn Scheduler.admit(edit self, budget: Int, period: Int, is_live: Bool) -> Effect
   @admissions = @admissions.checked_add(1) else out_of_serials()
   server = Server.new(reservation, @now)
   @pedals[slot] = Pedal { effect, server, period_end: @now, status: :playing, is_live }
+  if is_live { @has_had_live = true }
   @set_timer(slot, @now)
   proof timer_keeps_rules(old self, self, @now, slot)
   effect
@@ -179,7 +182,7 @@ inline fn Scheduler.first_job(self) -> Size? {
 // Time is free while every server that wants a turn is postponed, since none of them is owed any.
 // It only goes to the first job in line, and only if that's spent.
 inline fn Scheduler.free_runner(self) -> Size? {
-  if @lineup.ready != 0 or not @unpostponed.is_empty() { return none }
+  if not @has_had_live or @lineup.ready != 0 or not @unpostponed.is_empty() { return none }
   slot = try @first_job()
   if @pedals[slot].is_spent() { slot } else { none }
 }
@@ -192,14 +195,13 @@ simd fn Scheduler.dispatch(edit self, limit: Time, work_of: fn(Job) -> Work, obs
   claim @idle_until
     == if no_server_is_ready(old @pedals, @lends_slack) { @now } else { old @idle_until }
 
-  first = @first_server()
   if @free_runner() is some(runner) {
     @run_free(runner, limit, observe)
-    if first is none { @idle_until = @now }
+    if @first_server() is none { @idle_until = @now }
     return
   }
 
-  slot = first else {
+  slot = @first_server() else {
     @rest(limit, has_slack: false)
     proof idle_is_schedulable(self)
     return
@@ -286,7 +288,7 @@ inline fn Scheduler.run_job(
 
   if pedal.work_left == 0 {
     pedal.finish_job(@now, observe)
-    pedal.load_next_job(@now, work_of, observe)
+    if pedal.queued > 0 { pedal.load_next_job(@now, work_of, observe) }
     @requeue(slot, observe)
   }
 
@@ -364,7 +366,14 @@ inline fn Scheduler.start_period(
 }
 
 inline fn Scheduler.requeue_if_exhausted(edit self, slot: Size, observe: fn(Event)) {
-  if @pedals[slot].server.left == 0 { @requeue(slot, observe) }
+  edit pedal = @pedals[slot]
+  if pedal.server.left > 0 { return }
+  if pedal.queued == 0 { return @requeue(slot, observe) }
+
+  // A runaway can do this on every tick. It's already out of the lineup, and keeps its rank.
+  pedal.postpone(observe)
+  @unpostponed.set(slot, false)
+  @ready.set(slot, pedal.server.deadline)
 }
 
 // Brings the queues up to date after a change to a slot's jobs or budget.
@@ -398,12 +407,13 @@ inline fn Scheduler.requeue(edit self, slot: Size, observe: fn(Event)) {
   }
 
   if is_ready and not server_fits_lineup {
+    @unpostponed.set(slot, not pedal.is_postponed())
     @ready.set(slot, pedal.server.deadline)
   } else {
+    @unpostponed.set(slot, false)
     @ready.remove(slot)
   }
 
-  @unpostponed.set(slot, is_ready and not server_fits_lineup and not pedal.is_postponed())
   if pedal.has_job() and not job_fits_lineup {
     @waiting.set(slot, pedal.rank())
   } else {
