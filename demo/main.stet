@@ -23,6 +23,7 @@ type Plugged { pedal: Pedal, effect: Effect, rng: Rng }
 
 type Gig {
   board: Board,
+  is_live: Bool,                       // This goes for every pedal.
   plugged: Map<Int, Plugged> = Map(),  // The key is the effect's slot.
   results: Map<Pedal, Stats> = Map(),
   diary: List<Text> = [],
@@ -34,7 +35,7 @@ fn Gig.note(edit self, what: Str) {
 }
 
 fn Gig.plug_in(edit self, pedal: Pedal) {
-  effect = @board.admit(pedal.budget, pedal.period) catch refusal {
+  effect = @board.admit(pedal.budget, pedal.period, @is_live) catch refusal {
     @note("{pedal.name} is turned away: {refusal}")
     return
   }
@@ -63,8 +64,8 @@ fn Gig.play_until(edit self, end: Int) {
   )
 }
 
-fn play_gig(lends_slack: Bool) -> Gig {
-  var gig = Gig { board: Board.new(8, lends_slack) }
+fn play_gig(lends_slack: Bool, is_live: Bool = false) -> Gig {
+  var gig = Gig { board: Board.new(8, lends_slack), is_live }
   for pedal in Pedal.all {
     if pedal != :looper { gig.plug_in(pedal) }
   }
@@ -87,15 +88,26 @@ fn play_gig(lends_slack: Bool) -> Gig {
 fn main() {
   gig = play_gig(lends_slack: true)
   without_lending = play_gig(lends_slack: false)
+  all_live = play_gig(lends_slack: true, is_live: true)
   for line in gig.diary { Console.print(line) }
 
   var rows: List<List<Text>> = [
-    ["effect", "habit", "finished", "ms borrowed", "missed", "missed with no lending"],
+    [
+      "effect",
+      "habit",
+      "finished",
+      "ms borrowed",
+      "missed",
+      "missed with no lending",
+      "missed if all live",
+    ],
   ]
   for pedal in Pedal.all {
     stats = gig.results.get(pedal) else panic("every pedal was played")
     unlent = without_lending.results.get(pedal) else panic("every pedal was played")
-    figures: List<Int> = [stats.finished, stats.ticks_borrowed / 1000, stats.missed, unlent.missed]
+    live = all_live.results.get(pedal) else panic("every pedal was played")
+    ms_borrowed = stats.ticks_borrowed / 1000
+    figures: List<Int> = [stats.finished, ms_borrowed, stats.missed, unlent.missed, live.missed]
     var row: List<Text> = [pedal.name, pedal.habit.name]
     row.append(figures.map(figure => figure.with_commas()))
     rows.push(row)
@@ -103,6 +115,6 @@ fn main() {
 
   Console.print("")
   Console.print(
-    unicode.format_table(rows, [:left, :left, :right, :right, :right, :right]).trim_end()
+    unicode.format_table(rows, [:left, :left, :right, :right, :right, :right, :right]).trim_end()
   )
 }
