@@ -89,6 +89,10 @@ pub type Board { scheduler: Scheduler, pub readonly now: Time }
       pedal.missed == 0 and not pedal.is_late() and @now <= pedal.period_end
     }
   }
+  // A live effect has no backlog and no debt, and its budget covers any job that fits.
+  claim every pedal in @scheduler.pedals {
+    if pedal.status is :playing and pedal.is_live { pedal.lives_within_its_period() }
+  }
   // A job isn't finished until it has had every tick that it asked for, and it gets no more.
   claim every pedal in @scheduler.pedals {
     if pedal.status is :playing { pedal.work_left == pedal.ticks_owed }
@@ -156,6 +160,7 @@ pub fn Board.admit(edit self, budget: Int, period: Int, is_live: Bool = false) -
       and was[result.slot].status is :vacant
       and not @pedals()[result.slot].has_ever_overrun
       and @pedals()[result.slot].server.reservation == Reservation { budget, period }
+      and @pedals()[result.slot].is_live == is_live
   } else {
     identical(@pedals(), was)
   }

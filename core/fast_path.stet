@@ -172,8 +172,13 @@ simd fn Scheduler.run_late_job(edit self, stop: Time, observe: fn(Event)) {
     invariant identical(self, Scheduler { ..old self, pedals: @pedals, journal: @journal })
       and @has_timers_of(old self)
     invariant rows_are_sound(@pedals, now) and @queues_match_but_for(slot, ready)
-    invariant is_first_job(@pedals, slot) and @pedals[slot].is_late() and @keeps_rules(now)
-    invariant was_postponed or @pedals[slot].server.deadline == @ready.key(slot)
+    invariant is_first_job(@pedals, slot) and @pedals[slot].queued > 0 and @keeps_rules(now)
+    invariant if was_postponed {
+      @pedals[slot].is_postponed()
+    } else {
+      @pedals[slot].server.deadline == (old @pedals)[slot].server.deadline
+    }
+
     decreases stop - now
 
     owner = @lineup.first_of(ready)

@@ -5,6 +5,9 @@
 
 part of pedalboard
 
+// The payer of a free run.
+const nobody = -1
+
 spec data Journal { until: Int = 0, runs: List<Run> = [] }
 
 // Tells the caller of a run. `before` is the scheduler as it was when the run began.
@@ -19,6 +22,7 @@ inline fn Pedal.report_run(
   proved require 1 <= run.ticks <= @ticks_owed
   proved require before.calls_for(run)
   proved require if run.lender is some(lender) { before.has_slack_for(lender, run, journal.runs) }
+  proved require before.charges_no_debt_for(run, journal.runs)
   claim journal.adds_run_to(old journal, payer_of(run), run.start + run.ticks)
   claim @ticks_owed == old @ticks_owed - run.ticks
 
@@ -52,12 +56,20 @@ spec fn Scheduler.has_slack_for(self, lender: Effect, run: Run, earlier: [Run]) 
     and paid + run.ticks <= pedal.server.reservation.budget
 }
 
+// A live effect never pays for more than one budget in a period.
+spec fn Scheduler.charges_no_debt_for(self, run: Run, earlier: [Run]) -> Bool {
+  pedal = @pedals.get(payer_of(run)) else return true
+  paid = paid_since(earlier, payer_of(run), pedal.period_start())
+  not pedal.is_live or paid + run.ticks <= pedal.server.reservation.budget
+}
+
 // Says that this is the job and the payer that README.md's rules pick, going by the table alone,
 // and that the run stops before that could change.
 spec fn Scheduler.calls_for(self, run: Run) -> Bool {
   pedal = @pedals.get(run.job.effect.slot) else return false
   period = pedal.server.reservation.period
   is_turn_of(@pedals, @lends_slack, run.job.effect.slot, payer_of(run))
+    and (not run.is_free or run.lender is none)
     and run.job.effect == pedal.effect
     and run.job.number == pedal.newest - pedal.queued
     and run.job.deadline == run.job.release + period == pedal.period_end - pedal.queued * period
@@ -65,23 +77,37 @@ spec fn Scheduler.calls_for(self, run: Run) -> Bool {
     and nothing_is_due_before(@pedals, run.start + run.ticks)
 }
 
-// The first server runs its own job. If it has none, the most urgent job runs, on that server's
-// slack if it can still be on time, and on its own budget if it's late.
-spec fn is_turn_of(pedals: [Pedal], lends_slack: Bool, runner: Size, payer: Size) -> Bool {
+// Unless it's free time, the first server runs its own job. If it has none, the most urgent job
+// runs: on that server's slack if it isn't late, or else free if it's spent, or on its own budget.
+spec fn is_turn_of(pedals: [Pedal], lends_slack: Bool, runner: Size, payer: Int) -> Bool {
   opaque
 
+  if is_free_time(pedals, lends_slack) { return is_first_job(pedals, runner) and payer == nobody }
   any first in 0..pedals.size {
     is_first_server(pedals, lends_slack, first)
       and if pedals[first].is_waiting() {
         runner == first and payer == first
       } else {
-        is_first_job(pedals, runner)
-          and payer == if pedals[runner].queued > 0 { runner } else { first }
+        is_first_job(pedals, runner) and payer == payer_in_slack_of(first, pedals[runner], runner)
       }
   }
 }
 
-spec fn payer_of(run: Run) -> Size { (run.lender else run.job.effect).slot }
+spec fn payer_in_slack_of(lender: Size, pedal: Pedal, runner: Size) -> Int {
+  if pedal.lag() <= 0 { lender } else if pedal.sits_out() { nobody } else { runner }
+}
+
+// The first job in line is spent, and every server that wants a turn has been postponed.
+spec fn is_free_time(pedals: [Pedal], lends_slack: Bool) -> Bool {
+  opaque
+
+  only_postponed_are_ready(pedals, lends_slack)
+    and any slot in 0..pedals.size { is_first_job(pedals, slot) and pedals[slot].sits_out() }
+}
+
+spec fn payer_of(run: Run) -> Int {
+  if run.is_free { nobody } else { (run.lender else run.job.effect).slot }
+}
 
 spec fn paid_since(runs: [Run], slot: Int, time: Int) -> Int {
   opaque

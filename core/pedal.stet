@@ -93,6 +93,13 @@ inline fn Pedal.open_period(edit self, now: Time, idle_until: ProofOnly<Time>) {
   // A period ends on time, with a miss reported exactly if its job is unfinished.
   proved require now == @period_end and @is_miss_reported == (@work_left > 0)
 
+  // A live effect carries no work over, and has a whole budget that's due at the period's end.
+  proved require if @is_live {
+    @ticks_owed == 0
+      and @server.left == @server.reservation.budget
+      and @server.deadline == now + @server.reservation.period
+  }
+
   @is_miss_reported = proof_only(false)
   @has_overrun = proof_only(@has_overrun and not @has_rested(idle_until))
   @period_end = now + @server.reservation.period
@@ -122,7 +129,10 @@ inline fn Pedal.finish_job(edit self, now: Time, observe: fn(Event)) {
 inline fn Pedal.report_miss(edit self, observe: fn(Event)) {
   // Only an effect that has run over can miss, and not once its debt has been forgiven.
   proved require @has_overrun and @has_ever_overrun
-  proved require not @is_miss_reported
+
+  // A live job can only miss by running over itself, whatever came before it.
+  proved require not @is_live or @work_asked > @server.reservation.budget
+  proved require @ticks_owed > 0 and not @is_miss_reported
 
   @is_miss_reported = proof_only(true)
   @missed += 1
@@ -130,6 +140,9 @@ inline fn Pedal.report_miss(edit self, observe: fn(Event)) {
 }
 
 fn Pedal.drop_job(edit self, observe: fn(Event)) {
+  // Only a live job is dropped, and only once its miss has been reported.
+  proved require @is_live and @is_miss_reported
+
   lacking = @work_left
   @is_miss_reported = proof_only(false)
   @ticks_owed = proof_only(0)

@@ -182,6 +182,15 @@ inline fn Scheduler.first_job(self) -> Size? {
 // Time is free while every server that wants a turn is postponed, since none of them is owed any.
 // It only goes to the first job in line, and only if that's spent.
 inline fn Scheduler.free_runner(self) -> Size? {
+  proved require @is_consistent(@now)
+  claim (result is not none) == is_free_time(@pedals, @lends_slack)
+  claim if result is some(slot) {
+    is_first_job(@pedals, slot) and @pedals[slot].sits_out()
+  } else {
+    no_job_is_waiting(@pedals) or not no_server_is_ready(@pedals, @lends_slack)
+  }
+
+  proof roster_finds_free_time(self)
   if not @has_had_live or @lineup.ready != 0 or not @unpostponed.is_empty() { return none }
   slot = try @first_job()
   if @pedals[slot].is_spent() { slot } else { none }
@@ -198,6 +207,7 @@ simd fn Scheduler.dispatch(edit self, limit: Time, work_of: fn(Job) -> Work, obs
   if @free_runner() is some(runner) {
     @run_free(runner, limit, observe)
     if @first_server() is none { @idle_until = @now }
+    proof free_time_keeps_rules(old self, self, runner)
     return
   }
 
@@ -247,8 +257,11 @@ inline fn Scheduler.offer_slack(
     none => @rest(ticks, has_slack: true)
   }
 
+  prove @is_right_at(lender, @now) and identical(@pedals[lender], (old @pedals)[lender])
+  spec uncharged = self
   @pedals[lender].server.spend(start, @now - start)
   @requeue_if_exhausted(lender, observe)
+  proof ends_turn(uncharged, self, @now, @now, lender, lender)
   proof turn_keeps_rules(old self, self, start, @now, lender, next else lender)
 }
 
@@ -298,6 +311,13 @@ inline fn Scheduler.run_job(
 
 // Runs a spent job on nobody's budget, until it finishes or `limit` ticks have passed.
 simd fn Scheduler.run_free(edit self, slot: Size, limit: Time, observe: fn(Event)) {
+  proved require @can_play(limit) and slot < @pedals.size and @journal.until == @now
+  proved require @pedals[slot].is_waiting() and @pedals[slot].sits_out()
+  proved require is_turn_of(@pedals, @lends_slack, slot, nobody)
+  claim @has_played(old self, limit) and @has_run_free(old self, slot)
+  claim @idle_until == old @idle_until
+
+  prove @is_right_at(slot, @now) and @now + limit <= @pedals[slot].period_end
   edit pedal = @pedals[slot]
   ticks = min(pedal.work_left, limit)
   run = Run { job: pedal.newest_job(), start: @now, ticks, lender: none, is_free: true }
@@ -310,6 +330,8 @@ simd fn Scheduler.run_free(edit self, slot: Size, limit: Time, observe: fn(Event
     pedal.finish_job(@now, observe)
     @requeue(slot, observe)
   }
+
+  proof ends_turn(old self, self, old @now, @now, slot, slot)
 }
 
 simd fn Scheduler.fire_timer(edit self, slot: Size, work_of: fn(Job) -> Work, observe: fn(Event)) {
@@ -379,6 +401,13 @@ inline fn Scheduler.requeue_if_exhausted(edit self, slot: Size, observe: fn(Even
 // Brings the queues up to date after a change to a slot's jobs or budget.
 inline fn Scheduler.requeue(edit self, slot: Size, observe: fn(Event)) {
   proved require @has_room() and slot < @pedals.size and @pedals[slot].status is :playing
+  proved require if @pedals[slot].is_live {
+    @pedals[slot].queued == 0
+  } else {
+    @pedals[slot].drop_streak == 0
+  }
+
+  proved require @pedals[slot].queued >= 0 and @pedals[slot].drop_streak >= 0
   claim @has_timers_of(old self) and differs_only_at(@pedals, old @pedals, slot, slot)
   claim identical(self, Scheduler {
     ..old self,
@@ -386,9 +415,11 @@ inline fn Scheduler.requeue(edit self, slot: Size, observe: fn(Event)) {
     pedals: @pedals,
     ready: @ready,
     waiting: @waiting,
+    unpostponed: @unpostponed,
   })
 
   claim @ready.slots() == (old @ready).slots() and @waiting.slots() == (old @waiting).slots()
+  claim @unpostponed.slots() == (old @unpostponed).slots()
   claim identical(@pedals[slot], Pedal { ..(old @pedals)[slot], server: @pedals[slot].server })
   claim @pedals[slot].has_paid((old @pedals)[slot], 0)
   claim @listing(slot) == @right_listing(slot)

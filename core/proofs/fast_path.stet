@@ -91,7 +91,7 @@ proof fn late_job_is_first(board: Scheduler, slot: Size) {
   tournament.first_is_smallest(board.waiting)
 }
 
-// While a late job runs, its server's key may be out of date, and the ready marks are in a
+// While a late job runs, its server's entries may be out of date, and the ready marks are in a
 // variable.
 spec fn Scheduler.queues_match_but_for(self, late: Size, ready: Places) -> Bool {
   opaque
@@ -104,7 +104,7 @@ spec fn Scheduler.queues_match_but_for(self, late: Size, ready: Places) -> Bool 
       and if slot == late {
         right.ready_key >= listed.ready_key
       } else {
-        right.ready_key == listed.ready_key
+        right.ready_key == listed.ready_key and right.is_unpostponed == listed.is_unpostponed
       }
   }
 }
@@ -148,6 +148,7 @@ proof fn ends_late_turn(
     after.has_recorded(before, owner, late, now)
   require pedals[owner].is_sound(owner, now), not was[owner].has_job(), not pedals[owner].has_job()
   require pedals[late].is_sound(late, now), 0 < was[late].queued == pedals[late].queued
+  require not was[late].is_live
   require ready
     == if pedals[owner].server.left == 0 { was_ready ^ first_place(was_ready) } else { was_ready }
 
@@ -162,17 +163,28 @@ proof fn ends_late_turn(
 
 proof fn queues_catch_up(before: Scheduler, after: Scheduler, late: Size) {
   require before.queues_match_but_for(late, after.lineup.ready), late < before.pedals.size
-  require before.pedals[late].is_waiting(), before.pedals[late].is_late()
+  require before.pedals[late].is_waiting(), before.pedals[late].queued > 0
+  require not before.pedals[late].is_live
   require identical(after, Scheduler {
     ..before,
     now: after.now,
     lineup: after.lineup,
     ready: after.ready,
+    unpostponed: after.unpostponed,
   })
 
   require after.lineup.differs_only_in_marks(before.lineup),
     after.lineup.waiting == before.lineup.waiting
   require after.ready.is_update(before.ready, late, before.pedals[late].server.deadline)
+  require every slot: Size {
+    after.unpostponed.has(slot)
+      == if slot == late {
+        not before.pedals[late].is_postponed()
+      } else {
+        before.unpostponed.has(slot)
+      }
+  }
+
   claim after.queues_match()
 }
 
@@ -183,6 +195,7 @@ proof fn ends_fast_timer(before: Scheduler, after: Scheduler, now: Time, slot: S
   require after.lineup.differs_only_at(before.lineup, slot)
   require after.lineup.timer(slot) == after.pedals[slot].period_end
   require before.pedals[slot].status is :playing, after.is_right_at(slot, now)
+  require after.pedals[slot].is_live == before.pedals[slot].is_live
   require after.pedals[slot].follows_on(before.pedals[slot], now, before.idle_until)
 
   claim after.is_safe(now)

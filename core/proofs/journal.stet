@@ -30,7 +30,7 @@ spec fn Journal.adds_run_to(self, earlier: Journal, payer: Int, now: Int) -> Boo
     and @until == now
 }
 
-// The turn is in the journal, as a rest or as a run whose payer has been charged for it.
+// The turn is in the journal, as a rest, a free run or a run whose payer has been charged for it.
 spec fn Scheduler.has_recorded(
   self,
   earlier: Scheduler,
@@ -40,6 +40,7 @@ spec fn Scheduler.has_recorded(
 ) -> Bool {
   was = earlier.journal
   @journal.adds_run_to(was, leader, now)
+    or @journal.adds_run_to(was, nobody, now)
     or (@journal.until == now and @journal.runs == was.runs)
     or (@journal.adds_run_to(was, runner, now)
       and runner < min(@pedals.size, earlier.pedals.size)
@@ -52,12 +53,13 @@ proof fn starts_turn(board: Scheduler, now: Time, first: Size, runner: Size) {
 
   require board.journal.accounts_for(pedals, now), is_first_server(pedals, board.lends_slack, first)
   require if pedals[first].has_job() { runner == first } else { is_first_job(pedals, runner) }
+  require not pedals[first].is_postponed()
 
   claim is_turn_of(
     pedals,
     board.lends_slack,
     runner,
-    if pedals[runner].is_late() { runner } else { first },
+    if runner == first { first } else { payer_in_slack_of(first, pedals[runner], runner) },
   )
   claim pedals[first].has_unspent_budget(first, board.journal.runs)
 }

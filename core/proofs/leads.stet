@@ -58,7 +58,7 @@ spec fn Pedal.ahead(self, now: Int) -> Int {
   @share() * (@server.deadline - now) - @server.left * whole_processor()
 }
 
-// Says that the processor has had no job and no slack at some time in this effect's period.
+// Says that no server has wanted a turn at some time in this effect's period.
 spec fn Pedal.has_rested(self, idle_until: Int) -> Bool {
   @status is :playing and idle_until > @period_start()
 }
@@ -137,6 +137,27 @@ proof fn idle_is_schedulable(board: Scheduler) {
   }
 }
 
+// Nor is anybody owed anything while only postponed servers are ready, since they're all ahead.
+proof fn postponed_are_schedulable(board: Scheduler) {
+  require rows_are_sound(board.pedals, board.now), board.idle_until <= board.now
+  require only_postponed_are_ready(board.pedals, board.lends_slack)
+  require every pedal in board.pedals {
+    not (pedal.has_rested(board.idle_until) and pedal.is_ready(board.lends_slack))
+  }
+
+  claim board.is_schedulable(board.now)
+
+  prove every horizon in board.now..=max_time {
+    total_lead(board.pedals, board.outlook(board.now, horizon)) >= 0
+  } by {
+    outlook = board.outlook(board.now, horizon)
+    prove every slot in 0..board.pedals.size { board.pedals[slot].lead(outlook) >= 0 } by {
+      pedal = board.pedals[slot]
+      if pedal.is_ready(board.lends_slack) { postponed_is_ahead(pedal, slot, board.now) }
+    }
+  }
+}
+
 // No lead is lost when an effect arrives, starts a period or finishes draining.
 proof fn timer_keeps_leads(before: Scheduler, after: Scheduler, now: Time, slot: Size) {
   require before.is_schedulable(now), after.changes_one_row(before, slot)
@@ -185,7 +206,7 @@ proof fn removal_keeps_leads(before: Scheduler, after: Scheduler, slot: Size, fr
 
 // The steps that those lemmas are about.
 
-// The payer has paid for these ticks. The runner has paid for them too if it's late.
+// The payer has paid for these ticks. The runner has paid for them too if it's late and not spent.
 spec fn Scheduler.has_charged(
   self,
   earlier: Scheduler,
@@ -199,11 +220,26 @@ spec fn Scheduler.has_charged(
     and differs_only_at(@pedals, was, payer, runner)
     and max(payer, runner) < was.size
     and was[payer].is_ready(@lends_slack)
-    and was[runner].is_ready(@lends_slack)
     and @pedals[payer].is_in_period_of(was[payer])
     and @pedals[runner].is_in_period_of(was[runner])
     and @pedals[payer].has_paid(was[payer], ticks)
-    and (@pedals[runner].has_paid(was[runner], ticks) or @pedals[runner].has_paid(was[runner], 0))
+    and if was[runner].is_ready(@lends_slack) {
+      @pedals[runner].has_paid(was[runner], ticks) or @pedals[runner].has_paid(was[runner], 0)
+    } else {
+      was[runner].sits_out() and identical(@pedals[runner].server, was[runner].server)
+    }
+}
+
+// A spent job has run until now, and no server has paid.
+spec fn Scheduler.has_run_free(self, earlier: Scheduler, runner: Size) -> Bool {
+  was = earlier.pedals
+  @lends_slack == earlier.lends_slack
+    and @journal.adds_run_to(earlier.journal, nobody, @now)
+    and differs_only_at(@pedals, was, runner, runner)
+    and runner < was.size
+    and was[runner].sits_out()
+    and @pedals[runner].is_in_period_of(was[runner])
+    and identical(@pedals[runner].server, was[runner].server)
 }
 
 spec fn Scheduler.changes_one_row(self, earlier: Scheduler, slot: Size) -> Bool {
@@ -287,6 +323,7 @@ proof fn lead_after_turn(pedal: Pedal, was: Pedal, earlier: Outlook, now: Int) {
 
   require earlier.now <= now <= earlier.horizon <= max_time, pedal.is_in_period_of(was)
   require identical(pedal, was)
+    or (was.sits_out() and identical(pedal.server, was.server))
     or (is_ready and (pedal.has_paid(was, ticks) or pedal.has_paid(was, 0)))
 
   require not (is_ready and was.has_rested(earlier.idle_until))

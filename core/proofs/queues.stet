@@ -10,10 +10,18 @@ spec fn Scheduler.is_consistent(self, now: Int) -> Bool {
     and @timers_match()
     and @queues_match()
     and shares_match(@shares, @pedals)
+    and (@has_had_live or none_is_live(@pedals))
+}
+
+spec fn none_is_live(pedals: [Pedal]) -> Bool {
+  opaque
+
+  every slot in 0..pedals.size { not pedals[slot].is_live }
 }
 
 spec fn Scheduler.has_room(self) -> Bool {
   @pedals.size <= min(@timers.slots() + seats, min(@ready.slots(), @waiting.slots()))
+    and @pedals.size <= @unpostponed.slots()
 }
 
 // The table.
@@ -28,13 +36,14 @@ spec fn Pedal.is_sound(self, slot: Int, now: Int) -> Bool {
     :draining => now <= @period_end < servers.last_deadline
     :playing => @effect.slot == slot
       and @is_protected_if_fair()
+      and (if @is_live { @lives_within_its_period() } else { @dropped == 0 })
       and @has_sound_figures(now)
       and @period_start() <= now <= @period_end <= @server.deadline
       and is_period_end(@server.deadline, @period_end, @server.reservation.period)
       and if @has_job() {
         0 <= @queued <= @period_start() and @server.left > 0
       } else {
-        @queued == 0
+        @queued == 0 and @drop_streak == 0
       }
   }
 }
@@ -45,23 +54,43 @@ spec fn Pedal.is_protected_if_fair(self) -> Bool {
   (@has_overrun or is_covered) and (@has_ever_overrun or (@missed == 0 and not @has_overrun))
 }
 
+// It has only this period's job. Its server is on this period's budget, which covers what's left of
+// a job that fits, unless the job is too large and the server is waiting with the whole of the
+// next.
+spec fn Pedal.lives_within_its_period(self) -> Bool {
+  Reservation { budget, period } = @server.reservation
+  @queued == 0
+    and if @server.deadline == @period_end {
+      @work_asked > budget or @work_left <= @server.left
+    } else {
+      @work_asked > budget
+        and @server.left == budget
+        and @server.deadline == min(@period_end + period, servers.last_deadline)
+    }
+}
+
 // Says that any job that it has begun since then fits its budget, or was noted as an overrun.
 spec fn Pedal.has_asked_since(self, was: Pedal) -> Bool {
   is_unchanged = @has_overrun == was.has_overrun and @has_ever_overrun == was.has_ever_overrun
   fits = @work_left == was.work_left or @work_left <= @server.reservation.budget
+  has_begun =
+    @queued < was.queued and @work_left == @work_asked and (@has_job() or @drop_streak == 0)
   @missed == was.missed
-    and (@queued < was.queued or identical(self, was))
+    and @dropped == was.dropped
+    and (has_begun or identical(self, was))
     and ((@has_overrun and @has_ever_overrun) or (is_unchanged and fits))
 }
 
 // The figures agree with what was asked and reported. None can outgrow the clock, or overflow.
 spec fn Pedal.has_sound_figures(self, now: Int) -> Bool {
   -1 <= @newest < @period_end
-    and 0 <= @missed <= @newest + 1
+    and 0 <= @drop_streak <= @dropped <= @missed <= @newest + 1
     and 0 <= @queued <= @newest + 1
     and @queued * @server.reservation.period <= @period_end
     and 0 <= @ticks_borrowed <= @work_taken - @work_left <= now
-    and @work_left == @ticks_owed
+    and 0 <= @ticks_free <= @work_taken - @work_left
+    and 0 <= @ticks_wasted <= @work_taken - (if @work_left > 0 { @work_asked } else { 0 })
+    and @work_asked >= @work_left == @ticks_owed
     and @jobs_begun + @queued == @newest + 1
     and not @is_miss_reported
 }
@@ -94,14 +123,23 @@ proof fn periods_follow_on(pedal: Pedal) {
 
 spec fn Pedal.is_waiting(self) -> Bool { @status is :playing and @work_left > 0 }
 
+// Says that it's spent.
+spec fn Pedal.sits_out(self) -> Bool { @is_live and @server.deadline > @period_end }
+
 // Says whether its server wants a turn, for a job or for slack.
 spec fn Pedal.is_ready(self, lends_slack: Bool) -> Bool {
   @status is :playing
+    and not @sits_out()
     and (@work_left > 0 or (lends_slack and @server.left > 0 and @server.deadline <= @period_end))
 }
 
+// How many jobs behind it counts as.
+spec fn Pedal.lag(self) -> Int {
+  if @is_live { @drop_streak } else { @queued }
+}
+
 spec fn Pedal.urgency(self) -> Int {
-  if @queued > 0 { servers.last_deadline + @queued } else { @period_end }
+  if @lag() > 0 { servers.last_deadline + @lag() } else { @period_end }
 }
 
 // The timers.
@@ -130,12 +168,13 @@ spec fn nothing_is_due_before(pedals: [Pedal], stop: Int) -> Bool {
 
 // The queues.
 
-// A slot's marks in the lineup, and its keys in the tournaments.
+// A slot's marks in the lineup, its keys in the tournaments, and whether it's on the roster.
 spec data Listing {
   is_ready: Bool = false,
   is_waiting: Bool = false,
   ready_key: Int = absent,
   waiting_key: Int = absent,
+  is_unpostponed: Bool = false,
 }
 
 spec fn Scheduler.queues_match(self) -> Bool {
@@ -148,6 +187,7 @@ spec fn Scheduler.listing(self, slot: Size) -> Listing {
     is_waiting: slot < seats and @lineup.has(@lineup.waiting, slot),
     ready_key: @ready.key(slot),
     waiting_key: @waiting.key(slot),
+    is_unpostponed: @unpostponed.has(slot),
   }
 }
 
@@ -155,13 +195,14 @@ spec fn Scheduler.right_listing(self, slot: Size) -> Listing {
   if slot >= @pedals.size { return Listing {} }
   pedal = @pedals[slot]
   is_ready = pedal.is_ready(@lends_slack)
-  job_fits = slot < seats and pedal.queued <= 0
+  job_fits = slot < seats and pedal.lag() <= 0
   server_fits = job_fits and pedal.server.deadline <= pedal.period_end
   Listing {
     is_ready: is_ready and server_fits,
     is_waiting: pedal.is_waiting() and job_fits,
     ready_key: if is_ready and not server_fits { pedal.server.deadline } else { absent },
     waiting_key: if pedal.is_waiting() and not job_fits { pedal.urgency() } else { absent },
+    is_unpostponed: is_ready and not job_fits and pedal.server.deadline <= pedal.period_end,
   }
 }
 
@@ -186,8 +227,26 @@ spec fn no_server_is_ready(pedals: [Pedal], lends_slack: Bool) -> Bool {
   every slot in 0..pedals.size { not pedals[slot].is_ready(lends_slack) }
 }
 
+spec fn only_postponed_are_ready(pedals: [Pedal], lends_slack: Bool) -> Bool {
+  every slot in 0..pedals.size {
+    if pedals[slot].is_ready(lends_slack) { pedals[slot].server.deadline > pedals[slot].period_end }
+  }
+}
+
 spec fn no_job_is_waiting(pedals: [Pedal]) -> Bool {
   every slot in 0..pedals.size { not pedals[slot].is_waiting() }
+}
+
+// A server that's on this period's budget is either marked in the lineup or on the roster.
+proof fn roster_finds_free_time(board: Scheduler) {
+  require board.has_room(), board.queues_match()
+  claim only_postponed_are_ready(board.pedals, board.lends_slack)
+    == (board.lineup.ready == 0 and board.unpostponed.is_empty())
+
+  lineups.first_of_is_earliest(board.lineup, board.lineup.ready)
+  prove every slot in 0..board.pedals.size { board.listing(slot) == board.right_listing(slot) }
+  first = board.lineup.first_of(board.lineup.ready)
+  prove board.listing(first) == board.right_listing(first)
 }
 
 // What a turn on the processor leaves alone.
@@ -196,6 +255,7 @@ spec fn Scheduler.has_timers_of(self, earlier: Scheduler) -> Bool {
     and identical(@timers, earlier.timers)
     and identical(@shares, earlier.shares)
     and @lends_slack == earlier.lends_slack
+    and @has_had_live == earlier.has_had_live
     and @pedals.size == earlier.pedals.size
     and every slot in 0..@pedals.size { @pedals[slot].is_in_period_of(earlier.pedals[slot]) }
 }
@@ -203,6 +263,7 @@ spec fn Scheduler.has_timers_of(self, earlier: Scheduler) -> Bool {
 spec fn Pedal.is_in_period_of(self, earlier: Pedal) -> Bool {
   @status == earlier.status
     and @effect == earlier.effect
+    and @is_live == earlier.is_live
     and @server.reservation == earlier.server.reservation
     and @period_end == earlier.period_end
 }
@@ -271,6 +332,7 @@ spec fn Scheduler.is_turn_from(
     and identical(@timers, before.timers)
     and identical(@shares, before.shares)
     and @lends_slack == before.lends_slack
+    and @has_had_live == before.has_had_live
     and (every slot: Size {
       slot == a or slot == b or @listing(slot) == before.listing(slot)
     })

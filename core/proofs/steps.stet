@@ -29,6 +29,21 @@ proof fn turn_keeps_rules(
   turn_keeps_journal(before, after, start, now, leader, runner)
 }
 
+// Nobody pays for free time, but it ends with nobody owed anything. So it may forgive debts too.
+proof fn free_time_keeps_rules(before: Scheduler, after: Scheduler, runner: Size) {
+  spec lends_slack = before.lends_slack
+
+  require before.keeps_rules(before.now), only_postponed_are_ready(before.pedals, lends_slack)
+  require rows_are_sound(after.pedals, after.now), after.has_run_free(before, runner)
+  require after.idle_until
+    == if no_server_is_ready(before.pedals, lends_slack) { after.now } else { before.idle_until }
+
+  claim after.keeps_rules(after.now)
+
+  prove only_postponed_are_ready(after.pedals, lends_slack)
+  postponed_are_schedulable(after)
+}
+
 proof fn timer_keeps_rules(before: Scheduler, after: Scheduler, now: Time, slot: Size) {
   require before.keeps_rules(now), after.changes_one_row(before, slot)
   require before.pedals[slot].is_sound(slot, now)

@@ -32,6 +32,7 @@ spec fn has_tenants_of(pedals: [Pedal], earlier: [Pedal], now: Int) -> Bool {
     has_drained = was.status is :draining and was.period_end <= now and pedal.status is :vacant
     (pedal.status == was.status or has_drained)
       and pedal.effect == was.effect
+      and pedal.is_live == was.is_live
       and pedal.server.reservation == was.server.reservation
       and (was.status is :playing or pedal.period_end == was.period_end)
   }
