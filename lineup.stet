@@ -208,7 +208,7 @@ pub fn Lineup.set(edit self, slot: Seat, timer: Deadline) {
     // The marks move with their slots, and only this slot is out of order.
     invariant sorted.is_reseated_as(@order, @ready, @waiting)
     invariant 0 <= at < seats and @order[at] == slot
-    invariant is_in_order_without(@order, @timers, at)
+    invariant is_in_order_without(@order, @timers, at)  // The others stay sorted as it moves up.
 
     at -= 1
     swap_with_next(edit @order, edit @ready, edit @waiting, at)

@@ -126,7 +126,6 @@ pub fn Board.new(capacity: Size, lends_slack: Bool = true) -> Board {
   claim every pedal in result.pedals() { pedal.status is :vacant }
 
   scheduler = Scheduler.new(capacity, lends_slack)
-  proof totals_match(scheduler.shares, scheduler.pedals)
   Board { scheduler, now: 0 }
 }
 

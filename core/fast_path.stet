@@ -22,7 +22,11 @@ simd fn Scheduler.play_lineup(edit self, end: Time, work_of: fn(Job) -> Work, ob
   var rival = @ready.first_key()
   loop {
     invariant @is_safe(now) and now <= end
+
+    // No effect comes or goes, except by draining.
     invariant has_tenants_of(@pedals, old @pedals, end)
+
+    // The high slots stay empty, and `rival` is up to date.
     invariant identical(@timers, old @timers) and rival == @ready.first_key()
     decreases timer_travel(@pedals, end)
 

@@ -168,6 +168,7 @@ fn Pedal.load_next_job(edit self, now: Time, work_of: fn(Job) -> Work, observe: 
   claim @has_asked_since(old self) and @has_sound_figures(now)
 
   while @work_left == 0 and @queued > 0 {
+    // Each job that's begun here fits the budget, or is noted as an overrun.
     invariant @has_asked_since(old self) and @has_sound_figures(now)
 
     @queued -= 1

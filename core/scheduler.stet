@@ -239,6 +239,8 @@ inline fn Scheduler.offer_slack(
   claim @has_played(old self, limit) and @keeps_rules(@now) and @idle_until == old @idle_until
 
   next = @first_job()
+
+  // A lender is on this period's budget, so it isn't free time, and the first in line runs.
   proof if next is some(slot) { starts_turn(self, @now, lender, slot) }
   if next is some(slot) and not @pedals[slot].is_late() {
     @run_job(slot, lender, limit, work_of, observe)
@@ -317,7 +319,6 @@ simd fn Scheduler.run_free(edit self, slot: Size, limit: Time, observe: fn(Event
   claim @has_played(old self, limit) and @has_run_free(old self, slot)
   claim @idle_until == old @idle_until
 
-  prove @is_right_at(slot, @now) and @now + limit <= @pedals[slot].period_end
   edit pedal = @pedals[slot]
   ticks = min(pedal.work_left, limit)
   run = Run { job: pedal.newest_job(), start: @now, ticks, lender: none, is_free: true }
@@ -348,8 +349,7 @@ simd fn Scheduler.fire_timer(edit self, slot: Size, work_of: fn(Job) -> Work, ob
   proof timer_keeps_rules(old self, self, @now, slot)
 }
 
-// Reports the job that was due now if it's unfinished, drops it if it's live, and releases the
-// next.
+// Reports the job that was due now if it's unfinished, drops it if it's live, and releases another.
 inline fn Scheduler.start_period(
   edit self,
   slot: Size,

@@ -133,7 +133,7 @@ proof fn idle_is_schedulable(board: Scheduler) {
   prove every horizon in board.now..=max_time {
     total_lead(board.pedals, board.outlook(board.now, horizon)) >= 0
   } by {
-    nothing_is_owed(board.pedals, board.outlook(board.now, horizon))
+    nothing_is_owed(board.pedals, board.outlook(board.now, horizon))  // No lead is below zero.
   }
 }
 

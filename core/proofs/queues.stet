@@ -54,9 +54,8 @@ spec fn Pedal.is_protected_if_fair(self) -> Bool {
   (@has_overrun or is_covered) and (@has_ever_overrun or (@missed == 0 and not @has_overrun))
 }
 
-// It has only this period's job. Its server is on this period's budget, which covers what's left of
-// a job that fits, unless the job is too large and the server is waiting with the whole of the
-// next.
+// It has only this period's job. If that fits, this period's budget covers what's left of it. If it
+// doesn't, the server may have been postponed once, and then hasn't touched the next budget.
 spec fn Pedal.lives_within_its_period(self) -> Bool {
   Reservation { budget, period } = @server.reservation
   @queued == 0
@@ -244,9 +243,6 @@ proof fn roster_finds_free_time(board: Scheduler) {
     == (board.lineup.ready == 0 and board.unpostponed.is_empty())
 
   lineups.first_of_is_earliest(board.lineup, board.lineup.ready)
-  prove every slot in 0..board.pedals.size { board.listing(slot) == board.right_listing(slot) }
-  first = board.lineup.first_of(board.lineup.ready)
-  prove board.listing(first) == board.right_listing(first)
 }
 
 // What a turn on the processor leaves alone.

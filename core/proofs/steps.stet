@@ -40,7 +40,6 @@ proof fn free_time_keeps_rules(before: Scheduler, after: Scheduler, runner: Size
 
   claim after.keeps_rules(after.now)
 
-  prove only_postponed_are_ready(after.pedals, lends_slack)
   postponed_are_schedulable(after)
 }
 
