@@ -30,12 +30,20 @@ That prints `slot 1 missed its deadline at 30`.
 | Call | What it does |
 |-|-|
 | `Board.new(capacity)` | Sizes every table. Add `lends_slack: false` to compare with no lending. |
-| `admit(budget, period)` | Returns an `Effect`, or fails with `invalid_reservation`, `no_free_slot` or `overcommitted`. |
-| `run_until(end, work_of, observe)` | Moves `board.now` to `end`, which mustn't be in the past. It asks `work_of` what each job needs, and tells `observe` each event: `ran`, `postponed`, `missed` or `finished`. |
-| `stats(effect)` | Returns its counts of jobs, misses and ticks, and its worst lateness. |
+| `admit(budget, period)` | Returns an `Effect`, or fails with `invalid_reservation`, `no_free_slot` or `overcommitted`. Add `is_live: true` for one that drops its late jobs. |
+| `run_until(end, work_of, observe)` | Moves `board.now` to `end`, which mustn't be in the past. It asks `work_of` what each job needs, and tells `observe` each event: `ran`, `postponed`, `missed`, `dropped` or `finished`. |
+| `stats(effect)` | Returns its counts of jobs, misses and drops, its worst lateness, and the ticks that it has run, including those that were borrowed, free or wasted. |
 | `remove(effect)` | Stops it, and returns its last figures and `free_at`, when its share and slot can be used again. |
 
-There's a demo of a minute on stage, and two benchmarks:
+### Ordinary or live?
+
+An ordinary effect plays every job, however late, and pays for an overrun out of its later budgets. So one long stall can make many later jobs late. Choose it when every job has to be done, as for a recorder.
+
+A live effect drops a job that's unfinished at its deadline, and starts every period with a whole budget. So a stall only costs the block that stalled, and any job that fits the budget is on time. Choose it when late audio is useless. The price is that it can't draw on its later budgets, so it may lose a mildly slow block that an ordinary effect would have saved. A board can mix both kinds.
+
+### Demos
+
+There's a demo of a minute on stage, which also shows the misses with no lending and with every effect live, and there are two benchmarks:
 
     stet build demo/main.stet -o tmp/demo && tmp/demo
     stet build demo/bench.stet -o tmp/bench && tmp/bench
@@ -43,11 +51,11 @@ There's a demo of a minute on stage, and two benchmarks:
 
 ## Speed
 
-The set is twenty minutes of 48 effects, played 10 ms at a time, with one swapped every second. Its 35 million jobs take about 1.6 seconds with AVX-512, and 10 to 20% longer with AVX2. The whole program needs about half a megabyte, of which the board is 12 KB.
+The set is twenty minutes of 48 effects, played 10 ms at a time, with one swapped every second. Its 35 million jobs take about 1.6 seconds with AVX-512, and 10 to 20% longer with AVX2. The whole program needs about half a megabyte, of which the board is 14 KB.
 
-A board is fastest with up to 64 effects, whatever its capacity. A run or a new period then takes constant time for an effect that's on schedule. For one that's late or postponed, and for effects beyond the 64th, it takes time logarithmic in the capacity. Admitting or removing an effect is linear, except that a total at or extremely near 100% takes quadratic time to settle.
+A board is fastest with up to 64 effects, whatever its capacity. A run or a new period then takes constant time for an effect that's on schedule. For one that's late, postponed or spent, and for effects beyond the 64th, it takes time logarithmic in the capacity. Admitting or removing an effect is linear, except that a total at or extremely near 100% takes quadratic time to settle.
 
-Each budget that's exhausted is a `ran` and a `postponed` event, so a runaway is slower to play the smaller its budget is. One that has a budget of 1 and gets 500 million spare ticks makes a billion events, which take about 10 seconds.
+Each budget that's exhausted is a `ran` and a `postponed` event, so an ordinary runaway is slower to play the smaller its budget is. One that has a budget of 1 and gets 500 million spare ticks makes a billion events, which take about 10 seconds. A live one is postponed at most once a period, so its budget makes no difference.
 
 package.counts is a profile of the set, which saves about 5%. After changing the scheduling code, take it again:
 
@@ -55,19 +63,23 @@ package.counts is a profile of the set, which saves about 5%. After changing the
 
 ## How it schedules
 
-- **Jobs.** An effect has one job a period, which is due when the period ends. A job that's unfinished then is reported as missed at that moment. It keeps running, and later jobs queue behind it.
-- **Budgets.** Each effect has a constant-bandwidth server, and the server with the earliest deadline goes first. One that exhausts its budget with work left gets another, with a deadline one period later. That comes out of its later periods, until the debt is repaid or the processor has neither a job nor slack.
-- **Slack.** What an early finisher leaves of this period's budget keeps its place in the queue. When its turn comes, it pays for the most urgent job that can still be on time, whether that's running over or has yet to. If there's no such job, it runs out as time passes, and late effects use that time on their own budgets. It expires when its period ends or its effect is removed.
-- **Leaving.** A removed effect's share stays reserved until it has paid for the time that the effect had, or until every period under way has ended, if that's sooner.
+- **Jobs.** An effect has one job a period, which is due when the period ends. A job that's unfinished then is reported as missed at that moment. It keeps running, and later jobs queue behind it. But a live job is dropped straight after its miss, and the ticks that it had run count as wasted.
+- **Budgets.** Each effect has a constant-bandwidth server, and the server with the earliest deadline goes first. One that exhausts its budget with work left gets another, with a deadline one period later. That comes out of its later periods, until the debt is repaid or forgiven. It's forgiven by any time with no slack in which only spent effects have jobs, if any do.
+- **Spent effects.** A live effect that exhausts its budget with work left is postponed once, and can't touch the new budget until its next period. Until then it's spent: its server takes no turns and has no slack.
+- **The line.** Jobs that can still be on time come first, by deadline, and then late effects, by fewest jobs behind. A live effect that has had n jobs dropped since it last finished one counts as late, and n behind.
+- **Slack.** What an early finisher leaves of this period's budget keeps its place in the queue. When its turn comes, it pays for the first job in line, whether that's spent, running over or has yet to. If that one's late, or there's none, the slack runs out as time passes, and a late effect uses that time on its own budget. It expires when its period ends or its effect is removed.
+- **Free time.** A spent job that's first in line runs on nobody's budget if every server that wants a turn has been postponed beyond its own period, even with lending off. It also does if it's late and the turn belongs to slack. Such a run has `is_free` set, and no lender.
+- **Leaving.** A removed effect's share stays reserved until it has paid for the budget that the effect used, or until every period under way has ended, if that's sooner.
 
 ## What's proved and what isn't
 
 These are proved of the real code, on both the general path and the fast loop, for any number of effects and any order of calls:
-- **No misses.** An effect that has never asked for more than its budget never misses. One that has run over is protected again from its first period after the processor has had no job and no slack.
-- **Jobs.** An effect's jobs begin in order, none is skipped, and each has exactly the ticks that it asked for before the next begins. When a period ends, one miss is reported if its job is unfinished, and none otherwise.
+- **No misses.** An effect that has never asked for more than its budget never misses. One that has run over is protected again from its first period after its debt is forgiven.
+- **Live effects.** A live job that needs no more than its budget never misses, whatever came before it. A live effect starts every period with a whole budget and no work left over, and pays for at most one budget in it. Only a live job is dropped, and only after its miss is reported.
+- **Jobs.** An effect's jobs begin in order, none is skipped, and each has exactly the ticks that it asked for before the next begins, unless it's dropped. When a period ends, one miss is reported if its job is unfinished, and none otherwise.
 - **Shares.** The effects that are playing or draining never hold more than the processor. A valid effect is admitted exactly when there's a free slot and its share fits, with no rounding. A removed effect's whole share is held until `free_at`, and is freed then, which is no later than the rule on leaving says.
 - **Slack.** A lender is still on the board and has no job, the loan is inside its period, and all the runs that it has paid for in that period come to at most one budget.
-- **Turns.** Each run has the job and the payer that the rules above pick from the servers' deadlines, and the processor never idles while a job waits. The lineup stays in order with its marks on the right slots, and the queues agree with the table of effects.
+- **Turns.** Each run has the job and the payer that the rules above pick from the servers' deadlines and the counts of jobs behind, and is free just when they say so. The processor never idles while a job waits. The lineup stays in order with its marks on the right slots, and the queues agree with the table of effects.
 - **No panics, hangs or allocation** in admitting, removing, running or reading figures, unless `end` is in the past or a board has had 2^63 - 1 admissions. Your own closures may do any of those. The check on spending still runs, but can't fail.
 
 Where the proofs stop:
@@ -75,6 +87,6 @@ Where the proofs stop:
 - They take a job's work to be what's given to `begin_job`, and runs and misses to be what `report_run` and `report_miss` tell. That those are just what your closures answer and hear is only tested.
 - They say that a call ends, but not how soon.
 
-Also only tested: which job a `missed` event names, that an effect's first period starts at once, that an `Effect` is never taken for a later one, the `finished` and `postponed` events, the figures in `Stats`, and where a run is cut into events. So it's only tested that the tuned board gives exactly the events of the plain one it replaced, on generated sessions with up to 130 slots.
+Also only tested: which job a `missed` event names, that an effect's first period starts at once, that an `Effect` is never taken for a later one, the `finished`, `postponed` and `dropped` events, the count of drops that sets a live effect's place in the line, the figures in `Stats`, and where a run is cut into events. So it's only tested that the tuned board gives exactly the events of the plain one it replaced, on generated sessions with up to 130 slots, with and without live effects.
 
-Tests also audit random sessions on tightly packed boards against the rules. Small ones are compared tick by tick with a plain scheduler. Large ones have up to 130 slots, ticks up to the end of the clock, periods that differ a thousandfold, or 400 of their longest periods, and their auditor shares no scheduling code with the board. Another test swaps runaway effects in and out to try to steal time.
+Tests also audit random sessions on tightly packed boards against the rules, with both kinds of effect. Small ones are compared tick by tick with a plain scheduler. Large ones have up to 130 slots, ticks up to the end of the clock, periods that differ a thousandfold, or 400 of their longest periods, and their auditor shares no scheduling code with the board. Another test swaps runaway effects in and out to try to steal time.

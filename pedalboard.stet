@@ -3,8 +3,8 @@
 // Each effect has one job a period, and a constant-bandwidth server that guarantees it a budget. An
 // effect that runs over has its server's deadline pushed back, so it can't make the others late.
 // What an early finisher leaves of its budget is slack, which is lent out until its period ends.
-// A live effect drops a job that's late, where an ordinary one plays it and falls behind.
-// Time is counted in whole ticks, of whatever length you like.
+// A live effect drops a job that's late, where an ordinary one plays it and falls behind. Time is
+// counted in whole ticks, of whatever length you like.
 
 pub module
 

@@ -47,6 +47,15 @@ test "an effect is ordinary by default, so the same overrun costs it its next jo
   expect board.stats(reverb) == Stats { released: 3, missed: 2, ticks_run: 4 }
 }
 
+test "a live effect can lose a mildly slow block that an ordinary one saves" {
+  is_live = each(true, false)
+  var board = Board.new(2)
+  reverb = board.admit(2, 5, is_live)
+  _ = board.admit(6, 20)
+  expect timeline(edit board, 5, [[3], [6]]) == if is_live { "AABBB" } else { "AAABB" }
+  expect board.stats(reverb)?.missed == Int(is_live)
+}
+
 test "the work that dropped jobs lacked doesn't pile up" {
   var board = Board.new(1)
   stuck = board.admit(2, 2, is_live: true)
