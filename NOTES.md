@@ -1,7 +1,8 @@
 # Notes
 
 ## Open questions
-None.
+- When should the share that a cut gives up go back? The ticket doesn't say, and at the call would break rule 1. It goes back at the release where the cut applies, or later if the effect is in debt then, as below.
+- An ordinary effect may carry the rest of a postponed budget into the period where a change applies. Should that be resized? For now a raise doesn't top it up, and a cut leaves it at most one new budget. If it kept more, the old share would have to be held until it had run that, which may be never.
 
 ## Rules that must always hold
 1. An admitted effect that asks for no more than its budget each period never misses a deadline, however badly the others behave.
@@ -11,7 +12,8 @@ None.
 5. The processor is never idle while a job is waiting, even a spent one.
 6. Every missed deadline is reported, once, and no job disappears uncounted.
 7. Nothing is allocated after the board is set up.
-8. A board with no live effects pays nothing for them, in its events or its speed.
+8. A board with no live effects pays nothing for them, in its events or its speed. Nor does one whose budgets are never changed pay for that.
+9. A change of budget never loses or repeats a job, or moves its release or deadline. One that's refused changes nothing.
 
 ## Other rules
 - Of two equal deadlines, or two effects that are equally far behind, the one in the lower slot goes first. A new effect gets the lowest free slot. Switching between jobs takes no time.
@@ -24,4 +26,10 @@ None.
 - A live effect that exhausts its budget with work left is postponed once, to the end of its next period, even if this period is just ending. It's spent until that period starts.
 - A spent job that's first in line runs free if every server that wants a turn is postponed, or if it's late and the turn belongs to slack. Free ticks are in `ticks_run` and not in `ticks_borrowed`, and don't delay `free_at`.
 - An ordinary effect's debt is forgiven by time in which there's no slack, and only spent effects have jobs, if any do. So beside a stuck ordinary effect, a debt can last for ever.
+- A job's budget is the one that's in force from its release. A live effect that was spent starts that period with a whole budget of the new size.
+- An effect holds the share of its largest budget: the one in force, the one that's waiting to apply, or an earlier one that it's still paying for. A raise only has to find room for what it needs beyond that.
+- A budget that never applied gives its share back as soon as it's replaced. So does the one that an effect was admitted with, if it's changed before its first job.
+- An ordinary effect that's in debt when a cut applies keeps its old share for now. That goes back at its first release by which the debt is forgiven, its server's deadline has come, or every period has ended, taking the deadline and the periods as they were when the cut applied.
+- A further cut that applies during that wait doesn't lengthen it. Its own wait starts when that one ends.
+- A removed effect holds all the share that it had until `free_at`. A raise that hadn't applied doesn't delay `free_at`.
 - A server's deadline stops being pushed back at 2 * 10^18 + 1, which is after the end of every possible period.
