@@ -44,6 +44,17 @@ pub fn Server.postpone(edit self) {
   @deadline = min(@deadline + @reservation.period, last_deadline)
 }
 
+// Makes this the size of every budget from now on. What's left was drawn from a period that's still
+// to come, so it can't be more than one of them.
+pub fn Server.resize(edit self, budget: Time) {
+  require 1 <= budget <= @reservation.period
+  claim @reservation == Reservation { budget, period: old @reservation.period }
+  claim @left == min(old @left, budget) and @deadline == old @deadline
+
+  @left = min(@left, budget)
+  @reservation = Reservation { budget, period: @reservation.period }
+}
+
 // Nothing can be spent twice, or after the deadline. Written out in a `require`, this would be
 // checked in 128 bits.
 pub fn Server.can_spend(self, now: Time, ticks: Time) -> Bool {

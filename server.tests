@@ -32,3 +32,15 @@ test "the time that pays for what was spent is rounded up" {
   server.spend(0, 1)
   expect server.paid_up_at() == 4
 }
+
+test "a resized server keeps its deadline, and at most one new budget of what it had left" {
+  (budget, left) = each((2, 2), (3, 3), (9, 3))
+  var server = Server.new(Reservation { budget: 4, period: 10 }, 0)
+  server.renew(0)
+  server.spend(0, 1)
+  server.resize(budget)
+  expect server.left == left and server.deadline == 10
+  server.spend(1, left)
+  server.postpone()
+  expect server.left == budget and server.deadline == 20
+}

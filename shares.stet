@@ -81,6 +81,17 @@ pub fn Shares.reserve(edit self, slot: Size, reservation: Reservation) -> Bool {
   true
 }
 
+// Gives a slot a share that's no larger than the one it has, which always fits.
+internal fn Shares.reduce(edit self, slot: Size, reservation: Reservation) {
+  proved require slot < @parts().size and share_of(reservation) <= @parts()[slot]
+  claim @parts() == (old self).parts().with_item_at(slot, share_of(reservation))
+
+  share = Fraction { top: reservation.budget, bottom: reservation.period }
+  proof parts_add_up(@held)
+  proof parts_add_up(@held.with_item_at(slot, share))
+  @held[slot] = share
+}
+
 pub fn Shares.release(edit self, slot: Size) {
   require slot < @held.size
   claim @held == (old @held).with_item_at(slot, no_share)

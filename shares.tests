@@ -34,6 +34,14 @@ test "a released share can be reserved again" {
   expect shares.reserve(1, most)
 }
 
+test "a reduced share leaves exactly the difference for others" {
+  var shares = Shares.new(2)
+  expect shares.reserve(0, Reservation { budget: 3, period: 3 })
+  shares.reduce(0, Reservation { budget: 1, period: 3 })
+  expect not shares.reserve(1, Reservation { budget: 5, period: 7 })
+  expect shares.reserve(1, Reservation { budget: 4, period: 6 })
+}
+
 type Period = Int where 1 <= it <= max_time
 
 test "big integers agree on the largest budget that fits" (offers: List<(Period, u8)>) {
