@@ -8,7 +8,7 @@
 
 pub module
 
-part core/fast_path, core/journal, core/pedal, core/scheduler
+part core/fast_path, core/journal, core/knob, core/pedal, core/scheduler
 part core/proofs/fast_path, core/proofs/journal, core/proofs/leads, core/proofs/progress
 part core/proofs/queues, core/proofs/steps, core/proofs/tenants
 
@@ -76,6 +76,18 @@ pub Refusal is Shown {
       :invalid_reservation => "an effect needs 1 <= budget <= period <= {max_time}"
       :no_free_slot => "the board is at its capacity"
       :overcommitted => "the effect's share would overcommit the processor"
+    }
+  }
+}
+
+pub type BudgetRefusal = removed | invalid_budget | overcommitted
+
+pub BudgetRefusal is Shown {
+  fn text(self) -> Text {
+    match self {
+      :removed => "the effect has been removed"
+      :invalid_budget => "a budget has to be from 1 to the effect's period"
+      :overcommitted => "the raise would overcommit the processor"
     }
   }
 }
@@ -169,6 +181,15 @@ pub fn Board.admit(edit self, budget: Int, period: Int, is_live: Bool = false) -
   effect
 }
 
+// Gives an effect a new budget from the release of its next job, in place of any change that hasn't
+// applied yet. The period under way goes on with the old one.
+//
+// A raise takes its extra share now. The share that a cut gives up is free at that release, unless
+// the effect is in debt then and needs it for a while longer, to pay back the time that it has had.
+pub fn Board.set_budget(edit self, effect: Effect, budget: Int) fails BudgetRefusal {
+  @scheduler.set_budget(effect, budget)
+}
+
 // Stops an effect and abandons its unfinished jobs and its slack, or returns none if it's gone
 // already.
 //
@@ -192,7 +213,7 @@ pub fn Board.remove(edit self, effect: Effect) -> Departure? {
 
   // It isn't held once it has paid for its time, or once every period under way has ended.
   claim if result is some(departure) and departure.free_at > @now {
-    not was[effect.slot].server.is_paid_up(departure.free_at - 1)
+    not was[effect.slot].is_paid_up(departure.free_at - 1)
       and not periods_end_by(was, departure.free_at - 1)
   }
 

@@ -471,7 +471,7 @@ fn PlainBoard.share_free_at(self, server: Server) -> Int {
     if slot is :playing(pedal) { last_period_end = max(last_period_end, pedal.period_end()) }
   }
 
-  server.paid_up_at().clamp(@now, last_period_end)
+  server.paid_up_at(server.reservation.budget).clamp(@now, last_period_end)
 }
 
 fn PlainBoard.vacate(edit self, slot: Size) {

@@ -70,14 +70,16 @@ internal inline fn Server.spend(edit self, now: Time, ticks: Time) {
   @left -= ticks
 }
 
-// Says that the server's share will have paid for all that it has spent by that time.
-pub spec fn Server.is_paid_up(self, time: Int) -> Bool {
-  (@deadline - time) * @reservation.budget <= @left * @reservation.period
+// Says that its share will have paid for all that it has spent by that time, if none of that came
+// from a budget that was larger than `budget`.
+pub spec fn Server.is_paid_up(self, time: Int, budget: Int) -> Bool {
+  (@deadline - time) * budget <= @left * @reservation.period
 }
 
 // Returns the first such time, which is known as its zero-lag time.
-pub fn Server.paid_up_at(self) -> Int {
-  claim @is_paid_up(result) and not @is_paid_up(result - 1)
+pub fn Server.paid_up_at(self, budget: Time) -> Int {
+  require budget >= @reservation.budget
+  claim @is_paid_up(result, budget) and not @is_paid_up(result - 1, budget)
 
-  @deadline - Int(i128(@left) * @reservation.period / @reservation.budget)
+  @deadline - Int(i128(@left) * @reservation.period / budget)
 }

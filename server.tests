@@ -28,9 +28,9 @@ test "a deadline that's pushed back for ever doesn't overflow" {
 test "the time that pays for what was spent is rounded up" {
   var server = Server.new(Reservation { budget: 3, period: 10 }, 0)
   server.renew(0)
-  expect server.paid_up_at() == 0
+  expect server.paid_up_at(3) == 0
   server.spend(0, 1)
-  expect server.paid_up_at() == 4
+  expect server.paid_up_at(3) == 4
 }
 
 test "a resized server keeps its deadline, and at most one new budget of what it had left" {

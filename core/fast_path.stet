@@ -112,7 +112,10 @@ simd fn Scheduler.play_lineup(edit self, end: Time, work_of: fn(Job) -> Work, ob
 
     if timer > end { break }
     pedal = @pedals[slot]
-    if pedal.status is not :playing or pedal.has_job() or pedal.server.deadline > now {
+    if pedal.status is not :playing
+        or pedal.has_job()
+        or pedal.server.deadline > now
+        or pedal.is_changing() {
       @now = now
       @fire_timer(slot, work_of, observe)
       rival = @ready.first_key()
@@ -126,8 +129,8 @@ simd fn Scheduler.play_lineup(edit self, end: Time, work_of: fn(Job) -> Work, ob
   @now = now
 }
 
-// Starts the next period of an effect that has no job and no debt, by a move that was planned
-// earlier.
+// Starts the next period of an effect that has no job, no debt and no change of budget, by a move
+// that was planned earlier.
 inline fn Scheduler.start_fast_period(
   edit self,
   slot: Size,
@@ -139,6 +142,7 @@ inline fn Scheduler.start_fast_period(
   proved require @is_safe(now) and slot < @pedals.size and slot == @lineup.first()
   proved require @pedals[slot].status is :playing and not @pedals[slot].has_job()
   proved require @pedals[slot].server.deadline <= now == @pedals[slot].period_end
+  proved require not @pedals[slot].is_changing()
   proved require @lineup.is_plan(move, now + @pedals[slot].server.reservation.period)
   claim @is_safe(now) and has_tenants_of(@pedals, old @pedals, now)
   claim has_moved_timer(@pedals, old @pedals, slot)

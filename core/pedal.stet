@@ -23,6 +23,8 @@ type Pedal {
   ticks_borrowed: Int = 0,
   ticks_wasted: Int = 0,
   ticks_free: Int = 0,
+  next_budget: Time,  // This is in force from its next release.
+  covered: Time,      // The largest budget that its share is still paying for.
   status: Status,
   is_live: Bool = false,
   // Whether a job has asked for more than the budget: ever, and since its debt was last forgiven.
@@ -34,9 +36,22 @@ type Pedal {
   is_miss_reported: ProofOnly<Bool> = proof_only(false),  // This is about the newest job.
 }
 
+// Its first job is due to be released now.
+fn Pedal.new(effect: Effect, reservation: Reservation, now: Time, is_live: Bool) -> Pedal {
+  Pedal {
+    effect,
+    server: Server.new(reservation, now),
+    period_end: now,
+    next_budget: reservation.budget,
+    covered: reservation.budget,
+    status: :playing,
+    is_live,
+  }
+}
+
 fn Pedal.vacant() -> Pedal {
-  server = Server.new(Reservation { budget: 1, period: 1 }, 0)
-  Pedal { effect: Effect { slot: 0, serial: 0 }, server, period_end: 0, status: :vacant }
+  unused = Pedal.new(Effect { slot: 0, serial: 0 }, Reservation { budget: 1, period: 1 }, 0, false)
+  Pedal { ..unused, status: :vacant }
 }
 
 fn Pedal.has_job(self) -> Bool { @work_left > 0 }

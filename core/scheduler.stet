@@ -54,8 +54,7 @@ fn Scheduler.admit(edit self, budget: Int, period: Int, is_live: Bool) -> Effect
 
   effect = Effect { slot, serial: @admissions }
   @admissions = @admissions.checked_add(1) else out_of_serials()
-  server = Server.new(reservation, @now)
-  @pedals[slot] = Pedal { effect, server, period_end: @now, status: :playing, is_live }
+  @pedals[slot] = Pedal.new(effect, reservation, @now, is_live)
   if is_live { @has_had_live = true }
   @set_timer(slot, @now)
   proof timer_keeps_rules(old self, self, @now, slot)
@@ -69,7 +68,7 @@ fn Scheduler.remove(edit self, effect: Effect) -> Departure? {
   claim @now == old @now and @is_safe(@now)
 
   stats = try @stats(effect)
-  free_at = @share_free_at(@pedals[effect.slot].server)
+  free_at = @share_free_at(@pedals[effect.slot])
   if effect.slot < seats {
     @lineup.mark(effect.slot, is_ready: false, is_waiting: false)
   }
@@ -90,9 +89,12 @@ fn Scheduler.remove(edit self, effect: Effect) -> Departure? {
   Departure { stats, free_at }
 }
 
+fn Scheduler.is_playing(self, effect: Effect) -> Bool {
+  @pedals.get(effect.slot) is some(pedal) and pedal.status is :playing and pedal.effect == effect
+}
+
 fn Scheduler.stats(self, effect: Effect) -> Stats? {
-  pedal = try @pedals.get(effect.slot)
-  if pedal.status is :playing and pedal.effect == effect { pedal.stats() } else { none }
+  if @is_playing(effect) { @pedals[effect.slot].stats() } else { none }
 }
 
 fn Scheduler.run_until(edit self, end: Time, work_of: fn(Job) -> Work, observe: fn(Event)) {
@@ -361,19 +363,22 @@ inline fn Scheduler.start_period(
   claim @pedals[slot].follows_on((old @pedals)[slot], @now, @idle_until)
 
   proof deadline_is_met(self, @now, slot)
-  edit pedal = @pedals[slot]
-  proof periods_follow_on(pedal)
-  if pedal.has_job() {
-    pedal.report_miss(observe)
-    if pedal.is_live { pedal.drop_job(observe) }
+  edit ending = @pedals[slot]
+  proof periods_follow_on(ending)
+  if ending.has_job() {
+    ending.report_miss(observe)
+    if ending.is_live { ending.drop_job(observe) }
   }
 
   // A server whose deadline is still to come has already drawn on this period's budget. That's
   // forgiven if there's been a time since when no server wanted a turn, because then nobody is
-  // still owed that time.
-  was_idle = @idle_until > @now - pedal.server.reservation.period
-  if pedal.server.deadline <= @now or was_idle { pedal.server.renew(@now) }
+  // still owed that time. A live effect never touched it, and gets a whole one of the latest size.
+  was_idle = @idle_until > @now - ending.server.reservation.period
+  is_in_debt = ending.server.deadline > @now and not was_idle and not ending.is_live
+  if ending.is_changing() { @apply_change(slot, is_in_debt) }
 
+  edit pedal = @pedals[slot]
+  if not is_in_debt { pedal.server.renew(@now) }
   pedal.open_period(@now, proof_only(@idle_until))
   pedal.queued += 1
   pedal.load_next_job(@now, work_of, observe)
@@ -454,20 +459,20 @@ inline fn Scheduler.requeue(edit self, slot: Size, observe: fn(Event)) {
 
 // A runaway may have spent budgets from far in the future. But a budget that's due after every
 // current period never took time that another was owed, so there's no need to wait for it.
-fn Scheduler.share_free_at(self, server: Server) -> Deadline {
+fn Scheduler.share_free_at(self, leaver: Pedal) -> Deadline {
   proved require rows_are_sound(@pedals, @now)
   claim @now <= result < servers.last_deadline
-  claim server.is_paid_up(result) or periods_end_by(@pedals, result)
+  claim leaver.is_paid_up(result) or periods_end_by(@pedals, result)
 
   // It's held no longer than that.
-  claim result == @now or not (server.is_paid_up(result - 1) or periods_end_by(@pedals, result - 1))
+  claim result == @now or not (leaver.is_paid_up(result - 1) or periods_end_by(@pedals, result - 1))
 
   var last_period_end: Int = @now
   for pedal in @pedals {
     if pedal.status is :playing { last_period_end = max(last_period_end, pedal.period_end) }
   }
 
-  server.paid_up_at().clamp(@now, last_period_end)
+  leaver.server.paid_up_at(leaver.covered).clamp(@now, last_period_end)
 }
 
 fn Scheduler.vacate(edit self, slot: Size) {

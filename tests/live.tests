@@ -1,24 +1,7 @@
 // Small schedules with live effects, which were worked out by hand.
 
-import pedalboard { Board, Effect, Event, Run, Stats, max_time }
-import ./timelines { draw, endless, events, timeline }
-
-// Returns when each of the matching runs started and ended.
-fn spans(seen: [Event], matches: fn(Run) -> Bool) -> List<(Int, Int)> {
-  seen.filter_map(event => {
-    :ran(run) = event else return none
-    if matches(run) { some((Int(run.start), run.start + run.ticks)) } else { none }
-  })
-}
-
-// Returns each deadline that the effect was postponed to.
-fn postponements(seen: [Event], effect: Effect) -> List<Int> {
-  seen.filter_map(e => if e is :postponed(who, to) and who == effect { some(to) } else { none })
-}
-
-fn missed_deadlines(seen: [Event]) -> List<Int> {
-  seen.filter_map(event => if event is :missed(job) { some(job.deadline) } else { none })
-}
+import pedalboard { Board, Stats, max_time }
+import ./timelines { draw, endless, events, missed_deadlines, postponements, spans, timeline }
 
 test "a live job that's unfinished at its deadline is dropped, and the next one is on time" {
   var board = Board.new(2)

@@ -1,6 +1,6 @@
 // Plays a board on jobs that are listed by hand, and shows what happened.
 
-import pedalboard { Board, Event }
+import pedalboard { Board, Effect, Event, Run }
 
 pub const endless = Int.max_value()
 
@@ -29,3 +29,20 @@ pub fn events(edit board: Board, end: Int, works: [List<Int>]) -> List<Event> {
 }
 
 fn work_at(works: [Int], number: Int) -> Int { works[min(number, works.size - 1)] }
+
+// Returns when each of the matching runs started and ended.
+pub fn spans(seen: [Event], matches: fn(Run) -> Bool) -> List<(Int, Int)> {
+  seen.filter_map(event => {
+    :ran(run) = event else return none
+    if matches(run) { some((Int(run.start), run.start + run.ticks)) } else { none }
+  })
+}
+
+// Returns each deadline that the effect was postponed to.
+pub fn postponements(seen: [Event], effect: Effect) -> List<Int> {
+  seen.filter_map(e => if e is :postponed(who, to) and who == effect { some(to) } else { none })
+}
+
+pub fn missed_deadlines(seen: [Event]) -> List<Int> {
+  seen.filter_map(event => if event is :missed(job) { some(job.deadline) } else { none })
+}

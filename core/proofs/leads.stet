@@ -58,6 +58,8 @@ spec fn Pedal.ahead(self, now: Int) -> Int {
   @share() * (@server.deadline - now) - @server.left * whole_processor()
 }
 
+spec fn Pedal.is_paid_up(self, time: Int) -> Bool { @server.is_paid_up(time, @covered) }
+
 // Says that no server has wanted a turn at some time in this effect's period.
 spec fn Pedal.has_rested(self, idle_until: Int) -> Bool {
   @status is :playing and idle_until > @period_start()
@@ -183,7 +185,7 @@ proof fn removal_keeps_leads(before: Scheduler, after: Scheduler, slot: Size, fr
 
   require rows_are_sound(was, now), before.is_schedulable(now), after.changes_one_row(before, slot)
   require was[slot].status is :playing, pedals[slot].drains(was[slot], now, free_at)
-  require was[slot].server.is_paid_up(free_at) or periods_end_by(was, free_at)
+  require was[slot].is_paid_up(free_at) or periods_end_by(was, free_at)
 
   claim after.is_schedulable(now)
 
@@ -193,7 +195,7 @@ proof fn removal_keeps_leads(before: Scheduler, after: Scheduler, slot: Size, fr
     outlook = before.outlook(now, horizon)
     earlier = before.outlook(
       now,
-      if was[slot].server.is_paid_up(free_at) { horizon } else { min(horizon, free_at) },
+      if was[slot].is_paid_up(free_at) { horizon } else { min(horizon, free_at) },
     )
     lead_after_removal(pedals[slot], was[slot], earlier, horizon, free_at)
     prove every other in 0..was.size { was[other].lead(outlook) >= was[other].lead(earlier) } by {
@@ -377,11 +379,11 @@ proof fn lead_after_removal(
 
   require was.status is :playing, pedal.drains(was, earlier.now, free_at)
   require earlier.now <= earlier.horizon <= horizon
-  require was.server.is_paid_up(free_at) or earlier.horizon <= free_at
+  require was.is_paid_up(free_at) or earlier.horizon <= free_at
 
   claim pedal.lead(outlook) >= was.lead(earlier)
 
-  if was.server.is_paid_up(free_at) {
+  if was.is_paid_up(free_at) {
     prove was.share() * (was.server.deadline - free_at) <= was.server.left * whole_processor()
   }
 }

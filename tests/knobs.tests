@@ -1,0 +1,189 @@
+// Small schedules in which a budget is changed, which were worked out by hand.
+
+import pedalboard { Board, Effect, Event, Stats }
+import ./timelines { draw, endless, events, missed_deadlines, postponements, spans, timeline }
+
+// Returns when each server was postponed, and to when.
+fn postponed_at(seen: [Event]) -> List<(Int, Int)> {
+  var found = List<(Int, Int)>(), now = 0
+  for event in seen {
+    if event is :ran(run) { now = run.start + run.ticks }
+    if event is :postponed(_, deadline) { found.push((now, deadline)) }
+  }
+
+  found
+}
+
+// Returns the most ticks in every 10 that a new effect could have now.
+fn room(board: Board) -> Int {
+  var trial = copy board
+  for budget in reverse 1..=10 {
+    _ = trial.admit(budget, 10) catch :overcommitted { continue }
+    return budget
+  }
+
+  0
+}
+
+test "a raise applies from the next job, and the effect keeps its figures" {
+  var board = Board.new(2)
+  reverb = board.admit(2, 10)
+  _ = board.admit(5, 10)
+  works: List<List<Int>> = [[2, 5], [5]]
+  var seen = events(edit board, 4, works)
+  board.set_budget(reverb, 5)
+  seen += events(edit board, 20, works)
+  expect draw(seen, 0, 20) == "AABBBBB..." + "AAAAABBBBB"
+  expect postponed_at(seen).is_empty()
+  expect board.stats(reverb) == Stats { released: 3, finished: 2, ticks_run: 7 }
+}
+
+test "the period under way goes on with the old budget, even if it's postponed" {
+  var board = Board.new(2)
+  reverb = board.admit(2, 10)
+  _ = board.admit(5, 10)
+  var seen = events(edit board, 1, [[4], [5]])
+  board.set_budget(reverb, 4)
+  seen += events(edit board, 20, [[4], [5]])
+  expect draw(seen, 0, 20) == "AABBBBBAA." + "AAAABBBBB."
+  expect postponed_at(seen) == [(2, 20)] and postponements(seen, reverb) == [20]
+}
+
+test "a live effect that's cut is spent sooner from its next job" {
+  var board = Board.new(2)
+  reverb = board.admit(6, 10, is_live: true)
+  _ = board.admit(4, 10)
+  var seen = events(edit board, 3, [[6], [4]])
+  board.set_budget(reverb, 2)
+  seen += events(edit board, 20, [[6], [4]])
+  expect draw(seen, 0, 20) == "AAAAAABBBB" + "AABBBBAAAA"
+  expect postponed_at(seen) == [(12, 30)] and postponements(seen, reverb) == [30]
+  expect spans(seen, run => run.is_free) == [(16, 20)]
+  expect missed_deadlines(seen).is_empty()
+}
+
+test "the share that a cut gives up can go to a new effect" {
+  var board = Board.new(4)
+  chorus = board.admit(6, 10)
+  _ = board.admit(4, 10)
+  expect board.admit(4, 10) fails :overcommitted
+  _ = events(edit board, 5, [[2], [4]])
+  board.set_budget(chorus, 2)
+  _ = events(edit board, 30, [[2], [4]])
+  _ = board.admit(4, 10)
+  expect board.admit(1, 1000) fails :overcommitted
+}
+
+test "a raise is accepted exactly when it fits, and needs no free slot" {
+  var board = Board.new(2)
+  fuzz = board.admit(1, 3)
+  reverb = board.admit(1, 6)
+  _ = events(edit board, 2, [[1], [1]])
+  expect board.set_budget(reverb, 5) fails :overcommitted
+  board.set_budget(reverb, 4)
+  expect board.set_budget(fuzz, 2) fails :overcommitted
+}
+
+test "each refusal of a change says why, and a removed effect isn't taken for a later one" {
+  var board = Board.new(1)
+  reverb = board.admit(2, 10)
+  _ = events(edit board, 10, [[2]])
+  for budget in [0, -1, 11, Int.min_value(), Int.max_value()] {
+    expect board.set_budget(reverb, budget) fails :invalid_budget
+  }
+
+  board.set_budget(reverb, 2)
+  _ = board.remove(reverb)
+  for budget in [3, 0] { expect board.set_budget(reverb, budget) fails :removed }
+
+  _ = events(edit board, 30, [[2]])
+  looper = board.admit(2, 10)
+  expect looper.slot == reverb.slot
+  expect board.set_budget(reverb, 3) fails :removed
+  expect postponed_at(events(edit board, 40, [[3]])) == [(32, 50)]
+}
+
+test "a second change replaces one that hasn't applied" {
+  var board = Board.new(3)
+  reverb = board.admit(2, 10)
+  _ = board.admit(2, 10)
+  works: List<List<Int>> = [[2, 4], [2]]
+  var seen = events(edit board, 3, works)
+  board.set_budget(reverb, 8)
+  expect room(board) == 0
+  seen += events(edit board, 6, works)
+  board.set_budget(reverb, 3)
+  expect room(board) == 5
+  seen += events(edit board, 20, works)
+  expect draw(seen, 0, 20) == "AABB......" + "AAABBA...."
+  expect postponed_at(seen) == [(13, 30)] and postponements(seen, reverb) == [30]
+}
+
+test "a change applies to a first job that's yet to be released, but not to one that just was" {
+  var board = Board.new(2)
+  reverb = board.admit(1, 10)
+  _ = board.admit(3, 10)
+  board.set_budget(reverb, 2)
+  var seen = events(edit board, 10, [[4], [3]])
+  board.set_budget(reverb, 4)
+  seen += events(edit board, 30, [[4], [3]])
+  expect draw(seen, 0, 30) == "AABBBAA..." + "AABBBAA..." + "AAAABBB..."
+  expect postponed_at(seen) == [(2, 20), (12, 30)] and postponements(seen, reverb) == [20, 30]
+}
+
+test "a cut's share is free at the release where it applies, and can be taken back until then" {
+  (is_live, work) = each((false, 2), (false, 6), (true, 6), (true, endless))
+  var board = Board.new(3)
+  chorus = board.admit(6, 10, is_live)
+  _ = board.admit(4, 10)
+  _ = events(edit board, 0, [[work], [4]])
+  board.set_budget(chorus, 1)
+  board.set_budget(chorus, 6)
+  board.set_budget(chorus, 2)
+  _ = events(edit board, 9, [[work], [4]])
+  expect room(board) == 0
+  _ = events(edit board, 10, [[work], [4]])
+  expect room(board) == 4
+}
+
+test "a cut before an effect's first job frees its share at once" {
+  var board = Board.new(2)
+  chorus = board.admit(10, 10)
+  board.set_budget(chorus, 2)
+  _ = board.admit(8, 10)
+  expect timeline(edit board, 10, [[endless], [8]]) == "AABBBBBBBB"
+}
+
+// The stuck ordinary effect keeps the processor busy, so that no debt would be forgiven.
+test "a live effect that was spent starts its next period with a whole new budget" {
+  budget = each(1, 5)
+  var board = Board.new(2)
+  reverb = board.admit(2, 10, is_live: true)
+  _ = board.admit(5, 10)
+  works: List<List<Int>> = [[endless, budget], [endless]]
+  _ = events(edit board, 5, works)
+  board.set_budget(reverb, budget)
+  seen = events(edit board, 20, works)
+  expect spans(seen, run => run.job.effect == reverb and run.job.number == 1) == [(10, 10 + budget)]
+  expect postponements(seen, reverb).is_empty()
+}
+
+test "an effect in debt keeps the rest of its budget, but no more than one new budget" {
+  (budget, line) = each((1, "ABBBBBBAAA"), (2, "AABBBBBBAA"), (4, "AABBBBBBAA"))
+  var board = Board.new(2)
+  reverb = board.admit(3, 10)
+  _ = board.admit(6, 10)
+  expect timeline(edit board, 9, [[endless], [6]]) == "AAABBBBBB"
+  board.set_budget(reverb, budget)
+  expect timeline(edit board, 20, [[endless], [6]]) == "A" + line
+}
+
+test "a raise that hasn't applied doesn't delay a removed effect's departure" {
+  var board = Board.new(2)
+  reverb = board.admit(2, 10)
+  _ = events(edit board, 1, [[2]])
+  board.set_budget(reverb, 10)
+  expect board.remove(reverb)?.free_at == 5
+  _ = events(edit board, 5, [[2]])
+  expect room(board) == 10
+}
