@@ -12,6 +12,7 @@ part core/fast_path, core/journal, core/knob, core/pedal, core/scheduler
 part core/proofs/fast_path, core/proofs/journal, core/proofs/leads, core/proofs/progress
 part core/proofs/queues, core/proofs/steps, core/proofs/tenants
 
+import ./cover { Cover }
 import ./lineup as lineups { Lineup, Places, first_place, seats }
 import ./roster { Roster }
 import ./server as servers { Deadline, Reservation, Server }

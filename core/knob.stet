@@ -4,12 +4,12 @@ part of pedalboard
 
 // The budget that the effect's share is reserved for.
 fn Pedal.holding(self) -> Reservation {
-  Reservation { budget: max(@covered, @next_budget), period: @server.reservation.period }
+  Reservation { budget: max(@cover.held, @next_budget), period: @server.reservation.period }
 }
 
 // Says that a change has yet to apply, or that the share of a cut has yet to go back.
 inline fn Pedal.is_changing(self) -> Bool {
-  @next_budget != @server.reservation.budget or @covered != @server.reservation.budget
+  @next_budget != @server.reservation.budget or @cover.held != @server.reservation.budget
 }
 
 fn Scheduler.set_budget(edit self, effect: Effect, budget: Int) fails BudgetRefusal {
@@ -34,11 +34,28 @@ fn Scheduler.set_budget(edit self, effect: Effect, budget: Int) fails BudgetRefu
   @pedals[effect.slot] = changed
 }
 
-// Puts the next budget in force as a period starts. An effect that's in debt has had time early,
-// while others waited, so it keeps its old share to pay that back with.
+// Puts the next budget in force as a period starts. Only a debt needs the old share to pay for it.
 fn Scheduler.apply_change(edit self, slot: Size, is_in_debt: Bool) {
   edit pedal = @pedals[slot]
-  pedal.server.resize(pedal.next_budget)
-  pedal.covered = if is_in_debt { max(pedal.covered, pedal.next_budget) } else { pedal.next_budget }
+  budget = pedal.next_budget
+  pedal.server.resize(budget)
+  if is_in_debt { pedal.cover.start_period(budget, @now) } else { pedal.cover = Cover.new(budget) }
   @shares.reduce(slot, pedal.holding())
+}
+
+// Says that it still holds the share of a larger budget, and has no time set for giving that up.
+inline fn Pedal.needs_wait(self) -> Bool {
+  @cover.held > @server.reservation.budget and not @cover.is_waiting()
+}
+
+// The old share has paid the debt by the server's deadline. As with an effect that's leaving, it's
+// also enough that every period under way has ended, but only if that's before the period whose
+// budget the server is on. Otherwise the smaller share would be short of time for that budget.
+fn Scheduler.start_wait(edit self, slot: Size) {
+  last_period_end = @last_period_end()
+  edit pedal = @pedals[slot]
+  Reservation { budget, period } = pedal.server.reservation
+  deadline = pedal.server.deadline
+  until = if last_period_end <= deadline - period { last_period_end } else { deadline }
+  pedal.cover.wait_for(budget, until)
 }

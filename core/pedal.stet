@@ -24,7 +24,7 @@ type Pedal {
   ticks_wasted: Int = 0,
   ticks_free: Int = 0,
   next_budget: Time,  // This is in force from its next release.
-  covered: Time,      // The largest budget that its share is still paying for.
+  cover: Cover,
   status: Status,
   is_live: Bool = false,
   // Whether a job has asked for more than the budget: ever, and since its debt was last forgiven.
@@ -43,7 +43,7 @@ fn Pedal.new(effect: Effect, reservation: Reservation, now: Time, is_live: Bool)
     server: Server.new(reservation, now),
     period_end: now,
     next_budget: reservation.budget,
-    covered: reservation.budget,
+    cover: Cover.new(reservation.budget),
     status: :playing,
     is_live,
   }

@@ -349,6 +349,7 @@ simd fn Scheduler.fire_timer(edit self, slot: Size, work_of: fn(Job) -> Work, ob
   }
 
   proof timer_keeps_rules(old self, self, @now, slot)
+  if @pedals[slot].status is :playing and @pedals[slot].needs_wait() { @start_wait(slot) }
 }
 
 // Reports the job that was due now if it's unfinished, drops it if it's live, and releases another.
@@ -467,12 +468,21 @@ fn Scheduler.share_free_at(self, leaver: Pedal) -> Deadline {
   // It's held no longer than that.
   claim result == @now or not (leaver.is_paid_up(result - 1) or periods_end_by(@pedals, result - 1))
 
-  var last_period_end: Int = @now
+  leaver.server.paid_up_at(leaver.cover.held).clamp(@now, @last_period_end())
+}
+
+// Returns when every period that's under way will have ended.
+fn Scheduler.last_period_end(self) -> Deadline {
+  proved require rows_are_sound(@pedals, @now)
+  claim @now <= result < servers.last_deadline and periods_end_by(@pedals, result)
+  claim result == @now or not periods_end_by(@pedals, result - 1)
+
+  var latest: Deadline = @now
   for pedal in @pedals {
-    if pedal.status is :playing { last_period_end = max(last_period_end, pedal.period_end) }
+    if pedal.status is :playing { latest = max(latest, pedal.period_end) }
   }
 
-  leaver.server.paid_up_at(leaver.covered).clamp(@now, last_period_end)
+  latest
 }
 
 fn Scheduler.vacate(edit self, slot: Size) {

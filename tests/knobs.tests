@@ -187,3 +187,80 @@ test "a raise that hasn't applied doesn't delay a removed effect's departure" {
   _ = events(edit board, 5, [[2]])
   expect room(board) == 10
 }
+
+// The reverb has had 10 ticks by 10, while the recorder waited. If a looper had its share from
+// then, the recorder would wait twice.
+test "an effect that's cut while in debt keeps its share until its server's deadline" {
+  var board = Board.new(3)
+  reverb = board.admit(5, 10)
+  recorder = board.admit(15, 30)
+  works: List<List<Int>> = [[endless], [15], [4]]
+  _ = events(edit board, 5, works)
+  board.set_budget(reverb, 1)
+  _ = events(edit board, 29, works)
+  expect room(board) == 0
+  _ = events(edit board, 30, works)
+  looper = board.admit(4, 10)
+  _ = events(edit board, 120, works)
+  expect board.stats(recorder)?.missed == 0 and board.stats(looper)?.missed == 0
+}
+
+// Alone, a stuck reverb has pushed its deadline far ahead by 1,000, and its debt is never forgiven.
+fn board_with_deep_debt() -> (Board, Effect) {
+  var board = Board.new(3)
+  reverb = board.admit(6, 10)
+  _ = events(edit board, 1000, [[endless]])
+  _ = board.admit(10, 25)
+  (board, reverb)
+}
+
+const stuck_and_steady: List<List<Int>> = [[endless], [10]]
+
+test "a runaway's cut share is free at its first release after the periods under way have ended" {
+  var (board, reverb) = board_with_deep_debt()
+  board.set_budget(reverb, 2)
+  _ = events(edit board, 1029, stuck_and_steady)
+  expect room(board) == 0
+  _ = events(edit board, 1030, stuck_and_steady)
+  expect room(board) == 4
+}
+
+test "a runaway that's cut at every release gives its share back as it goes" {
+  var (board, reverb) = board_with_deep_debt()
+  var rooms = List<Int>()
+  for budget in [5, 4, 3, 2, 1, 2, 1, 2, 1] {
+    board.set_budget(reverb, budget)
+    _ = events(edit board, board.now + 10, stuck_and_steady)
+    rooms.push(room(board))
+  }
+
+  // The third wait is short, since it starts at 1,050, just before the other effect's next period.
+  expect rooms == [0, 0, 1, 1, 3, 4, 4, 4, 4]
+}
+
+test "a runaway can take back a share that it still holds, and one that leaves pays with it" {
+  var (board, reverb) = board_with_deep_debt()
+  board.set_budget(reverb, 2)
+  _ = events(edit board, 1015, stuck_and_steady)
+  expect board.set_budget(reverb, 7) fails :overcommitted
+  board.set_budget(reverb, 6)
+  board.set_budget(reverb, 1)
+  expect board.remove(reverb)?.free_at == 1025
+  _ = events(edit board, 1024, stuck_and_steady)
+  expect room(board) == 0
+  _ = events(edit board, 1025, stuck_and_steady)
+  expect room(board) == 6
+}
+
+test "a cut's share is free as soon as the debt is forgiven" {
+  var board = Board.new(3)
+  reverb = board.admit(5, 10)
+  _ = board.admit(1, 100)
+  works: List<List<Int>> = [[14, 0], [1]]
+  _ = events(edit board, 5, works)
+  board.set_budget(reverb, 1)
+  _ = events(edit board, 19, works)
+  expect room(board) == 4
+  _ = events(edit board, 20, works)
+  expect room(board) == 8
+}

@@ -1,5 +1,6 @@
-// Tries to steal time by swapping effects. Random sessions seldom keep the processor exactly full
-// for long enough to show a share that's freed too soon, so this does it on purpose.
+// Tries to steal time by swapping effects and cutting them. Random sessions seldom keep the
+// processor exactly full for long enough to show a share that's freed too soon, so this does it on
+// purpose.
 
 import pedalboard { Board, Effect }
 
@@ -44,6 +45,47 @@ test "no way of swapping runaways makes a steady effect late" {
       for lends_slack in [true, false] {
         expect victim_misses(periods, bystander_work, stay, lends_slack, is_thief_live) == 0
       }
+    }
+  }
+}
+
+// A victim has half of the processor, and two thieves share the rest. One at a time has all that it
+// can get. After `stay` ticks it's cut to 1, and the other is raised at the first chance.
+fn misses_beside_knobs(periods: [Int; 3], stay: Int, lends_slack: Bool, is_live: Bool) -> Int? {
+  var board = Board.new(3, lends_slack)
+  thieves = [board.admit(1, periods[0]), board.admit(1, periods[1], is_live)]
+  victim = board.admit(periods[2] / 2, periods[2])
+  works = [endless, endless, periods[2] / 2]
+
+  var turn = 0, cut_at = Int.max_value(), handovers = 0
+  for now in 0..400 {
+    if now == cut_at {
+      board.set_budget(thieves[turn], 1)
+      (turn, cut_at, handovers) = (1 - turn, Int.max_value(), handovers + 1)
+    }
+
+    most = periods[turn] / 2 - periods[turn].ceil_div(periods[1 - turn])
+    is_raised = {
+      board.set_budget(thieves[turn], most)
+      true
+    } catch :overcommitted {
+      false
+    }
+
+    if is_raised { cut_at = min(cut_at, now + stay) }
+    board.run_until(now + 1, job => works[job.effect.slot], _ => {})
+  }
+
+  expect handovers >= 3  // The share did keep coming back.
+  board.stats(victim)?.missed
+}
+
+test "no way of passing a share between runaways makes a steady effect late" {
+  periods = [each(8, 12, 20), each(8, 10, 24), each(2, 14, 36, 60)]
+  is_live = each(false, true)
+  for stay in 1..=30 {
+    for lends_slack in [true, false] {
+      expect misses_beside_knobs(periods, stay, lends_slack, is_live) == 0
     }
   }
 }

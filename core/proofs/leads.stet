@@ -58,7 +58,7 @@ spec fn Pedal.ahead(self, now: Int) -> Int {
   @share() * (@server.deadline - now) - @server.left * whole_processor()
 }
 
-spec fn Pedal.is_paid_up(self, time: Int) -> Bool { @server.is_paid_up(time, @covered) }
+spec fn Pedal.is_paid_up(self, time: Int) -> Bool { @server.is_paid_up(time, @cover.held) }
 
 // Says that no server has wanted a turn at some time in this effect's period.
 spec fn Pedal.has_rested(self, idle_until: Int) -> Bool {
