@@ -50,6 +50,21 @@ fn Twins.admit(edit self, budget: Int, period: Int, temper: Temper, is_live: Boo
   @tenants[effect.slot] = Tenant { effect, budget, temper }
 }
 
+fn Twins.set_budget(edit self, slot: Int, budget: Int) {
+  edit tenant = @tenants.get(slot) else return
+  @plain.set_budget(tenant.effect, budget) catch refusal {
+    @tuned.set_budget(tenant.effect, budget) catch same {
+      expect same == refusal
+      return
+    }
+
+    panic("only the plain board refused")
+  }
+
+  @tuned.set_budget(tenant.effect, budget)
+  tenant.budget = budget
+}
+
 // Returns when the slot is free.
 fn Twins.remove(edit self, slot: Int) -> Int? {
   effect = try @tenants.get(slot)?.effect
@@ -72,6 +87,10 @@ fn Twins.run_until(edit self, end: Int) {
   expect tuned.notes == plain.notes and @tuned.now == @plain.now
   for _, tenant in @tenants {
     expect @tuned.stats(tenant.effect) == @plain.stats(tenant.effect)
+    if @plain.slots[tenant.effect.slot] is :playing(pedal) {
+      expect @tuned.scheduler.pedals[pedal.effect.slot].holding()
+        == pedal.holding(pedal.next_budget)
+    }
   }
 }
 
@@ -110,7 +129,11 @@ test "the boards agree on generated sessions with live effects" (seed: u32) {
   play_twins(seed, live_chance: [0.2, 0.6, 1.0][seed % 3])
 }
 
-fn play_twins(seed: u32, live_chance: F64) {
+test "the boards agree on generated sessions in which budgets change" (seed: u32) {
+  play_twins(seed, live_chance: [0.0, 0.3][seed % 2], turns_knobs: true)
+}
+
+fn play_twins(seed: u32, live_chance: F64, turns_knobs: Bool = false) {
   var rng = random.new(seed)
   capacity = [1, 2, 3, 8, 9, 17, 33, 48, 63, 64, 65, 70, 130][rng.below(13)]
   var twins = Twins.new(capacity, lends_slack: rng.chance(0.8))
@@ -130,6 +153,15 @@ fn play_twins(seed: u32, live_chance: F64) {
     }
 
     for _ in 0..rng.below(3) { _ = twins.remove(rng.below(capacity)) }
+    if turns_knobs {
+      for _ in 0..rng.below(capacity + 2) {
+        twins.set_budget(
+          rng.below(capacity),
+          rng.between(0, 2 * longest / capacity) >> rng.below(3),
+        )
+      }
+    }
+
     if rng.chance(0.1) { continue }
 
     twins.run_until(min(twins.plain.now + rng.between(0, longest / 2), max_time))
@@ -149,7 +181,22 @@ type PlainPedal {
   work_done: Int = 0,   // So is this.
   last_finished: Int = -1,
   is_spent: Bool = false,
+  was_ever_changed: Bool = false,
+  next_budget: Int,
+  // Those that have been in force, and aren't in a wait or paid for.
+  recent_budgets: List<Int> = [],
+  wait: PlainWait? = none,
   stats: Stats = Stats {},
+}
+
+// The share of this budget is held until the effect's first release at or after that time.
+type PlainWait { budget: Int, until: Int }
+
+// Returns the largest budget that it has had and is still paying for, or 0 before its first job.
+fn PlainPedal.owed_budget(self) -> Int { max(@recent_budgets.max() else 0, @wait?.budget else 0) }
+
+fn PlainPedal.holding(self, next_budget: Int) -> Reservation {
+  Reservation { budget: max(@owed_budget(), next_budget), period: @server.reservation.period }
 }
 
 fn PlainPedal.jobs_gone(self) -> Int { @stats.finished + @stats.dropped }
@@ -254,9 +301,18 @@ fn PlainBoard.admit(edit self, budget: Int, period: Int, is_live: Bool) -> Effec
   effect = Effect { slot, serial: @admissions }
   @admissions += 1
   server = Server.new(reservation, @now)
-  @slots[slot] = :playing(PlainPedal { effect, admitted_at: @now, is_live, server })
+  @slots[slot] =
+    :playing(PlainPedal { effect, admitted_at: @now, is_live, server, next_budget: budget })
   @timers.set(slot, @now)
   effect
+}
+
+fn PlainBoard.set_budget(edit self, effect: Effect, budget: Int) fails BudgetRefusal {
+  if @stats(effect) is none { fail :removed }
+  edit pedal = @slots[effect.slot].pedal()
+  if not 1 <= budget <= pedal.server.reservation.period { fail :invalid_budget }
+  if not @shares.reserve(effect.slot, pedal.holding(budget)) { fail :overcommitted }
+  (pedal.next_budget, pedal.was_ever_changed) = (budget, true)
 }
 
 // Stops an effect and abandons its unfinished jobs and its slack, or returns none if it's gone
@@ -266,7 +322,7 @@ fn PlainBoard.admit(edit self, budget: Int, period: Int, is_live: Bool) -> Effec
 // effect they would wait twice, so it stays reserved until `free_at`.
 fn PlainBoard.remove(edit self, effect: Effect) -> Departure? {
   stats = try @stats(effect)
-  free_at = @share_free_at(@slots[effect.slot].pedal().server)
+  free_at = @share_free_at(@slots[effect.slot].pedal())
   @ready.remove(effect.slot)
   @waiting.remove(effect.slot)
   if free_at == @now {
@@ -436,13 +492,38 @@ fn PlainBoard.start_period(edit self, slot: Size, work_of: fn(Job) -> Work, obse
   // A server whose deadline is still to come has already drawn on this period's budget. That's
   // forgiven if the processor has been idle since, because then nobody is still owed that time.
   was_idle = @idle_until > @now - pedal.server.reservation.period
-  if pedal.server.deadline <= @now or was_idle or pedal.is_live { pedal.server.renew(@now) }
+  pedal.server.resize(pedal.next_budget)
+  if pedal.server.deadline <= @now or was_idle or pedal.is_live {
+    pedal.server.renew(@now)
+    (pedal.recent_budgets, pedal.wait) = ([], none)
+  }
+
+  pedal.recent_budgets.push_unique(pedal.next_budget)
   pedal.is_spent = false
 
   pedal.stats.released += 1
   pedal.load_next_job(@now, work_of, observe)
   @timers.set(slot, pedal.period_end())
   @requeue(slot, observe)
+  if @slots[slot].pedal().was_ever_changed { @settle_share(slot) }
+}
+
+// At a release, ends a wait that's over or that a raise has overtaken, and starts the next one.
+fn PlainBoard.settle_share(edit self, slot: Size) {
+  last_period_end = @last_period_end()
+  edit pedal = @slots[slot].pedal()
+  budget = pedal.next_budget
+  if pedal.wait is some(wait) and (wait.until <= @now or wait.budget <= budget) {
+    pedal.wait = none
+  }
+
+  if pedal.wait is none and pedal.owed_budget() > budget {
+    until = min(pedal.server.deadline, last_period_end)
+    pedal.wait = PlainWait { budget: pedal.owed_budget(), until }
+    pedal.recent_budgets = [budget]
+  }
+
+  expect @shares.reserve(slot, pedal.holding(budget))
 }
 
 fn PlainBoard.requeue_if_exhausted(edit self, slot: Size, observe: fn(Event)) {
@@ -465,13 +546,18 @@ fn PlainBoard.requeue(edit self, slot: Size, observe: fn(Event)) {
 
 // A runaway may have spent budgets from far in the future. But a budget that's due after every
 // current period never took time that another was owed, so there's no need to wait for it.
-fn PlainBoard.share_free_at(self, server: Server) -> Int {
+fn PlainBoard.share_free_at(self, pedal: PlainPedal) -> Int {
+  if pedal.stats.released == 0 { return @now }
+  pedal.server.paid_up_at(pedal.owed_budget()).clamp(@now, @last_period_end())
+}
+
+fn PlainBoard.last_period_end(self) -> Int {
   var last_period_end: Int = @now
   for slot in @slots {
     if slot is :playing(pedal) { last_period_end = max(last_period_end, pedal.period_end()) }
   }
 
-  server.paid_up_at(server.reservation.budget).clamp(@now, last_period_end)
+  last_period_end
 }
 
 fn PlainBoard.vacate(edit self, slot: Size) {
