@@ -264,3 +264,12 @@ test "a cut's share is free as soon as the debt is forgiven" {
   _ = events(edit board, 20, works)
   expect room(board) == 8
 }
+
+test "a budget that's exhausted just as its period ends is replaced before the raise applies" {
+  var board = Board.new(1)
+  reverb = board.admit(5, 10)
+  _ = events(edit board, 1, [[endless]])
+  board.set_budget(reverb, 8)
+  expect postponed_at(events(edit board, 25, [[endless]]))
+    == [(5, 20), (10, 30), (15, 40), (23, 50)]
+}

@@ -11,6 +11,7 @@ type PlainEffect {
   tenant: Tenant,
   jobs: List<PlainJob> = [],
   period_end: Int = 0,
+  budget: Int = 0,
   budget_left: Int = 0,
   deadline: Int = 0,
   has_seen_idle: Bool = false,
@@ -22,11 +23,14 @@ fn PlainEffect.prepare(edit self, now: Int) {
   request = @tenant.request
   if (now - request.at) % request.period == 0 {
     @retire()
+    @refill()  // A budget that has only just been exhausted is replaced before the release.
     if request.is_live and @jobs.pop() is not none { @drops_since_finish += 1 }
     @period_end = now + request.period
     @jobs.push(PlainJob { number: (now - request.at) / request.period, deadline: @period_end })
+    @budget = @tenant.budget_before(now)
+    @budget_left = min(@budget_left, @budget)
     if @deadline <= now or @has_seen_idle or request.is_live {
-      @budget_left = request.budget
+      @budget_left = @budget
       @deadline = @period_end
     }
 
@@ -34,9 +38,13 @@ fn PlainEffect.prepare(edit self, now: Int) {
   }
 
   @retire()
-  if @jobs.size > 0 and @budget_left == 0 and not request.is_live {
-    @budget_left = request.budget
-    @deadline += request.period
+  @refill()
+}
+
+fn PlainEffect.refill(edit self) {
+  if @jobs.size > 0 and @budget_left == 0 and not @tenant.request.is_live {
+    @budget_left = @budget
+    @deadline += @tenant.request.period
   }
 }
 

@@ -1,7 +1,7 @@
 // Audits random sessions against the rules in NOTES.md, knowing nothing of how the board schedules.
 
 import pedalboard { Job, Run, Stats }
-import ./sessions { Session, Tenant, play_sessions, whole_processor }
+import ./sessions { Request, Session, Tenant, longest_period, play_sessions, whole_processor }
 
 // Returns the jobs that were due while the effect was on the board.
 fn jobs_due(tenant: Tenant) -> List<Job> {
@@ -53,8 +53,25 @@ fn busy_since(runs: [Run], time: Int) -> Int {
   since
 }
 
-fn shares_held(tenants: [Tenant], at: Int) -> List<Int> {
-  tenants.filter_map(each => if each.free_at > at { some(each.request.share()) } else { none })
+// These only differ for an effect that may have been in debt when it was lately cut.
+type Held { least: Int, most: Int }
+
+fn share_held(tenant: Tenant, at: Int) -> Held {
+  Request { period, temper, is_live, .. } = tenant.request
+  time = min(at, tenant.removed_at)
+  newest = (time - tenant.request.at) / period
+  next = tenant.budget_before(time + 1)
+
+  // A cut may sit through another's wait and then its own, and each lasts for a longest period.
+  can_owe = not is_live and temper is :erratic | :stuck
+  waits = if can_owe { 2 * longest_period.ceil_div(period) } else { 0 }
+  least = max(next, tenant.budget_of(newest))
+  most = max(next, tenant.largest_budget(max(newest - waits, 0), newest))
+  Held { least: least * (whole_processor / period), most: most * (whole_processor / period) }
+}
+
+fn shares_held(tenants: [Tenant], at: Int) -> List<Held> {
+  tenants.filter_map(each => if each.free_at > at { some(share_held(each, at)) } else { none })
 }
 
 test "an effect that keeps to its budget gets all its time before each deadline" (seed: u32) {
@@ -77,8 +94,8 @@ test "a live job that fits its budget is on time, and no other outlasts its peri
     runs = session.runs()
     for tenant in session.tenants {
       if not tenant.request.is_live { continue }
-      budget = tenant.request.budget
       for job in jobs_due(tenant) {
+        budget = tenant.budget_of(job.number)
         own = runs.filter(run => run.job == job)
         work = tenant.works[job.number]
         expect work > budget or ticks_of(own, _ => true) == work
@@ -97,7 +114,7 @@ test "shares never total more than the processor, and no refusal is needless" (s
   for session in play_sessions(seed) {
     for earlier, tenant in session.tenants {
       held = shares_held(session.tenants[..earlier], tenant.request.at)
-      expect held.sum() + tenant.request.share() <= whole_processor
+      expect held.sum(share => share.least) + tenant.request.share() <= whole_processor
       expect tenant.free_at >= tenant.removed_at
     }
 
@@ -107,7 +124,7 @@ test "shares never total more than the processor, and no refusal is needless" (s
         expect rejection.reason == :no_free_slot
       } else {
         expect rejection.reason == :overcommitted
-        expect held.sum() + rejection.request.share() > whole_processor
+        expect held.sum(share => share.most) + rejection.request.share() > whole_processor
       }
     }
   }
@@ -133,7 +150,8 @@ test "slack is never spent twice, or after it expires" (seed: u32) {
         idle_until = busy_since(runs, loan.start)
         for first in [number, max(idle_until - request.at, 0).ceil_div(request.period)] {
           spent = paid[..at + 1].filter(run => run.start >= request.at + first * request.period)
-          expect spent.sum(run => Int(run.ticks)) <= (number - first + 1) * request.budget
+          budget = tenant.largest_budget(first, number)
+          expect spent.sum(run => Int(run.ticks)) <= (number - first + 1) * budget
         }
       }
     }
