@@ -1,16 +1,20 @@
 // Checks a board against NOTES.md's rules as it plays, knowing only what a caller can see. It keeps
-// no history and never counts tick by tick, so a session can be as long and as large as you like.
+// no history of runs and never counts tick by tick, so a session can be as long and as large as you
+// like.
 
 import big { Integer }
 import pedalboard { Departure, Effect, Event, Job, Run, Stats, max_time }
 
+type Budget { ticks: Int, first_job: Int }
+
 // What the auditor knows of the effect in one slot.
 type Account {
   effect: Effect,
-  budget: Int,
+  budgets: List<Budget>,  // The last is the latest to be asked for. It may not have applied yet.
   period: Int,
   is_live: Bool,
   admitted_at: Int,
+  removed_at: Int = Int.max_value(),
   free_at: Int? = none,    // This is set when it's removed.
   work_left: Int? = none,  // This is the oldest unfinished job's, once that has been asked about.
   work_done: Int = 0,
@@ -33,10 +37,26 @@ fn Account.end_job(edit self) { (@work_left, @work_done, @is_spent) = (none, 0, 
 
 fn Account.period_at(self, time: Int) -> Int { (time - @admitted_at) / @period }
 
+fn Account.budget_of(self, job_number: Int) -> Int {
+  @budgets.last_where(budget => budget.first_job <= job_number)?.ticks else panic("one is job 0's")
+}
+
+// Returns the largest budget that's in force, is yet to be, or was in the last so many periods.
+fn Account.largest_budget(self, now: Int, periods: Int) -> Int {
+  oldest = max(@period_at(min(now, @removed_at)) - periods, 0)
+  later = @budgets.filter(budget => budget.first_job > oldest).map(budget => budget.ticks)
+  max(@budget_of(oldest), later.max() else 0)
+}
+
+// The largest budget that has to be accepted, and the largest that may be. They only differ if an
+// effect may have been in debt when it was lately cut.
+pub data Room { least: Int, most: Int }
+
 // `clock` is when the latest run ended, or the latest idle stretch.
 pub type Auditor {
   lends_slack: Bool,
   clock: Int = 0,
+  longest_period: Int = 0,
   accounts: Map<Int, Account> = Map(),
   to_drop: Job? = none,  // A live job that has just missed.
 }
@@ -55,20 +75,48 @@ fn Auditor.holders(self) -> List<Account> {
 
 pub fn Auditor.slots_held(self) -> Int { @holders().size }
 
-// Returns the largest budget that fits beside the shares that are held, which may be 0.
-pub fn Auditor.room_in(self, period: Int) -> Int {
+// Returns what fits beside the shares that are held, apart from this effect's own. It may be 0.
+pub fn Auditor.room_in(self, period: Int, apart_from: Effect? = none) -> Room {
+  others = @holders().filter(account => account.effect != apart_from)
+  Room {
+    least: room_beside(others, period, other => other.largest_budget(@clock, @longest_wait(other))),
+    most: room_beside(others, period, other => other.largest_budget(@clock, 0)),
+  }
+}
+
+// In its own periods. A cut may sit through another's wait and then its own.
+fn Auditor.longest_wait(self, account: Account) -> Int {
+  can_owe = account.has_overrun and not account.is_live
+  if can_owe { 2 * @longest_period.ceil_div(account.period) } else { 0 }
+}
+
+fn room_beside(accounts: [Account], period: Int, budget_of: fn(Account) -> Int) -> Int {
   var free = Integer.from_int(1), whole = Integer.from_int(1)
-  for account in @holders() {
-    free = free.mul_int(account.period).sub(whole.mul_int(account.budget))
+  for account in accounts {
+    free = free.mul_int(account.period).sub(whole.mul_int(budget_of(account)))
     whole = whole.mul_int(account.period)
   }
 
-  free.mul_int(period).div_rounded(whole, :floor)?.to_int() else panic("it's at most the period")
+  room = free.mul_int(period).div_rounded(whole, :floor)?.to_int() else panic("it's about a period")
+  max(room, 0)
+}
+
+pub fn Auditor.budget_of(self, job: Job) -> Int { @account(job.effect).budget_of(job.number) }
+
+// Call this once the effect's first job has been released.
+pub fn Auditor.set_budget(edit self, effect: Effect, ticks: Int) {
+  now = @clock
+  edit account = @account(effect)
+  first_job = account.period_at(now) + 1
+  account.budgets.retain(budget => budget.first_job < first_job)
+  account.budgets.push(Budget { ticks, first_job })
 }
 
 pub fn Auditor.admit(edit self, effect: Effect, budget: Int, period: Int, is_live: Bool) {
   expect @holders().all(account => account.effect.slot != effect.slot)
-  @accounts[effect.slot] = Account { effect, budget, period, is_live, admitted_at: @clock }
+  @longest_period = max(@longest_period, period)
+  budgets: List<Budget> = [Budget { ticks: budget, first_job: 0 }]
+  @accounts[effect.slot] = Account { effect, budgets, period, is_live, admitted_at: @clock }
 }
 
 pub fn Auditor.remove(edit self, effect: Effect, departure: Departure) {
@@ -76,6 +124,7 @@ pub fn Auditor.remove(edit self, effect: Effect, departure: Departure) {
   edit account = @account(effect)
   expect departure.stats == Stats { ..account.stats, released: account.period_at(now) + 1 }
   expect departure.free_at >= now
+  account.removed_at = now
   account.free_at = departure.free_at
 }
 
@@ -84,7 +133,8 @@ pub fn Auditor.ask(edit self, job: Job, work: Int) {
   edit account = @account(job.effect)
   expect job == account.oldest_job() and account.work_left is none
   account.work_left = work
-  account.has_overrun = work > account.budget or (account.has_overrun and not account.is_live)
+  is_over = work > account.budget_of(job.number)
+  account.has_overrun = is_over or (account.has_overrun and not account.is_live)
 }
 
 pub fn Auditor.observe(edit self, event: Event) {
@@ -143,9 +193,9 @@ fn Auditor.check_run(edit self, run: Run) {
   number = payer.period_at(run.start)
   if number != payer.paid_in { (payer.paid, payer.paid_in) = (0, number) }
   payer.paid += run.ticks
-  if payer.is_live { expect payer.paid <= payer.budget }
+  if payer.is_live { expect payer.paid <= payer.budget_of(number) }
   if run.lender is none { return }
-  expect payer.oldest_job().number == number + 1 and payer.paid <= payer.budget
+  expect payer.oldest_job().number == number + 1 and payer.paid <= payer.budget_of(number)
   expect run.start + run.ticks <= payer.job(number).deadline
 }
 
@@ -183,7 +233,8 @@ fn Auditor.check_postponement(edit self, effect: Effect, deadline: Int) {
   expect account.has_overrun
   if not account.is_live { return }
   job = account.oldest_job()
-  expect not account.is_spent and (account.paid, account.paid_in) == (account.budget, job.number)
+  budget = account.budget_of(job.number)
+  expect not account.is_spent and (account.paid, account.paid_in) == (budget, job.number)
   expect deadline == min(job.deadline + account.period, 2 * max_time + 1)
   account.is_spent = true
 }

@@ -12,13 +12,14 @@ port Stage {
 
 type Temper = exact | light | spiky | runaway | stuck
 
-data Player { effect: Effect, budget: Int, temper: Temper }
+data Player { effect: Effect, period: Int, temper: Temper }
 
 type Band { auditor: Auditor, rng: Rng, players: Map<Int, Player> = Map() }
 
 Band is Stage {
   fn ask(edit self, job: Job) -> Int {
-    Player { budget, temper, .. } = @players.get(job.effect.slot) else panic("it has gone")
+    Player { temper, .. } = @players.get(job.effect.slot) else panic("it has gone")
+    budget = @auditor.budget_of(job)
     work = match temper {
       :exact => budget
       :light => @rng.between(0, budget)
@@ -43,6 +44,7 @@ data Shape {
   laps: Int,
   tempers: Int,
   live_chance: F64,
+  turns_knobs: Bool,
 }
 
 type Marathon { shape: Shape, board: Board, band: Band }
@@ -59,6 +61,9 @@ fn play_marathon(shape: Shape, edit rng: Rng) {
     while marathon.try_to_admit(edit rng) {}
     marathon.play_until(min(marathon.board.now + (rng.between(0, length / 8) >> rng.below(8)), end))
     for _ in 0..rng.below(3) { marathon.remove(rng.below(shape.capacity)) }
+    if shape.turns_knobs {
+      for _ in 0..rng.below(8) { marathon.turn_knob(rng.below(shape.capacity), edit rng) }
+    }
   }
 
   for slot in 0..shape.capacity { marathon.remove(slot) }
@@ -75,16 +80,48 @@ fn Marathon.try_to_admit(edit self, edit rng: Rng) -> Bool {
   }
 
   room = @band.auditor.room_in(period)
-  if room < period { expect @board.admit(room + 1, period) fails :overcommitted }
-  if room == 0 { return false }
+  if room.most < period {
+    expect @board.admit(room.most + 1, period) fails :overcommitted
+  }
 
-  budget = room.ceil_div(free_slots)
+  if room.most == 0 { return false }
+
+  budget = room.most.ceil_div(free_slots)
+  if @shape.turns_knobs and @is_sliver(budget, period) { return false }
   is_live = rng.chance(@shape.live_chance)
-  effect = @board.admit(budget, period, is_live)
+  effect = @board.admit(budget, period, is_live) catch :overcommitted {
+    expect budget > room.least
+    return false
+  }
+
   @band.auditor.admit(effect, budget, period, is_live)
   temper = Temper.all[rng.below(@shape.tempers)]
-  @band.players[effect.slot] = Player { effect, budget, temper }
+  @band.players[effect.slot] = Player { effect, period, temper }
   true
+}
+
+// Gives an effect all the room that there is, or just a part of it, which is usually a cut.
+fn Marathon.turn_knob(edit self, slot: Int, edit rng: Rng) {
+  Player { effect, period, .. } = @band.players.get(slot) else return
+  room = @band.auditor.room_in(period, apart_from: effect)
+  if room.most < period {
+    expect @board.set_budget(effect, room.most + 1) fails :overcommitted
+  }
+
+  budget = if rng.chance(0.5) { room.most } else { room.most.ceil_div(rng.between(2, 8)) }
+  if @is_sliver(budget, period) { return }
+  @board.set_budget(effect, budget) catch :overcommitted {
+    expect budget > room.least
+    return
+  }
+
+  @band.auditor.set_budget(effect, budget)
+}
+
+// A raise can leave room for just a tick or two. A runaway makes events for each budget that it
+// exhausts, so with one of those and a period of 10^15 it would take years to play.
+fn Marathon.is_sliver(self, budget: Int, period: Int) -> Bool {
+  budget < period / (8 * @shape.capacity)
 }
 
 fn Marathon.remove(edit self, slot: Int) {
@@ -101,7 +138,14 @@ fn Marathon.play_until(edit self, end: Int) {
   @band.auditor.reach(end)
 }
 
-fn play_any_scale(capacities: [Size], octaves: Int, laps: Int, seed: u32, live_chance: F64 = 0.0) {
+fn play_any_scale(
+  capacities: [Size],
+  octaves: Int,
+  laps: Int,
+  seed: u32,
+  live_chance: F64 = 0.0,
+  turns_knobs: Bool = false,
+) {
   var rng = random.new(seed)
   capacity = capacities[rng.below(capacities.size)]
 
@@ -109,7 +153,10 @@ fn play_any_scale(capacities: [Size], octaves: Int, laps: Int, seed: u32, live_c
   scales = [2 * capacity, (1 << 26) >> octaves, 1 << 24, (max_time / laps) >> octaves]
   shortest = scales[rng.below(scales.size)]
   tempers = rng.between(3, Temper.all.size)
-  play_marathon(Shape { capacity, shortest, octaves, laps, tempers, live_chance }, edit rng)
+  play_marathon(
+    Shape { capacity, shortest, octaves, laps, tempers, live_chance, turns_knobs },
+    edit rng,
+  )
 }
 
 test "a crowded board keeps the rules" (seed: u32) {
@@ -130,4 +177,19 @@ test "a crowded board with live effects keeps the rules" (seed: u32) {
 
 test "live effects whose periods differ a thousandfold keep the rules" (seed: u32) {
   play_any_scale([3, 12, 36], octaves: 10, laps: 3, seed: seed, live_chance: 0.8)
+}
+
+test "a crowded board whose budgets change keeps the rules" (seed: u32) {
+  play_any_scale(
+    [30, 65, 80],
+    octaves: 3,
+    laps: 12,
+    seed: seed,
+    live_chance: 0.3,
+    turns_knobs: true,
+  )
+}
+
+test "a small board whose budgets change keeps the rules for a long time" (seed: u32) {
+  play_any_scale([2, 3, 6], octaves: 4, laps: 100, seed: seed, live_chance: 0.2, turns_knobs: true)
 }
