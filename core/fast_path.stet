@@ -115,7 +115,7 @@ simd fn Scheduler.play_lineup(edit self, end: Time, work_of: fn(Job) -> Work, ob
     if pedal.status is not :playing
         or pedal.has_job()
         or pedal.server.deadline > now
-        or pedal.is_changing() {
+        or pedal.is_changing {
       @now = now
       @fire_timer(slot, work_of, observe)
       rival = @ready.first_key()
@@ -142,7 +142,7 @@ inline fn Scheduler.start_fast_period(
   proved require @is_safe(now) and slot < @pedals.size and slot == @lineup.first()
   proved require @pedals[slot].status is :playing and not @pedals[slot].has_job()
   proved require @pedals[slot].server.deadline <= now == @pedals[slot].period_end
-  proved require not @pedals[slot].is_changing()
+  proved require not @pedals[slot].is_changing
   proved require @lineup.is_plan(move, now + @pedals[slot].server.reservation.period)
   claim @is_safe(now) and has_tenants_of(@pedals, old @pedals, now)
   claim has_moved_timer(@pedals, old @pedals, slot)

@@ -7,11 +7,6 @@ fn Pedal.holding(self) -> Reservation {
   Reservation { budget: max(@cover.held, @next_budget), period: @server.reservation.period }
 }
 
-// Says that a change has yet to apply, or that the share of a cut has yet to go back.
-inline fn Pedal.is_changing(self) -> Bool {
-  @next_budget != @server.reservation.budget or @cover.held != @server.reservation.budget
-}
-
 fn Scheduler.set_budget(edit self, effect: Effect, budget: Int) fails BudgetRefusal {
   if not @is_playing(effect) { fail :removed }
   was = @pedals[effect.slot]
@@ -22,7 +17,7 @@ fn Scheduler.set_budget(edit self, effect: Effect, budget: Int) fails BudgetRefu
   changed = if was.newest < 0 {
     Pedal.new(effect, Reservation { budget, period }, @now, was.is_live)
   } else {
-    Pedal { ..was, next_budget: budget }
+    Pedal { ..was, next_budget: budget, is_changing: true }
   }
 
   if changed.holding().budget <= was.holding().budget {
@@ -40,12 +35,13 @@ fn Scheduler.apply_change(edit self, slot: Size, is_in_debt: Bool) {
   budget = pedal.next_budget
   pedal.server.resize(budget)
   if is_in_debt { pedal.cover.start_period(budget, @now) } else { pedal.cover = Cover.new(budget) }
+  pedal.is_changing = pedal.cover.held > budget
   @shares.reduce(slot, pedal.holding())
 }
 
 // Says that it still holds the share of a larger budget, and has no time set for giving that up.
 inline fn Pedal.needs_wait(self) -> Bool {
-  @cover.held > @server.reservation.budget and not @cover.is_waiting()
+  @is_changing and @status is :playing and not @cover.is_waiting()
 }
 
 // The old share has paid the debt by the server's deadline. As with an effect that's leaving, it's

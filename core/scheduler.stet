@@ -349,7 +349,7 @@ simd fn Scheduler.fire_timer(edit self, slot: Size, work_of: fn(Job) -> Work, ob
   }
 
   proof timer_keeps_rules(old self, self, @now, slot)
-  if @pedals[slot].status is :playing and @pedals[slot].needs_wait() { @start_wait(slot) }
+  if @pedals[slot].needs_wait() { @start_wait(slot) }
 }
 
 // Reports the job that was due now if it's unfinished, drops it if it's live, and releases another.
@@ -376,7 +376,7 @@ inline fn Scheduler.start_period(
   // still owed that time. A live effect never touched it, and gets a whole one of the latest size.
   was_idle = @idle_until > @now - ending.server.reservation.period
   is_in_debt = ending.server.deadline > @now and not was_idle and not ending.is_live
-  if ending.is_changing() { @apply_change(slot, is_in_debt) }
+  if ending.is_changing { @apply_change(slot, is_in_debt) }
 
   edit pedal = @pedals[slot]
   if not is_in_debt { pedal.server.renew(@now) }
