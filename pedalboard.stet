@@ -9,14 +9,14 @@
 pub module
 
 part core/fast_path, core/journal, core/knob, core/pedal, core/scheduler
-part core/proofs/fast_path, core/proofs/journal, core/proofs/leads, core/proofs/progress
-part core/proofs/queues, core/proofs/steps, core/proofs/tenants
+part core/proofs/fast_path, core/proofs/journal, core/proofs/knob, core/proofs/leads
+part core/proofs/progress, core/proofs/queues, core/proofs/steps, core/proofs/tenants
 
 import ./cover { Cover }
 import ./lineup as lineups { Lineup, Places, first_place, seats }
 import ./roster { Roster }
 import ./server as servers { Deadline, Reservation, Server }
-import ./shares { Shares, share_of, whole_processor }
+import ./shares { Shares, share_of, tick_share, whole_processor }
 import ./tournament { Entry, Tournament, absent }
 
 // The end of the clock, and the longest period: 10^18 ticks, which is 31 years of nanoseconds.
@@ -114,6 +114,11 @@ pub type Board { scheduler: Scheduler, pub readonly now: Time }
   claim every pedal in @scheduler.pedals {
     if pedal.status is :playing { pedal.jobs_begun + pedal.queued == pedal.newest + 1 }
   }
+  // An effect holds the share of its budget or of its next one, whichever is larger. It only holds
+  // more if it's ordinary and has run over.
+  claim every pedal in @scheduler.pedals {
+    if pedal.status is :playing { pedal.has_sound_cover() }
+  }
   // The timers, queues and shares agree with the table of effects, and no timer is overdue.
   claim @scheduler.is_consistent(@now)
   // The effects that are playing or draining never hold more than the processor.
@@ -172,6 +177,7 @@ pub fn Board.admit(edit self, budget: Int, period: Int, is_live: Bool = false) -
       and was[result.slot].status is :vacant
       and not @pedals()[result.slot].has_ever_overrun
       and @pedals()[result.slot].server.reservation == Reservation { budget, period }
+      and @pedals()[result.slot].next_budget == budget
       and @pedals()[result.slot].is_live == is_live
   } else {
     identical(@pedals(), was)
@@ -188,7 +194,39 @@ pub fn Board.admit(edit self, budget: Int, period: Int, is_live: Bool = false) -
 // A raise takes its extra share now. The share that a cut gives up is free at that release, unless
 // the effect is in debt then and needs it for a while longer, to pay back the time that it has had.
 pub fn Board.set_budget(edit self, effect: Effect, budget: Int) fails BudgetRefusal {
+  spec was = (old self).pedals()
+  spec slot = effect.slot
+
+  claim never allocates
+  claim never panics
+  claim terminates
+
+  // It's refused only for one of these reasons.
+  claim if not (old self).is_playing(effect) {
+    fails :removed
+  } else if not 1 <= budget <= was[slot].server.reservation.period {
+    fails :invalid_budget
+  } else if reserved(was) - was[slot].share() + was[slot].share_for(budget) > whole_processor() {
+    fails :overcommitted
+  } else {
+    succeeds
+  }
+
+  // A cut is always accepted, and so is the budget that it has.
+  claim if (old self).is_playing(effect) and 1 <= budget <= was[slot].server.reservation.budget {
+    succeeds
+  }
+
+  // It keeps its jobs, their times and its figures, and no other effect is touched.
+  claim if succeeds {
+    differs_only_at(@pedals(), was, slot, slot)
+      and @pedals()[slot].is_turned_from(was[slot], budget)
+  } else {
+    identical(@pedals(), was)
+  }
+
   @scheduler.set_budget(effect, budget)
+  proof totals_match(@scheduler.shares, @scheduler.pedals)
 }
 
 // Stops an effect and abandons its unfinished jobs and its slack, or returns none if it's gone
@@ -243,7 +281,8 @@ pub fn Board.run_until(edit self, end: Time, work_of: fn(Job) -> Work, observe: 
   require end >= @now
   claim @now == end
 
-  // Every period that was due has started, and a share is freed at its `free_at` and no sooner.
+  // Every period that was due has started, a new budget applies from the next release, and a share
+  // is freed at its `free_at` and no sooner.
   claim nothing_is_due_before(@pedals(), end + 1)
   claim has_tenants_of(@pedals(), (old self).pedals(), end)
 

@@ -196,6 +196,7 @@ proof fn ends_fast_timer(before: Scheduler, after: Scheduler, now: Time, slot: S
   require after.lineup.timer(slot) == after.pedals[slot].period_end
   require before.pedals[slot].status is :playing, after.is_right_at(slot, now)
   require after.pedals[slot].is_live == before.pedals[slot].is_live
+  require after.pedals[slot].share() == before.pedals[slot].share()
   require after.pedals[slot].follows_on(before.pedals[slot], now, before.idle_until)
 
   claim after.is_safe(now)

@@ -2,7 +2,8 @@
 //
 // Imagine that each effect ran all the time, at the speed of its share. Its *lead* is how much more
 // it has really had than that, or minus how much less. Looking ahead to some horizon, a lead only
-// counts as far as it will be paid back by then, and a shortfall only if it's due by then.
+// counts as far as it will be paid back by then, and a shortfall only if it's due by then. An
+// effect that has been cut earns at its old speed until its wait ends (knob.stet).
 //
 // The invariant is that the leads never total less than zero, for any horizon. So the time that
 // one effect is owed is always time that another will give up, and a share that's free can go to a
@@ -48,14 +49,14 @@ spec fn Pedal.lead(self, outlook: Outlook) -> Int {
 
   ahead = @ahead(now)
   is_due = @is_ready(lends_slack) and @server.deadline <= horizon
-  min(if is_due { ahead } else { max(ahead, 0) }, @share() * (horizon - now))
+  min(if is_due { ahead } else { max(ahead, 0) }, @earned(now, horizon))
 }
 
 // The whole of a playing effect's lead, whenever it's paid back or due.
 spec fn Pedal.ahead(self, now: Int) -> Int {
   opaque
 
-  @share() * (@server.deadline - now) - @server.left * whole_processor()
+  @earned(now, @server.deadline) - @server.left * whole_processor()
 }
 
 spec fn Pedal.is_paid_up(self, time: Int) -> Bool { @server.is_paid_up(time, @cover.held) }
@@ -155,6 +156,7 @@ proof fn postponed_are_schedulable(board: Scheduler) {
     outlook = board.outlook(board.now, horizon)
     prove every slot in 0..board.pedals.size { board.pedals[slot].lead(outlook) >= 0 } by {
       pedal = board.pedals[slot]
+      if pedal.status is :playing { earns_steadily(pedal, board.now, horizon) }
       if pedal.is_ready(board.lends_slack) { postponed_is_ahead(pedal, slot, board.now) }
     }
   }
@@ -197,7 +199,7 @@ proof fn removal_keeps_leads(before: Scheduler, after: Scheduler, slot: Size, fr
       now,
       if was[slot].is_paid_up(free_at) { horizon } else { min(horizon, free_at) },
     )
-    lead_after_removal(pedals[slot], was[slot], earlier, horizon, free_at)
+    lead_after_removal(pedals[slot], was[slot], slot, earlier, horizon, free_at)
     prove every other in 0..was.size { was[other].lead(outlook) >= was[other].lead(earlier) } by {
       if earlier.horizon < horizon { lead_after_period(was[other], other, earlier, horizon) }
     }
@@ -257,13 +259,24 @@ spec fn Pedal.follows_on(self, was: Pedal, now: Int, idle_until: Int) -> Bool {
     :vacant => @status is :playing and not @has_job() and @server.left == 0
     :draining => @status is :vacant and was.period_end == now
     :playing => @status is :playing
-      and @server.reservation == was.server.reservation
+      and @server.reservation.period == was.server.reservation.period
+      and @server.reservation.budget == was.next_budget <= @cover.later
       and @period_start() == was.period_end == now
-      and if was.server.deadline <= now or was.has_rested(idle_until) {
+      and if was.server.deadline <= now or was.has_rested(idle_until) or was.is_live {
         @server.left == @server.reservation.budget and @server.deadline == @period_end
       } else {
-        @has_paid(was, 0)
+        @carries_debt_of(was) and covers_as_much(@cover, was.cover, now)
       }
+  }
+}
+
+spec fn Pedal.carries_debt_of(self, was: Pedal) -> Bool {
+  Reservation { budget, period } = @server.reservation
+  if @has_job() and was.server.left == 0 {
+    @server.left == budget
+      and @server.deadline == min(was.server.deadline + period, servers.last_deadline)
+  } else {
+    @server.left == min(was.server.left, budget) and @server.deadline == was.server.deadline
   }
 }
 
@@ -281,40 +294,30 @@ spec fn periods_end_by(pedals: [Pedal], time: Int) -> Bool {
 
 // One effect's lead.
 
-// What's left of a budget is never more than its share of a period.
-proof fn budget_is_a_period(pedal: Pedal) {
-  spec reservation = pedal.server.reservation
-
-  require pedal.status is :playing
-
-  claim reservation.budget * whole_processor() == pedal.share() * reservation.period
-  claim 0 <= pedal.server.left * whole_processor() <= pedal.share() * reservation.period
-}
-
 // A server that has been postponed has spent all of this period's budget, so it has no shortfall.
 proof fn postponed_is_ahead(pedal: Pedal, slot: Int, now: Int) {
   require pedal.status is :playing, pedal.is_sound(slot, now), pedal.is_postponed(), now <= max_time
   claim pedal.ahead(now) >= 0
 
-  budget_is_a_period(pedal)
+  earns_steadily(pedal, now, pedal.server.deadline)
 }
 
-// Each tick that a server pays for puts it a tick ahead, and a postponement changes nothing. But if
+// Each tick that a server pays for puts it a tick ahead, and a postponement loses nothing. But if
 // its deadline can't be pushed back any further, it's already as far ahead as a horizon counts.
 proof fn paying_gets_ahead(pedal: Pedal, was: Pedal, ticks: Int, outlook: Outlook) {
   spec now = outlook.now
-  spec period = was.server.reservation.period
 
-  require was.status is :playing, pedal.status is :playing, pedal.has_paid(was, ticks)
-  require pedal.server.reservation == was.server.reservation, outlook.horizon <= max_time
+  require was.status is :playing, pedal.is_in_period_of(was), pedal.has_paid(was, ticks)
+  require was.has_sound_cover(), outlook.horizon <= max_time
 
-  claim pedal.share() == was.share() and pedal.server.deadline >= was.server.deadline
-  claim pedal.ahead(now) == was.ahead(now) + whole_processor() * ticks
-    or (was.server.deadline > max_time
-      and pedal.ahead(now) >= was.share() * (outlook.horizon - now))
+  claim pedal.server.deadline >= was.server.deadline
+  claim pedal.ahead(now) >= was.ahead(now) + whole_processor() * ticks
+    or (was.server.deadline > max_time and pedal.ahead(now) >= was.earned(now, outlook.horizon))
 
-  budget_is_a_period(was)
-  prove was.share() * (servers.last_deadline - outlook.horizon - period) >= 0
+  earns_steadily(pedal, was.server.deadline, pedal.server.deadline)
+  if outlook.horizon <= pedal.server.deadline {
+    earns_steadily(pedal, outlook.horizon, pedal.server.deadline)
+  }
 }
 
 proof fn lead_after_turn(pedal: Pedal, was: Pedal, earlier: Outlook, now: Int) {
@@ -329,18 +332,26 @@ proof fn lead_after_turn(pedal: Pedal, was: Pedal, earlier: Outlook, now: Int) {
     or (is_ready and (pedal.has_paid(was, ticks) or pedal.has_paid(was, 0)))
 
   require not (is_ready and was.has_rested(earlier.idle_until))
+  require was.status is not :playing or was.has_sound_cover()
 
   claim pedal.lead(outlook) >= unpaid
   claim if is_ready and was.server.deadline <= earlier.horizon and pedal.has_paid(was, ticks) {
     pedal.lead(outlook) >= unpaid + whole_processor() * ticks
   }
 
-  prove was.ahead(now) == was.ahead(earlier.now) - was.share() * ticks
+  if was.status is :playing { earns_steadily(was, earlier.now, now) }
+  prove was.ahead(now) == was.ahead(earlier.now) - was.earned(earlier.now, now)
   if is_ready and pedal.has_paid(was, ticks) {
     paying_gets_ahead(pedal, was, ticks, outlook)
+    if was.server.deadline <= earlier.horizon {
+      earns_steadily(was, was.server.deadline, earlier.horizon)
+    }
   } else if is_ready and pedal.has_paid(was, 0) {
     paying_gets_ahead(pedal, was, 0, outlook)
   }
+
+  unfold pedal.lead(outlook)
+  unfold was.lead(earlier)
 }
 
 proof fn lead_after_timer(pedal: Pedal, was: Pedal, slot: Int, outlook: Outlook) {
@@ -353,38 +364,60 @@ proof fn lead_after_timer(pedal: Pedal, was: Pedal, slot: Int, outlook: Outlook)
 
   // An arrival or a renewal starts level, in place of a lead that was at most zero. A debt is
   // carried over. The cases are spelled out, since an importer's search has failed to find them.
+  if pedal.status is :playing { earns_steadily(pedal, now, outlook.horizon) }
   if was.status is not :playing {
     prove was.lead(outlook) == 0 by { unfold was.lead(outlook) }
     prove pedal.lead(outlook) >= 0 by { unfold pedal.lead(outlook) }
-  } else if was.server.deadline <= now or was.has_rested(outlook.idle_until) {
+  } else if was.server.deadline <= now or was.has_rested(outlook.idle_until) or was.is_live {
+    earns_steadily(was, now, was.server.deadline)
     prove was.lead(outlook) <= 0 by { unfold was.lead(outlook) }
-    prove pedal.ahead(now) == 0 by { budget_is_a_period(pedal) }
+    prove pedal.ahead(now) >= 0 by { earns_steadily(pedal, now, pedal.server.deadline) }
     prove pedal.lead(outlook) >= 0 by { unfold pedal.lead(outlook) }
   } else {
     postponed_is_ahead(was, slot, now)
-    paying_gets_ahead(pedal, was, 0, outlook)
+    earns_no_less(pedal, was, now, outlook.horizon)
+    debt_is_carried(pedal, was, now, outlook.horizon)
     unfold pedal.lead(outlook)
     unfold was.lead(outlook)
   }
 }
 
+proof fn debt_is_carried(pedal: Pedal, was: Pedal, now: Int, horizon: Int) {
+  require pedal.status is :playing, pedal.server.reservation.budget <= pedal.cover.later
+  require pedal.server.reservation.period == was.server.reservation.period
+  require pedal.carries_debt_of(was), covers_as_much(pedal.cover, was.cover, now)
+  require now <= was.server.deadline, horizon <= max_time
+
+  claim pedal.ahead(now) >= min(was.ahead(now), pedal.earned(now, horizon))
+
+  earns_no_less(pedal, was, now, was.server.deadline)
+  earns_steadily(pedal, was.server.deadline, pedal.server.deadline)
+  if horizon <= pedal.server.deadline { earns_steadily(pedal, horizon, pedal.server.deadline) }
+}
+
 proof fn lead_after_removal(
   pedal: Pedal,
   was: Pedal,
+  slot: Int,
   earlier: Outlook,
   horizon: Int,
   free_at: Int,
 ) {
   spec outlook = Outlook { ..earlier, horizon }
+  spec now = earlier.now
 
-  require was.status is :playing, pedal.drains(was, earlier.now, free_at)
-  require earlier.now <= earlier.horizon <= horizon
+  require was.status is :playing, was.is_sound(slot, now), pedal.drains(was, now, free_at)
+  require now <= earlier.horizon <= horizon
   require was.is_paid_up(free_at) or earlier.horizon <= free_at
 
   claim pedal.lead(outlook) >= was.lead(earlier)
 
+  earns_steadily(was, now, earlier.horizon)
   if was.is_paid_up(free_at) {
-    prove was.share() * (was.server.deadline - free_at) <= was.server.left * whole_processor()
+    prove was.held_share() * (was.server.deadline - free_at) <= was.server.left * whole_processor()
+    earns_steadily(was, now, was.server.deadline)
+    earns_steadily(was, now, free_at)
+    prove was.ahead(now) <= was.share() * (free_at - now)
   }
 }
 
@@ -396,6 +429,11 @@ proof fn lead_after_period(pedal: Pedal, slot: Int, earlier: Outlook, horizon: I
   require pedal.status is not :playing or pedal.period_end <= earlier.horizon
 
   claim pedal.lead(outlook) >= pedal.lead(earlier)
+
+  if pedal.status is :playing {
+    earns_steadily(pedal, earlier.horizon, horizon)
+    if pedal.is_postponed() { postponed_is_ahead(pedal, slot, earlier.now) }
+  }
 
   unfold pedal.lead(outlook)
 }
@@ -436,4 +474,10 @@ proof fn nothing_is_owed(pedals: [Pedal], outlook: Outlook) {
   }
 
   claim total_lead(pedals, outlook) >= 0
+
+  prove every slot in 0..pedals.size { pedals[slot].lead(outlook) >= 0 } by {
+    if pedals[slot].status is :playing {
+      earns_steadily(pedals[slot], outlook.now, outlook.horizon)
+    }
+  }
 }

@@ -38,6 +38,8 @@ spec fn Pedal.is_sound(self, slot: Int, now: Int) -> Bool {
       and @is_protected_if_fair()
       and (if @is_live { @lives_within_its_period() } else { @dropped == 0 })
       and @has_sound_figures(now)
+      and @has_sound_cover()
+      and (@newest >= 0 or (@server.left == 0 and @server.deadline <= now))
       and @period_start() <= now <= @period_end <= @server.deadline
       and is_period_end(@server.deadline, @period_end, @server.reservation.period)
       and if @has_job() {
@@ -261,6 +263,9 @@ spec fn Pedal.is_in_period_of(self, earlier: Pedal) -> Bool {
     and @effect == earlier.effect
     and @is_live == earlier.is_live
     and @server.reservation == earlier.server.reservation
+    and @next_budget == earlier.next_budget
+    and identical(@cover, earlier.cover)
+    and @is_changing == earlier.is_changing
     and @period_end == earlier.period_end
 }
 

@@ -1,0 +1,197 @@
+// What holds of an effect whose budget is changing, and why giving up its old share is safe.
+
+part of pedalboard
+
+// Its share covers the budget that's in force. It only covers an earlier one too for a debt.
+spec fn Pedal.has_sound_cover(self) -> Bool {
+  Reservation { budget, period } = @server.reservation
+  1 <= @next_budget <= period
+    and budget <= @cover.later <= @cover.held <= period
+    and (@is_changing or @next_budget == budget == @cover.held)
+    and (@cover.held == budget or (@has_ever_overrun and not @is_live))
+}
+
+// Says that it has its next budget and nothing else is different, unless it has had no job yet and
+// so has that budget at once.
+spec fn Pedal.is_turned_from(self, was: Pedal, budget: Time) -> Bool {
+  turned = Pedal { ..was, next_budget: budget, is_changing: true }
+  if was.newest >= 0 { return identical(self, turned) }
+  identical(self, Pedal { ..turned, server: @server, cover: @cover })
+    and @server.reservation.period == was.server.reservation.period
+    and @server.reservation.budget == @cover.held == @cover.later == budget
+    and @server.deadline == was.server.deadline
+    and @server.left == 0
+}
+
+// Says that its next budget is in force, and that its share hasn't grown.
+spec fn Pedal.has_applied(self, was: Pedal) -> Bool {
+  identical(self, Pedal { ..was, server: @server, cover: @cover, is_changing: @is_changing })
+    and @server.reservation.period == was.server.reservation.period
+    and @server.reservation.budget == was.next_budget
+    and @server.deadline == was.server.deadline
+    and @server.left == min(was.server.left, was.next_budget)
+    and @cover.held <= max(was.cover.held, was.next_budget)
+    and @is_changing == (@cover.held > was.next_budget)
+}
+
+// Says that from now on it earns no less than it would have with the other cover.
+spec fn covers_as_much(cover: Cover, was: Cover, now: Int) -> Bool {
+  cover.later >= was.later
+    and (now >= was.until or (cover.held >= was.held and cover.until == was.until))
+}
+
+// What a share has earned by that time. Only differences between two times mean anything.
+spec fn earnings(cover: Cover, period: Int, time: Int) -> Int {
+  opaque
+
+  require 1 <= period <= max_time
+
+  tick_share(period) * (cover.later * time + (cover.held - cover.later) * min(cover.until, time))
+}
+
+spec fn Pedal.earned(self, from: Int, to: Int) -> Int {
+  period = @server.reservation.period
+  earnings(@cover, period, to) - earnings(@cover, period, from)
+}
+
+spec fn Pedal.held_share(self) -> Int { @cover.held * tick_share(@server.reservation.period) }
+
+// An effect never earns faster than its share, and earns a budget in every period.
+proof fn earns_steadily(pedal: Pedal, from: Int, to: Int) {
+  spec period = pedal.server.reservation.period
+  spec budget = pedal.server.reservation.budget
+  spec earned = pedal.earned(from, to)
+
+  require pedal.status is :playing, from <= to
+
+  claim 0 <= earned <= pedal.held_share() * (to - from) <= pedal.share() * (to - from)
+  claim if to - from >= period and budget <= pedal.cover.later {
+    earned >= budget * whole_processor() >= pedal.server.left * whole_processor()
+  }
+
+  claim if to - from == period and budget == pedal.cover.held {
+    earned <= budget * whole_processor()
+  }
+
+  cover = pedal.cover
+  ticks = cover.later * (to - from)
+    + (cover.held - cover.later) * (min(cover.until, to) - min(cover.until, from))
+  prove earned == tick_share(period) * ticks
+  prove cover.later * (to - from) <= ticks <= cover.held * (to - from)
+  prove if to - from >= period and budget <= cover.later { ticks >= budget * period }
+}
+
+proof fn earns_no_less(pedal: Pedal, was: Pedal, now: Int, to: Int) {
+  require pedal.server.reservation.period == was.server.reservation.period, now <= to
+  require covers_as_much(pedal.cover, was.cover, now)
+  claim pedal.earned(now, to) >= was.earned(now, to)
+
+  tick = tick_share(was.server.reservation.period)
+  (cover, earlier) = (pedal.cover, was.cover)
+  span = min(cover.until, to) - min(cover.until, now)
+  earlier_span = min(earlier.until, to) - min(earlier.until, now)
+  ticks = cover.later * (to - now - span) + cover.held * span
+  earlier_ticks = earlier.later * (to - now - earlier_span) + earlier.held * earlier_span
+  prove pedal.earned(now, to) == tick * ticks
+  prove was.earned(now, to) == tick * earlier_ticks
+  prove ticks >= earlier_ticks
+}
+
+// A budget that's yet to apply is no part of a lead, and an effect with no job yet has none.
+proof fn turning_keeps_rules(before: Scheduler, after: Scheduler, slot: Size, budget: Time) {
+  spec now = before.now
+  spec was = before.pedals[slot]
+  spec pedal = after.pedals[slot]
+
+  require before.keeps_rules(now), after.changes_one_row(before, slot)
+  require was.status is :playing, was.is_sound(slot, now), pedal.is_turned_from(was, budget)
+
+  claim after.keeps_rules(now)
+
+  prove every horizon in now..=max_time {
+    total_lead(after.pedals, after.outlook(now, horizon)) >= 0
+  } by {
+    outlook = before.outlook(now, horizon)
+    prove total_lead(before.pedals, outlook) >= 0
+    earns_steadily(pedal, now, horizon)
+    prove pedal.lead(outlook) >= was.lead(outlook) by {
+      unfold pedal.lead(outlook)
+      unfold was.lead(outlook)
+    }
+  }
+}
+
+// Says that it has started the wait for a cut, which ends in time for the budget that it's on.
+spec fn Pedal.starts_wait(self, was: Pedal, last_period_end: Int) -> Bool {
+  Server { reservation, deadline, .. } = was.server
+  identical(self, Pedal { ..was, cover: @cover })
+    and @cover.held == was.cover.held == was.cover.later
+    and @cover.later == reservation.budget
+    and (@cover.until == deadline
+      or @cover.until == last_period_end <= deadline - reservation.period)
+}
+
+// Up to the end of the wait, the effect has the lead that it had. If that's its server's deadline,
+// it has no more to pay back. If not, no shortfall is due later, as when an effect is removed.
+proof fn wait_keeps_rules(before: Scheduler, after: Scheduler, slot: Size, last_period_end: Int) {
+  spec now = before.now
+  spec was = before.pedals
+  spec pedals = after.pedals
+
+  require rows_are_sound(was, now), before.keeps_rules(now), after.changes_one_row(before, slot)
+  require was[slot].status is :playing, pedals[slot].starts_wait(was[slot], last_period_end)
+  require periods_end_by(was, last_period_end)
+
+  claim after.keeps_rules(now)
+
+  prove every horizon in now..=max_time {
+    total_lead(pedals, after.outlook(now, horizon)) >= 0
+  } by {
+    outlook = before.outlook(now, horizon)
+    is_paid_by_then = pedals[slot].cover.until == was[slot].server.deadline
+    earlier =
+      before.outlook(now, if is_paid_by_then { horizon } else { min(horizon, last_period_end) })
+    prove total_lead(was, earlier) >= 0
+    lead_after_wait(pedals[slot], was[slot], earlier, horizon, last_period_end)
+    prove every other in 0..was.size { was[other].lead(outlook) >= was[other].lead(earlier) } by {
+      if earlier.horizon < horizon { lead_after_period(was[other], other, earlier, horizon) }
+    }
+
+    leads_add_up(pedals, outlook, was, earlier, -1)
+  }
+}
+
+proof fn lead_after_wait(
+  pedal: Pedal,
+  was: Pedal,
+  earlier: Outlook,
+  horizon: Int,
+  last_period_end: Int,
+) {
+  spec outlook = Outlook { ..earlier, horizon }
+  spec now = earlier.now
+  spec until = pedal.cover.until
+  spec deadline = was.server.deadline
+
+  require was.status is :playing,
+    pedal.starts_wait(was, last_period_end),
+    now <= min(until, horizon)
+  require earlier.horizon == if until == deadline { horizon } else { min(horizon, until) }
+
+  claim pedal.lead(outlook) >= was.lead(earlier)
+
+  earns_alike_in_wait(pedal, was, now, min(horizon, until))
+  earns_alike_in_wait(pedal, was, now, until)
+  earns_steadily(pedal, now, until)
+  earns_steadily(pedal, min(horizon, until), horizon)
+  earns_steadily(pedal, min(horizon, until), until)
+  earns_steadily(pedal, until, deadline)
+  unfold pedal.lead(outlook)
+  unfold was.lead(earlier)
+}
+
+proof fn earns_alike_in_wait(pedal: Pedal, was: Pedal, from: Int, to: Int) {
+  require pedal.server.reservation.period == was.server.reservation.period
+  require pedal.cover.held == was.cover.held == was.cover.later, from <= to <= pedal.cover.until
+  claim pedal.earned(from, to) == was.earned(from, to)
+}
