@@ -20,6 +20,7 @@ fn misses_by(edit board: Board, effect: Effect, end: Time) -> Int? {
   claim terminates
 
   if end < board.now { return none }
+  board.set_budget(effect, 1) catch _ { return none }
   board.run_until(end, _ => 3, _ => {})
   missed = board.stats(effect)?.missed
   _ = board.remove(effect)

@@ -73,12 +73,12 @@ proof fn earns_steadily(pedal: Pedal, from: Int, to: Int) {
     earned <= budget * whole_processor()
   }
 
+  // Each tick earns at one of the cover's two speeds.
   cover = pedal.cover
   ticks = cover.later * (to - from)
     + (cover.held - cover.later) * (min(cover.until, to) - min(cover.until, from))
   prove earned == tick_share(period) * ticks
   prove cover.later * (to - from) <= ticks <= cover.held * (to - from)
-  prove if to - from >= period and budget <= cover.later { ticks >= budget * period }
 }
 
 proof fn earns_no_less(pedal: Pedal, was: Pedal, now: Int, to: Int) {
@@ -86,14 +86,11 @@ proof fn earns_no_less(pedal: Pedal, was: Pedal, now: Int, to: Int) {
   require covers_as_much(pedal.cover, was.cover, now)
   claim pedal.earned(now, to) >= was.earned(now, to)
 
-  tick = tick_share(was.server.reservation.period)
   (cover, earlier) = (pedal.cover, was.cover)
   span = min(cover.until, to) - min(cover.until, now)
   earlier_span = min(earlier.until, to) - min(earlier.until, now)
   ticks = cover.later * (to - now - span) + cover.held * span
   earlier_ticks = earlier.later * (to - now - earlier_span) + earlier.held * earlier_span
-  prove pedal.earned(now, to) == tick * ticks
-  prove was.earned(now, to) == tick * earlier_ticks
   prove ticks >= earlier_ticks
 }
 
@@ -113,11 +110,7 @@ proof fn turning_keeps_rules(before: Scheduler, after: Scheduler, slot: Size, bu
   } by {
     outlook = before.outlook(now, horizon)
     prove total_lead(before.pedals, outlook) >= 0
-    earns_steadily(pedal, now, horizon)
-    prove pedal.lead(outlook) >= was.lead(outlook) by {
-      unfold pedal.lead(outlook)
-      unfold was.lead(outlook)
-    }
+    prove pedal.lead(outlook) >= was.lead(outlook)
   }
 }
 
@@ -151,7 +144,6 @@ proof fn wait_keeps_rules(before: Scheduler, after: Scheduler, slot: Size, last_
     is_paid_by_then = pedals[slot].cover.until == was[slot].server.deadline
     earlier =
       before.outlook(now, if is_paid_by_then { horizon } else { min(horizon, last_period_end) })
-    prove total_lead(was, earlier) >= 0
     lead_after_wait(pedals[slot], was[slot], earlier, horizon, last_period_end)
     prove every other in 0..was.size { was[other].lead(outlook) >= was[other].lead(earlier) } by {
       if earlier.horizon < horizon { lead_after_period(was[other], other, earlier, horizon) }
@@ -187,7 +179,6 @@ proof fn lead_after_wait(
   earns_steadily(pedal, min(horizon, until), until)
   earns_steadily(pedal, until, deadline)
   unfold pedal.lead(outlook)
-  unfold was.lead(earlier)
 }
 
 proof fn earns_alike_in_wait(pedal: Pedal, was: Pedal, from: Int, to: Int) {

@@ -349,9 +349,6 @@ proof fn lead_after_turn(pedal: Pedal, was: Pedal, earlier: Outlook, now: Int) {
   } else if is_ready and pedal.has_paid(was, 0) {
     paying_gets_ahead(pedal, was, 0, outlook)
   }
-
-  unfold pedal.lead(outlook)
-  unfold was.lead(earlier)
 }
 
 proof fn lead_after_timer(pedal: Pedal, was: Pedal, slot: Int, outlook: Outlook) {
@@ -412,12 +409,22 @@ proof fn lead_after_removal(
 
   claim pedal.lead(outlook) >= was.lead(earlier)
 
-  earns_steadily(was, now, earlier.horizon)
-  if was.is_paid_up(free_at) {
+  // Both leads are compared with what the share earns, since an importer's search needs the help.
+  share = was.share()
+  prove pedal.lead(outlook) == share * (min(free_at, horizon) - now) by {
+    unfold pedal.lead(outlook)
+  }
+
+  if earlier.horizon <= free_at {
+    earns_steadily(was, now, earlier.horizon)
+    prove was.lead(earlier) <= share * (earlier.horizon - now) by { unfold was.lead(earlier) }
+    prove share * (earlier.horizon - now) <= share * (min(free_at, horizon) - now)
+  } else {
     prove was.held_share() * (was.server.deadline - free_at) <= was.server.left * whole_processor()
     earns_steadily(was, now, was.server.deadline)
     earns_steadily(was, now, free_at)
-    prove was.ahead(now) <= was.share() * (free_at - now)
+    prove was.ahead(now) <= share * (free_at - now)
+    prove was.lead(earlier) <= share * (free_at - now) by { unfold was.lead(earlier) }
   }
 }
 
@@ -475,6 +482,7 @@ proof fn nothing_is_owed(pedals: [Pedal], outlook: Outlook) {
 
   claim total_lead(pedals, outlook) >= 0
 
+  // No shortfall counts, and no effect earns less than nothing.
   prove every slot in 0..pedals.size { pedals[slot].lead(outlook) >= 0 } by {
     if pedals[slot].status is :playing {
       earns_steadily(pedals[slot], outlook.now, outlook.horizon)
