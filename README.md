@@ -32,6 +32,7 @@ That prints `slot 1 missed its deadline at 30`.
 | `Board.new(capacity)` | Sizes every table. Add `lends_slack: false` to compare with no lending. |
 | `admit(budget, period)` | Returns an `Effect`, or fails with `invalid_reservation`, `no_free_slot` or `overcommitted`. Add `is_live: true` for one that drops its late jobs. |
 | `run_until(end, work_of, observe)` | Moves `board.now` to `end`, which mustn't be in the past. It asks `work_of` what each job needs, and tells `observe` each event: `ran`, `postponed`, `missed`, `dropped` or `finished`. |
+| `set_budget(effect, budget)` | Gives it a new budget from its next job, or fails with `removed`, `invalid_budget` or `overcommitted`, in that order. |
 | `stats(effect)` | Returns its counts of jobs, misses and drops, its worst lateness, and the ticks that it has run, including those that were borrowed, free or wasted. |
 | `remove(effect)` | Stops it, and returns its last figures and `free_at`, when its share and slot can be used again. |
 
@@ -40,6 +41,12 @@ That prints `slot 1 missed its deadline at 30`.
 An ordinary effect plays every job, however late, and pays for an overrun out of its later budgets. So one long stall can make many later jobs late. Choose it when every job has to be done, as for a recorder.
 
 A live effect drops a job that's unfinished at its deadline, and starts every period with a whole budget. So a stall only costs the block that stalled, and any job that fits the budget is on time. Choose it when late audio is useless. The price is that it can't draw on its later budgets, so it may lose a mildly slow block that an ordinary effect would have saved. A board can mix both kinds.
+
+### Turning a knob
+
+`set_budget` changes a playing effect's budget without cutting its sound. It keeps its `Effect`, period, kind, jobs and figures. The new budget applies from the release of its next job, which is its first if the board hasn't been played since it was admitted. The period under way goes on with the old one. A second change replaces one that hasn't applied yet, and one that's refused changes nothing.
+
+A raise takes its extra share at the call, and is accepted exactly when that fits. A cut is always accepted, but its share is only free for others from the release where it applies. An ordinary effect that's in debt then keeps it for longer, as "Cuts" says below. So if you cut one effect to make room for another, play on, and try again while you're told `overcommitted`.
 
 ### Demos
 
@@ -51,9 +58,9 @@ There's a demo of a minute on stage, which also shows the misses with no lending
 
 ## Speed
 
-The set is twenty minutes of 48 effects, played 10 ms at a time, with one swapped every second. Its 35 million jobs take about 1.6 seconds with AVX-512, and 10 to 20% longer with AVX2. The whole program needs about half a megabyte, of which the board is 14 KB.
+The set is twenty minutes of 48 effects, played 10 ms at a time, with one swapped every second. Its 35 million jobs take about 1.6 seconds with AVX-512, and 10 to 20% longer with AVX2. The whole program needs about half a megabyte, of which the board is 15 KB.
 
-A board is fastest with up to 64 effects, whatever its capacity. A run or a new period then takes constant time for an effect that's on schedule. For one that's late, postponed or spent, and for effects beyond the 64th, it takes time logarithmic in the capacity. Admitting or removing an effect is linear, except that a total at or extremely near 100% takes quadratic time to settle.
+A board is fastest with up to 64 effects, whatever its capacity. A run or a new period then takes constant time for an effect that's on schedule. For one that's late, postponed or spent, and for effects beyond the 64th, it takes time logarithmic in the capacity. Admitting, raising or removing an effect is linear, except that a total at or extremely near 100% takes quadratic time to settle. A cut takes constant time, and one linear step later if the effect is in debt.
 
 Each budget that's exhausted is a `ran` and a `postponed` event, so an ordinary runaway is slower to play the smaller its budget is. One that has a budget of 1 and gets 500 million spare ticks makes a billion events, which take about 10 seconds. A live one is postponed at most once a period, so its budget makes no difference.
 
@@ -69,6 +76,7 @@ package.counts is a profile of the set, which saves about 5%. After changing the
 - **The line.** Jobs that can still be on time come first, by deadline, and then late effects, by fewest jobs behind. A live effect that has had n jobs dropped since it last finished one counts as late, and n behind.
 - **Slack.** What an early finisher leaves of this period's budget keeps its place in the queue. When its turn comes, it pays for the first job in line, whether that's spent, running over or has yet to. If that one's late, or there's none, the slack runs out as time passes, and a late effect uses that time on its own budget. It expires when its period ends or its effect is removed.
 - **Free time.** A spent job that's first in line runs on nobody's budget if every server that wants a turn has been postponed beyond its own period, even with lending off. It also does if it's late and the turn belongs to slack. Such a run has `is_free` set, and no lender.
+- **Cuts.** An effect that's in debt when a cut applies has had time early, so it keeps its old share to pay that back with. It gives the difference up at its first release after the debt is forgiven or paid, or after the periods that were under way have ended. That's at most the board's longest period plus its own, or twice that if an earlier cut was still waiting. What's left of a budget that it drew early is cut to one new budget.
 - **Leaving.** A removed effect's share stays reserved until it has paid for the budget that the effect used, or until every period under way has ended, if that's sooner.
 
 ## What's proved and what isn't
@@ -78,15 +86,16 @@ These are proved of the real code, on both the general path and the fast loop, f
 - **Live effects.** A live job that needs no more than its budget never misses, whatever came before it. A live effect starts every period with a whole budget and no work left over, and pays for at most one budget in it. Only a live job is dropped, and only after its miss is reported.
 - **Jobs.** An effect's jobs begin in order, none is skipped, and each has exactly the ticks that it asked for before the next begins, unless it's dropped. When a period ends, one miss is reported if its job is unfinished, and none otherwise.
 - **Shares.** The effects that are playing or draining never hold more than the processor. A valid effect is admitted exactly when there's a free slot and its share fits, with no rounding. A removed effect's whole share is held until `free_at`, and is freed then, which is no later than the rule on leaving says.
+- **Changes.** A valid change is accepted exactly when its share fits, so a cut always is. It touches no other effect, and one that's refused touches none. The effect keeps its jobs, their times and its figures, and the new budget is in force from its next release. It holds the share of its budget or of its next one, whichever is larger, and only holds more if it's ordinary and has run over. Everything else in this list holds while budgets change, where a job's budget is the one in force at its release.
 - **Slack.** A lender is still on the board and has no job, the loan is inside its period, and all the runs that it has paid for in that period come to at most one budget.
 - **Turns.** Each run has the job and the payer that the rules above pick from the servers' deadlines and the counts of jobs behind, and is free just when they say so. The processor never idles while a job waits. The lineup stays in order with its marks on the right slots, and the queues agree with the table of effects.
-- **No panics, hangs or allocation** in admitting, removing, running or reading figures, unless `end` is in the past or a board has had 2^63 - 1 admissions. Your own closures may do any of those. The check on spending still runs, but can't fail.
+- **No panics, hangs or allocation** in admitting, changing a budget, removing, running or reading figures, unless `end` is in the past or a board has had 2^63 - 1 admissions. Your own closures may do any of those. The check on spending still runs, but can't fail.
 
 Where the proofs stop:
 - They're made for each pair of closures that's passed to `run_until`. proved.stet passes a pair that can play any workload.
 - They take a job's work to be what's given to `begin_job`, and runs and misses to be what `report_run` and `report_miss` tell. That those are just what your closures answer and hear is only tested.
 - They say that a call ends, but not how soon.
 
-Also only tested: which job a `missed` event names, that an effect's first period starts at once, that an `Effect` is never taken for a later one, the `finished`, `postponed` and `dropped` events, the count of drops that sets a live effect's place in the line, the figures in `Stats`, and where a run is cut into events. So it's only tested that the tuned board gives exactly the events of the plain one it replaced, on generated sessions with up to 130 slots, with and without live effects.
+Also only tested: how soon an ordinary effect that has run over gives up the share of a cut, which job a `missed` event names, that an effect's first period starts at once, that an `Effect` is never taken for a later one, the `finished`, `postponed` and `dropped` events, the count of drops that sets a live effect's place in the line, the figures in `Stats`, and where a run is cut into events. So it's only tested that the tuned board gives exactly the events of the plain one it replaced, on generated sessions with up to 130 slots, with and without live effects and changes of budget.
 
-Tests also audit random sessions on tightly packed boards against the rules, with both kinds of effect. Small ones are compared tick by tick with a plain scheduler. Large ones have up to 130 slots, ticks up to the end of the clock, periods that differ a thousandfold, or 400 of their longest periods, and their auditor shares no scheduling code with the board. Another test swaps runaway effects in and out to try to steal time.
+Tests also audit random sessions on tightly packed boards against the rules, with both kinds of effect and with budgets that change. Small ones are compared tick by tick with a plain scheduler. Large ones have up to 130 slots, ticks up to the end of the clock, periods that differ a thousandfold, or 400 of their longest periods, and their auditor shares no scheduling code with the board. Two more tests try to steal time, by swapping runaway effects in and out and by passing a share between them.
