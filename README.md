@@ -81,21 +81,25 @@ package.counts is a profile of the set, which saves about 5%. After changing the
 
 ## What's proved and what isn't
 
-These are proved of the real code, on both the general path and the fast loop, for any number of effects and any order of calls:
-- **No misses.** An effect that has never asked for more than its budget never misses. One that has run over is protected again from its first period after its debt is forgiven.
+These are proved of the real code, for any number of effects and any order of calls. They hold while budgets change too, where a job's budget is the one in force at its release.
+- **No misses.** An effect that has never asked for more than its budget never misses. One that has run over is protected again from its first period after its debt is forgiven, which may never happen on a busy board.
 - **Live effects.** A live job that needs no more than its budget never misses, whatever came before it. A live effect starts every period with a whole budget and no work left over, and pays for at most one budget in it. Only a live job is dropped, and only after its miss is reported.
-- **Jobs.** An effect's jobs begin in order, none is skipped, and each has exactly the ticks that it asked for before the next begins, unless it's dropped. When a period ends, one miss is reported if its job is unfinished, and none otherwise.
-- **Shares.** The effects that are playing or draining never hold more than the processor. A valid effect is admitted exactly when there's a free slot and its share fits, with no rounding. A removed effect's whole share is held until `free_at`, and is freed then, which is no later than the rule on leaving says.
-- **Changes.** A valid change is accepted exactly when its share fits, so a cut always is. It touches no other effect, and one that's refused touches none. The effect keeps its jobs, their times and its figures, and the new budget is in force from its next release. It holds the share of its budget or of its next one, whichever is larger, and only holds more if it's ordinary and has run over. Everything else in this list holds while budgets change, where a job's budget is the one in force at its release.
-- **Slack.** A lender is still on the board and has no job, the loan is inside its period, and all the runs that it has paid for in that period come to at most one budget.
-- **Turns.** Each run has the job and the payer that the rules above pick from the servers' deadlines and the counts of jobs behind, and is free just when they say so. The processor never idles while a job waits. The lineup stays in order with its marks on the right slots, and the queues agree with the table of effects.
-- **No panics, hangs or allocation** in admitting, changing a budget, removing, running or reading figures, unless `end` is in the past or a board has had 2^63 - 1 admissions. Your own closures may do any of those. The check on spending still runs, but can't fail.
+- **Jobs.** The jobs that an effect has released begin in order, and none is skipped. Each gets exactly the ticks that it asked for before the next begins, unless it's dropped. When a period ends, one miss is reported if its job is unfinished, and none otherwise.
+- **Shares.** The shares that are reserved never total more than the processor. A valid effect is admitted exactly when there's a free slot and its share fits, with no rounding. A removed effect's whole share is held until `free_at` and freed then, which is no later than "Leaving" says above.
+- **Changes.** A valid change is accepted exactly when its share fits, so a cut always is. The call leaves the effect's jobs and figures alone, and every other effect too. If it's refused, no effect changes. The new budget is in force from the next release. An effect holds the share of its budget or of its next one, whichever is larger, and only holds more if it's ordinary and has run over at some time.
+- **Slack.** A lender is still on the board and has no job, and the loan is inside its period. What it has run and lent from its budget in that period comes to at most one budget.
+- **Turns.** Given the servers' deadlines and how far behind each effect is, the rules above decide which job runs, who lends to it and whether it runs free. The processor never idles while a job waits.
+- **No panics, hangs or allocation** in admitting, changing a budget, removing, running or reading figures, unless `end` is in the past or a board has had 2^63 - 1 admissions. That doesn't cover what your own closures do, or how long a call takes.
 
-Where the proofs stop:
-- They're made for each pair of closures that's passed to `run_until`. proved.stet passes a pair that can play any workload.
-- They take a job's work to be what's given to `begin_job`, and runs and misses to be what `report_run` and `report_miss` tell. That those are just what your closures answer and hear is only tested.
-- They say that a call ends, but not how soon.
+These are only tested:
+- **Releases.** That every period releases a job, so that a change of budget never loses one, and that an effect's first period starts at once.
+- **Cuts.** That an ordinary effect that has ever run over gives back the share of a cut at all, and how soon.
+- **Borrowing.** That borrowed ticks don't also come out of the borrower's own budget.
+- **Your closures.** That the work and the events in the proofs are just what `work_of` answers and `observe` hears. The proofs use stand-ins for those two, in proved.stet, which can play any workload.
+- **Reports.** Which job a `missed` event names, the `finished`, `postponed` and `dropped` events, where a run is cut into events, and the figures in `Stats`.
+- **The line.** The count of drops that sets a live effect's place in it.
+- **Reused slots.** That an `Effect` is never taken for a later one in its slot.
 
-Also only tested: how soon an ordinary effect that has run over gives up the share of a cut, which job a `missed` event names, that an effect's first period starts at once, that an `Effect` is never taken for a later one, the `finished`, `postponed` and `dropped` events, the count of drops that sets a live effect's place in the line, the figures in `Stats`, and where a run is cut into events. So it's only tested that the tuned board gives exactly the events of the plain one it replaced, on generated sessions with up to 130 slots, with and without live effects and changes of budget.
+Tests check that the board gives exactly the events of a plain, slower one, on generated sessions with up to 130 slots, with and without live effects and changes of budget.
 
 Tests also audit random sessions on tightly packed boards against the rules, with both kinds of effect and with budgets that change. Small ones are compared tick by tick with a plain scheduler. Large ones have up to 130 slots, ticks up to the end of the clock, periods that differ a thousandfold, or 400 of their longest periods, and their auditor shares no scheduling code with the board. Two more tests try to steal time, by swapping runaway effects in and out and by passing a share between them.
