@@ -46,3 +46,10 @@ pub fn postponements(seen: [Event], effect: Effect) -> List<Int> {
 pub fn missed_deadlines(seen: [Event]) -> List<Int> {
   seen.filter_map(event => if event is :missed(job) { some(job.deadline) } else { none })
 }
+
+// Returns the numbers of the effect's jobs that were dropped.
+pub fn dropped_jobs(seen: [Event], effect: Effect) -> List<Int> {
+  seen.filter_map(event => {
+    if event is :dropped(job, _) and job.effect == effect { some(job.number) } else { none }
+  })
+}
