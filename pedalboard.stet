@@ -9,8 +9,9 @@
 pub module
 
 part core/fast_path, core/journal, core/knob, core/pedal, core/scheduler
-part core/proofs/fast_path, core/proofs/journal, core/proofs/knob, core/proofs/leads
-part core/proofs/progress, core/proofs/queues, core/proofs/steps, core/proofs/tenants
+part core/proofs/chances, core/proofs/fast_path, core/proofs/journal, core/proofs/knob
+part core/proofs/leads, core/proofs/progress, core/proofs/queues, core/proofs/steps
+part core/proofs/tenants
 
 import ./cover { Cover }
 import ./lineup as lineups { Lineup, Places, first_place, seats }

@@ -1,6 +1,7 @@
 // How a live effect that's over its budget comes back after a run of drops.
 
 import pedalboard { Board, Stats }
+import random
 import ./timelines { draw, dropped_jobs, endless, events, spans }
 
 test "one stall costs a live effect one block, even beside a stuck effect" {
@@ -63,4 +64,50 @@ test "a job that finishes in a chance starts the count of drops afresh" {
   _ = board.admit(1, 1000)
   seen = events(edit board, 100_000, [[11, 11, 3, 11, 3], [endless]])
   expect board.stats(reverb)?.dropped == 3 and dropped_jobs(seen, reverb) == [0, 1, 3]
+}
+
+// The others are steady or stuck, and their budgets leave the reverb time for every job that isn't
+// a stall. The stuck ones share a longer period, and their first jobs may win one tie with it.
+test "a live effect with time for its jobs is back before its run of drops has doubled" (
+  seed: u32,
+) {
+  var rng = random.new(seed)
+  others = [1, 2, 5, 70][rng.below(4)]
+  period = 4 * others + rng.between(4, 20)
+  laps = rng.between(2, 60)
+  var board = Board.new(others + 1, lends_slack: rng.chance(0.8))
+  var works = List<List<Int>>(), spare = period
+  slot = rng.between(0, others)
+  for other in 0..=others {
+    budget = rng.between(1, 3)
+    if other == slot {
+      _ = board.admit(budget, period, is_live: true)
+      works.push([])
+      continue
+    }
+
+    is_stuck = rng.chance(0.4)
+    _ = board.admit(budget, if is_stuck { laps * period } else { period })
+    works.push([if is_stuck { endless } else { rng.between(0, budget) }])
+    spare -= budget
+  }
+
+  stall_chance = [0.02, 0.3, 0.9][rng.below(3)]
+  works[slot] = List.filled_by(100, number => {
+    if number < 40 and rng.chance(stall_chance) { endless } else { rng.between(spare / 2, spare) }
+  })
+
+  var drops = 0, drops_at_setback = 0
+  for event in events(edit board, 100 * period, works) {
+    match event {
+      :finished(job, _) if job.effect.slot == slot => (drops, drops_at_setback) = (0, 0)
+      :dropped(job, _) => {
+        drops += 1
+        is_setback = works[slot][job.number] == endless or job.number == laps - 1
+        if is_setback { drops_at_setback = drops }
+        expect drops < 2 * drops_at_setback
+      }
+      else => {}
+    }
+  }
 }
