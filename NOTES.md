@@ -1,6 +1,7 @@
 # Notes
 
 ## Open questions
+- Should two live effects whose chances coincide take turns? With one period and runs of drops that began together, every chance is a tie, and the lower slot wins it. So a stuck live 1/10 silences a live 2/10 that always needs 3 and was admitted just after it. That's the rule as the ticket gives it, so it stays.
 - When should the share that a cut gives up go back? The ticket doesn't say, and at the call would break rule 1. It goes back at the release where the cut applies, or later if the effect is in debt then, as below.
 - An ordinary effect may carry the rest of a postponed budget into the period where a change applies. Should that be resized? For now a raise doesn't top it up, and a cut leaves it at most one new budget. If it kept more, the old share would have to be held until it had run that, which may be never.
 
@@ -14,6 +15,7 @@
 7. Nothing is allocated after the board is set up.
 8. A board with no live effects pays nothing for them, in its events or its speed. Nor does one whose budgets are never changed pay for that.
 9. A change of budget never loses or repeats a job, or moves its release or deadline. One that's refused changes nothing.
+10. A live effect's drops never keep it behind for ever, and a stuck one's chances grow ever rarer.
 
 ## Other rules
 - Of two equal deadlines, or two effects that are equally far behind, the one in the lower slot goes first. A new effect gets the lowest free slot. Switching between jobs takes no time.
@@ -21,7 +23,7 @@
 - A job that needs no time finishes as soon as its effect's earlier jobs have finished or been dropped, without waiting for the processor.
 - Removing an effect abandons its unfinished jobs. They're `released` less `finished` and `dropped` in its last figures. They aren't counted as dropped or wasted, and one that wasn't due yet isn't a miss.
 - If there's neither a slot nor a share for an effect, the refusal is `no_free_slot`.
-- Time that no job can borrow goes to the late effect that's fewest jobs behind. An ordinary effect is as many behind as it has overdue jobs. A live one is as many behind as it has had dropped since it last finished one.
+- Time that no job can borrow goes to the late effect that's fewest jobs behind. An ordinary effect is as many behind as it has overdue jobs. A live one is as many behind as it has had dropped since it last finished one, unless that's a power of two, when it isn't late for that whole period.
 - A live job that's unfinished at its deadline is reported as missed, and straight afterwards as dropped. It counts as missed, isn't finished and adds no lateness. All that it had run is wasted.
 - A live effect that exhausts its budget with work left is postponed once, to the end of its next period, even if this period is just ending. It's spent until that period starts.
 - A spent job that's first in line runs free if every server that wants a turn is postponed, or if it's late and the turn belongs to slack. Free ticks are in `ticks_run` and not in `ticks_borrowed`, and don't delay `free_at`.

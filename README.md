@@ -40,7 +40,12 @@ That prints `slot 1 missed its deadline at 30`.
 
 An ordinary effect plays every job, however late, and pays for an overrun out of its later budgets. So one long stall can make many later jobs late. Choose it when every job has to be done, as for a recorder.
 
-A live effect drops a job that's unfinished at its deadline, and starts every period with a whole budget. So a stall only costs the block that stalled, and any job that fits the budget is on time. Choose it when late audio is useless. The price is that it can't draw on its later budgets, so it may lose a mildly slow block that an ordinary effect would have saved. A board can mix both kinds.
+A live effect drops a job that's unfinished at its deadline, and starts every period with a whole budget. So any job that fits the budget is on time, and if the later jobs fit, a stall only costs the block that stalled. Choose it when late audio is useless. The price is that it can't draw on its later budgets, so it may lose a mildly slow block that an ordinary effect would have saved. A board can mix both kinds.
+
+A live job that's over its budget needs spare time, and a run of drops sends its effect down the line for that. But after 1, 2, 4, 8 or any other power of two drops in a row, the next job gets **another chance**, and lines up as if none had been dropped. So the block after a single stall keeps its place. There are three limits:
+- After a run of drops, an effect that's over its budget may wait almost as long again for a chance. Five stalls in a row can cost eight blocks.
+- A chance isn't a guarantee, since the spare time may not be there, or may go to a job that's ahead in the line. An effect can lose every chance to a stuck live one in a lower slot, if they have the same period and began dropping together.
+- A stuck live effect takes slack during its own chances, which can cost another effect a block that's over its budget. Those chances grow ever rarer.
 
 ### Turning a knob
 
@@ -73,7 +78,7 @@ package.counts is a profile of the set, which saves about 5%. After changing the
 - **Jobs.** An effect has one job a period, which is due when the period ends. A job that's unfinished then is reported as missed at that moment. It keeps running, and later jobs queue behind it. But a live job is dropped straight after its miss, and the ticks that it had run count as wasted.
 - **Budgets.** Each effect has a constant-bandwidth server, and the server with the earliest deadline goes first. One that exhausts its budget with work left gets another, with a deadline one period later. That comes out of its later periods, until the debt is repaid or forgiven. It's forgiven by any time with no slack in which only spent effects have jobs, if any do.
 - **Spent effects.** A live effect that exhausts its budget with work left is postponed once, and can't touch the new budget until its next period. Until then it's spent: its server takes no turns and has no slack.
-- **The line.** Jobs that can still be on time come first, by deadline, and then late effects, by fewest jobs behind. A live effect that has had n jobs dropped since it last finished one counts as late, and n behind.
+- **The line.** Jobs that can still be on time come first, by deadline, and then late effects, by fewest jobs behind. A live effect that has had n jobs dropped since it last finished one counts as late, and n behind, unless n is a power of two. Then its job has another chance, and isn't late for that whole period. A chance doesn't reset the count, and any job that finishes does.
 - **Slack.** What an early finisher leaves of this period's budget keeps its place in the queue. When its turn comes, it pays for the first job in line, whether that's spent, running over or has yet to. If that one's late, or there's none, the slack runs out as time passes, and a late effect uses that time on its own budget. It expires when its period ends or its effect is removed.
 - **Free time.** A spent job that's first in line runs on nobody's budget if every server that wants a turn has been postponed beyond its own period, even with lending off. It also does if it's late and the turn belongs to slack. Such a run has `is_free` set, and no lender.
 - **Cuts.** An effect that's in debt when a cut applies has had time early, so it keeps its old share to pay that back with. It gives the difference up at its first release after the debt is forgiven or paid, or after the periods that were under way have ended. That's at most the board's longest period plus its own, or twice that if an earlier cut was still waiting. What's left of a budget that it drew early is cut to one new budget.

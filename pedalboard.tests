@@ -217,7 +217,9 @@ fn PlainPedal.has_slack(self) -> Bool {
 // Counts the jobs after the last one to finish and before the newest. They're overdue or dropped.
 fn PlainPedal.jobs_behind(self) -> Int { @stats.released - @last_finished - 2 }
 
-fn PlainPedal.is_late(self) -> Bool { @jobs_behind() > 0 }
+fn PlainPedal.has_another_chance(self) -> Bool { @is_live and @jobs_behind().count_ones() == 1 }
+
+fn PlainPedal.is_late(self) -> Bool { @jobs_behind() > 0 and not @has_another_chance() }
 
 // Jobs that can still be on time come first, by their own deadlines and not their servers'. Late
 // effects follow, starting with the one that's closest to catching up.

@@ -79,6 +79,7 @@ simd fn Scheduler.play_lineup(edit self, end: Time, work_of: fn(Job) -> Work, ob
       pedal.ticks_borrowed += if payer == runner { 0 } else { ticks }
 
       if ticks == work {
+        pedal.drop_streak = 0
         observe(:finished(job, now))
         @lineup.waiting = waiting ^ first_place(candidates)
         if ticks == left { @lineup.ready = ready ^ payer_place }

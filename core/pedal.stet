@@ -70,14 +70,15 @@ inline fn Pedal.has_slack(self) -> Bool {
 }
 
 // A live effect has no queue, but its drops count against it, or a stuck one would take the slack.
-fn Pedal.jobs_behind(self) -> Int { max(@queued, @drop_streak) }
-
-fn Pedal.is_late(self) -> Bool { @queued > 0 or @drop_streak > 0 }
+// It may only have stalled, so it gets another chance each time that their number doubles.
+fn Pedal.is_late(self) -> Bool {
+  @queued > 0 or (@drop_streak > 0 and not @drop_streak.is_power_of_two())
+}
 
 // Jobs that can still be on time come first, by their own deadlines and not their servers'. Late
 // effects follow, starting with the one that's closest to catching up.
 fn Pedal.rank(self) -> Int {
-  if @is_late() { servers.last_deadline + @jobs_behind() } else { @period_end }
+  if @is_late() { servers.last_deadline + max(@queued, @drop_streak) } else { @period_end }
 }
 
 // Returns the job that was released `age` periods before the newest.

@@ -111,3 +111,12 @@ test "a live effect with time for its jobs is back before its run of drops has d
     }
   }
 }
+
+// NOTES.md asks whether this should stay so.
+test "a live effect can lose every chance to a stuck one that began dropping with it" {
+  var board = Board.new(2)
+  _ = board.admit(1, 10, is_live: true)
+  reverb = board.admit(2, 10, is_live: true)
+  _ = events(edit board, 1000, [[endless], [3]])
+  expect board.stats(reverb)?.dropped == 100
+}

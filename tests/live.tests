@@ -1,7 +1,9 @@
 // Small schedules with live effects, which were worked out by hand.
 
 import pedalboard { Board, Stats, max_time }
-import ./timelines { draw, endless, events, missed_deadlines, postponements, spans, timeline }
+import ./timelines {
+  draw, dropped_jobs, endless, events, missed_deadlines, postponements, spans, timeline,
+}
 
 test "a live job that's unfinished at its deadline is dropped, and the next one is on time" {
   var board = Board.new(2)
@@ -48,14 +50,14 @@ test "the work that dropped jobs lacked doesn't pile up" {
     == Stats { released: 11, missed: 10, dropped: 10, ticks_run: 20, ticks_wasted: 20 }
 }
 
-test "a live effect can't borrow after a drop, until it has finished a job" {
+test "a live effect can't borrow after a third drop, until it has finished a job" {
   var board = Board.new(2)
   _ = board.admit(3, 5)
   reverb = board.admit(2, 5, is_live: true)
-  works: List<List<Int>> = [[3, 1], [3, 2]]
-  _ = events(edit board, 10, works)
+  works: List<List<Int>> = [[3, 3, 3, 1], [3, 3, 3, 2]]
+  _ = events(edit board, 20, works)
   expect board.stats(reverb)?.ticks_borrowed == 0
-  _ = events(edit board, 15, works)
+  _ = events(edit board, 25, works)
   expect board.stats(reverb)?.ticks_borrowed == 2
 }
 
@@ -115,27 +117,43 @@ test "time isn't free while any server is on this period's budget, even if it is
   expect timeline(edit board, 10, [[endless], [endless], [2]]) == "ABBBCCAAAA"
 }
 
-test "a stuck live effect doesn't soak up the slack, but runs free while the rest runs out" {
+test "a stuck live effect only takes slack in its chances, and otherwise runs free as it runs out" {
   var board = Board.new(3)
   stuck = board.admit(1, 10, is_live: true)
   reverb = board.admit(2, 10, is_live: true)
   cabinet = board.admit(7, 10)
-  seen = events(edit board, 20, [[endless], [2, 5], [7, 1]])
-  expect draw(seen, 0, 20) == "ABBCCCCCCC" + "ABBCBBBAAA"
-  expect spans(seen, run => run.job.effect == reverb and run.lender == cabinet) == [(14, 17)]
-  expect spans(seen, run => run.is_free) == [(17, 20)]
-  expect board.stats(reverb)?.missed == 0
-  expect board.stats(stuck)
-    == Stats { released: 3, missed: 2, dropped: 2, ticks_run: 5, ticks_wasted: 5, ticks_free: 3 }
+  works: List<List<Int>> = [[endless], [2, 5], [7, 1]]
+  var seen = events(edit board, 50, works)
+  expect draw(seen, 0, 50)
+    == "ABBCCCCCCC" + "ABBCAAAAAA" + "ABBCAAAAAA" + "ABBCBBBAAA" + "ABBCAAAAAA"
+  expect spans(seen, run => run.job.effect == stuck and run.lender == cabinet)
+    == [(14, 20), (24, 30), (44, 50)]
+  expect spans(seen, run => run.job.effect == reverb and run.lender == cabinet) == [(34, 37)]
+  expect spans(seen, run => run.is_free) == [(37, 40)]
+  expect board.stats(stuck) == Stats {
+    released: 6,
+    missed: 5,
+    dropped: 5,
+    ticks_run: 26,
+    ticks_borrowed: 18,
+    ticks_wasted: 26,
+    ticks_free: 3,
+  }
+
+  seen += events(edit board, 100_000, works)
+  expect board.stats(stuck)?.ticks_borrowed == 84
+  expect dropped_jobs(seen, reverb) == List.filled_by(14, doublings => 1 << doublings)
+  expect board.stats(cabinet)?.missed == 0
 }
 
-test "one drop ties with one overdue job, and the lower slot goes first" {
+test "three drops tie with three overdue jobs, and the lower slot goes first" {
   is_first_live = each(true, false)
   var board = Board.new(3)
   _ = board.admit(1, 10, is_live: is_first_live)
   _ = board.admit(1, 10, is_live: not is_first_live)
   _ = board.admit(8, 10)
-  expect timeline(edit board, 20, [[endless], [endless], [8, 1]]) == "ABCCCCCCCC" + "ABCAAAAAAA"
+  expect timeline(edit board, 40, [[endless], [endless], [8, 8, 8, 1]])
+    == "ABCCCCCCCC".repeat(3) + "ABCAAAAAAA"
 }
 
 test "time in which only spent effects have jobs forgives debts" {

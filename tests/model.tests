@@ -16,6 +16,7 @@ type PlainEffect {
   deadline: Int = 0,
   has_seen_idle: Bool = false,
   drops_since_finish: Int = 0,
+  next_chance: Int = 1,  // It has another chance when it has dropped this many.
 }
 
 // Releases and retires jobs, and refills the budget, ready for the tick that starts now.
@@ -25,6 +26,7 @@ fn PlainEffect.prepare(edit self, now: Int) {
     @retire()
     @refill()  // A budget that has only just been exhausted is replaced before the release.
     if request.is_live and @jobs.pop() is not none { @drops_since_finish += 1 }
+    if @drops_since_finish > @next_chance { @next_chance *= 2 }
     @period_end = now + request.period
     @jobs.push(PlainJob { number: (now - request.at) / request.period, deadline: @period_end })
     @budget = @tenant.budget_before(now)
@@ -51,7 +53,7 @@ fn PlainEffect.refill(edit self) {
 fn PlainEffect.retire(edit self) {
   while @jobs.size > 0 and @jobs[0].done == @tenant.works[@jobs[0].number] {
     @jobs.remove(0)
-    @drops_since_finish = 0
+    (@drops_since_finish, @next_chance) = (0, 1)
   }
 }
 
@@ -63,6 +65,7 @@ fn PlainEffect.wants_turn(self, lends_slack: Bool) -> Bool {
 }
 
 fn PlainEffect.jobs_behind(self, now: Int) -> Int {
+  if @drops_since_finish == @next_chance { return 0 }
   @drops_since_finish + @jobs.count(job => job.deadline <= now)
 }
 

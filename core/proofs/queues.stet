@@ -136,7 +136,7 @@ spec fn Pedal.is_ready(self, lends_slack: Bool) -> Bool {
 
 // How many jobs behind it counts as.
 spec fn Pedal.lag(self) -> Int {
-  if @is_live { @drop_streak } else { @queued }
+  if not @is_live { @queued } else if @drop_streak.is_power_of_two() { 0 } else { @drop_streak }
 }
 
 spec fn Pedal.urgency(self) -> Int {
