@@ -138,6 +138,41 @@ test "a runaway's share is free once the periods under way have ended" {
   expect departure.stats.missed == 100 and departure.stats.finished == 0
 }
 
+const overrun_then_idle: List<List<Int>> = [[8], [0]]
+
+test "a leaver whose debt has been forgiven is free at the end of its period" {
+  var board = Board.new(4, lends_slack: false)
+  reverb = board.admit(1, 10)
+  _ = board.admit(1, 1000)
+  expect timeline(edit board, 9, overrun_then_idle) == "AAAAAAAA."
+  expect board.remove(reverb)?.free_at == 10
+  expect board.admit(99, 100) fails :overcommitted
+  _ = events(edit board, 10, overrun_then_idle)
+  expect board.admit(99, 100).slot == reverb.slot
+}
+
+// With lending on, the other effect's slack is running out from 8 to 9, so nothing is forgiven.
+test "a leaver pays a debt that hadn't been forgiven, however idle the processor is afterwards" {
+  (lends_slack, removed_at) = each((false, 8), (true, 9))
+  var board = Board.new(4, lends_slack)
+  reverb = board.admit(1, 10)
+  _ = board.admit(1, 1000)
+  _ = events(edit board, removed_at, overrun_then_idle)
+  expect board.remove(reverb)?.free_at == 80
+  _ = events(edit board, 79, overrun_then_idle)
+  expect board.admit(99, 100) fails :overcommitted
+  _ = events(edit board, 80, overrun_then_idle)
+  _ = board.admit(99, 100)
+}
+
+test "idle time doesn't delay a leaver that has paid before its period ends" {
+  var board = Board.new(2, lends_slack: false)
+  fuzz = board.admit(5, 10)
+  _ = board.admit(1, 1000)
+  expect timeline(edit board, 4, [[3], [0]]) == "AAA."
+  expect board.remove(fuzz)?.free_at == 6
+}
+
 test "a removed effect isn't mistaken for the one that takes its slot" {
   var board = Board.new(1)
   wah = board.admit(1, 1)
