@@ -257,6 +257,11 @@ pub fn Board.remove(edit self, effect: Effect) -> Departure? {
       and not periods_end_by(was, departure.free_at - 1)
   }
 
+  // It's only held beyond its own period for a debt that it would have had to pay if it had stayed.
+  claim if result is some(departure) and departure.free_at > was[effect.slot].period_end {
+    was[effect.slot].keeps_debt(old @scheduler.idle_until)
+  }
+
   departure = @scheduler.remove(effect)
   proof totals_match(@scheduler.shares, @scheduler.pedals)
   departure

@@ -73,6 +73,11 @@ fn PlainEffect.has_slack(self) -> Bool {
   @jobs.is_empty() and @budget_left > 0 and @deadline == @period_end
 }
 
+// A leaver is only held beyond its own period for a debt that it would have kept if it had stayed.
+fn PlainEffect.check_departure(self) {
+  if @deadline == @period_end or @has_seen_idle { expect @tenant.free_at <= @period_end }
+}
+
 // Finds the eligible effect with the lowest rank. A tie goes to the first.
 fn lowest(
   effects: [PlainEffect],
@@ -131,9 +136,13 @@ fn plain_schedule(session: Session) -> List<Tick> {
       if tenant.request.at == now { effects.push(PlainEffect { tenant }) }
     }
 
+    for edit effect in effects {
+      effect.prepare(now)
+      if effect.tenant.removed_at == now { effect.check_departure() }
+    }
+
     effects.retain(e => e.tenant.removed_at > now)
     effects.sort_by(e => e.tenant.effect.slot)
-    for edit effect in effects { effect.prepare(now) }
     if play_tick(edit effects, now, session.lends_slack) is some(tick) { ticks.push(tick) }
   }
 

@@ -66,6 +66,11 @@ spec fn Pedal.has_rested(self, idle_until: Int) -> Bool {
   @status is :playing and idle_until > @period_start()
 }
 
+// Says that it has drawn on a later period's budget, and won't be given a fresh one at its release.
+spec fn Pedal.keeps_debt(self, idle_until: Int) -> Bool {
+  @server.deadline > @period_end and not @has_rested(idle_until) and not @is_live
+}
+
 // What the invariant gives.
 
 proof fn deadline_is_met(board: Scheduler, now: Time, slot: Size) {
