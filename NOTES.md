@@ -33,5 +33,5 @@
 - A budget that never applied gives its share back as soon as it's replaced. So does the one that an effect was admitted with, if it's changed before its first job.
 - An ordinary effect that's in debt when a cut applies keeps its old share for now. That goes back at its first release by which the debt is forgiven, its server's deadline has come, or every period has ended, taking the deadline and the periods as they were when the cut applied.
 - A further cut that applies during that wait doesn't lengthen it. Its own wait starts when that one ends.
-- A removed effect holds all the share that it had until `free_at`. A raise that hadn't applied doesn't delay `free_at`.
+- A removed effect holds all the share that it had until `free_at`. A raise that hadn't applied doesn't delay `free_at`. If its debt was forgiven before it was removed, `free_at` is no later than the end of its current period.
 - A server's deadline stops being pushed back at 2 * 10^18 + 1, which is after the end of every possible period.

@@ -82,7 +82,7 @@ package.counts is a profile of the set, which saves about 5%. After changing the
 - **Slack.** What an early finisher leaves of this period's budget keeps its place in the queue. When its turn comes, it pays for the first job in line, whether that's spent, running over or has yet to. If that one's late, or there's none, the slack runs out as time passes, and a late effect uses that time on its own budget. It expires when its period ends or its effect is removed.
 - **Free time.** A spent job that's first in line runs on nobody's budget if every server that wants a turn has been postponed beyond its own period, even with lending off. It also does if it's late and the turn belongs to slack. Such a run has `is_free` set, and no lender.
 - **Cuts.** An effect that's in debt when a cut applies has had time early, so it keeps its old share to pay that back with. It gives the difference up at its first release after the debt is forgiven or paid, or after the periods that were under way have ended. That's at most the board's longest period plus its own, or twice that if an earlier cut was still waiting. What's left of a budget that it drew early is cut to one new budget.
-- **Leaving.** A removed effect's share stays reserved until it has paid for the budget that the effect used, or until every period under way has ended, if that's sooner.
+- **Leaving.** A removed effect's share stays reserved until it has paid for the budget that the effect used, or until every period under way has ended, if that's sooner. If its debt had been forgiven when it was removed, it's free by the end of its own period. Idle time after the removal doesn't move `free_at`.
 
 ## What's proved and what isn't
 

@@ -234,7 +234,8 @@ pub fn Board.set_budget(edit self, effect: Effect, budget: Int) fails BudgetRefu
 // already.
 //
 // The effect may have had its time early, while others waited. If its share went straight to a new
-// effect they would wait twice, so it stays reserved until `free_at`.
+// effect they would wait twice, so it stays reserved until `free_at`. If its debt has been
+// forgiven, that's no later than the end of its current period.
 pub fn Board.remove(edit self, effect: Effect) -> Departure? {
   spec was = (old self).pedals()
 
@@ -251,10 +252,12 @@ pub fn Board.remove(edit self, effect: Effect) -> Departure? {
     identical(@pedals(), was)
   }
 
-  // It isn't held once it has paid for its time, or once every period under way has ended.
-  claim if result is some(departure) and departure.free_at > @now {
-    not was[effect.slot].is_paid_up(departure.free_at - 1)
-      and not periods_end_by(was, departure.free_at - 1)
+  // It's held just until it has paid for its time, or every period under way has ended, or its own
+  // has if its debt was forgiven.
+  claim if result is some(departure) {
+    (old @scheduler).is_settled(effect.slot, departure.free_at)
+      and (departure.free_at == @now
+        or not (old @scheduler).is_settled(effect.slot, departure.free_at - 1))
   }
 
   // It's only held beyond its own period for a debt that it would have had to pay if it had stayed.

@@ -550,7 +550,9 @@ fn PlainBoard.requeue(edit self, slot: Size, observe: fn(Event)) {
 // current period never took time that another was owed, so there's no need to wait for it.
 fn PlainBoard.share_free_at(self, pedal: PlainPedal) -> Int {
   if pedal.stats.released == 0 { return @now }
-  pedal.server.paid_up_at(pedal.owed_budget()).clamp(@now, @last_period_end())
+  free_at = pedal.server.paid_up_at(pedal.owed_budget()).clamp(@now, @last_period_end())
+  was_idle = @idle_until > pedal.job(pedal.stats.released - 1).release
+  if was_idle { min(free_at, pedal.period_end()) } else { free_at }
 }
 
 fn PlainBoard.last_period_end(self) -> Int {

@@ -60,6 +60,12 @@ fn Pedal.has_job(self) -> Bool { @work_left > 0 }
 
 fn Pedal.is_postponed(self) -> Bool { @server.deadline > @period_end }
 
+// A debt is forgiven if there's been a time in this period when no server wanted a turn, because
+// then nobody is still owed what it had early. The server itself isn't renewed until its release.
+inline fn Pedal.is_forgiven(self, idle_until: Time) -> Bool {
+  idle_until > @period_end - @server.reservation.period
+}
+
 // A live effect's server sits out the rest of the period once it's postponed. So it's only
 // postponed once, and starts the next period with a whole budget that's due at that period's end.
 fn Pedal.is_spent(self) -> Bool { @is_live and @is_postponed() }

@@ -68,7 +68,7 @@ fn Scheduler.remove(edit self, effect: Effect) -> Departure? {
   claim @now == old @now and @is_safe(@now)
 
   stats = try @stats(effect)
-  free_at = @share_free_at(@pedals[effect.slot])
+  free_at = @share_free_at(effect.slot)
   if effect.slot < seats {
     @lineup.mark(effect.slot, is_ready: false, is_waiting: false)
   }
@@ -372,11 +372,10 @@ inline fn Scheduler.start_period(
     if ending.is_live { ending.drop_job(observe) }
   }
 
-  // A server whose deadline is still to come has already drawn on this period's budget. That's
-  // forgiven if there's been a time since when no server wanted a turn, because then nobody is
-  // still owed that time. A live effect never touched it, and gets a whole one of the latest size.
-  was_idle = @idle_until > @now - ending.server.reservation.period
-  is_in_debt = ending.server.deadline > @now and not was_idle and not ending.is_live
+  // A server whose deadline is still to come has already drawn on this period's budget. A live
+  // effect never touched it, and gets a whole one of the latest size.
+  is_forgiven = ending.is_forgiven(@idle_until)
+  is_in_debt = ending.server.deadline > @now and not is_forgiven and not ending.is_live
   if ending.is_changing { @apply_change(slot, is_in_debt) }
 
   edit pedal = @pedals[slot]
@@ -462,15 +461,17 @@ inline fn Scheduler.requeue(edit self, slot: Size, observe: fn(Event)) {
 
 // A runaway may have spent budgets from far in the future. But a budget that's due after every
 // current period never took time that another was owed, so there's no need to wait for it.
-fn Scheduler.share_free_at(self, leaver: Pedal) -> Deadline {
-  proved require rows_are_sound(@pedals, @now) and leaver.has_sound_cover()
-  claim @now <= result < servers.last_deadline
-  claim leaver.is_paid_up(result) or periods_end_by(@pedals, result)
+fn Scheduler.share_free_at(self, slot: Size) -> Deadline {
+  proved require rows_are_sound(@pedals, @now) and slot < @pedals.size
+  proved require @pedals[slot].status is :playing
+  claim @now <= result < servers.last_deadline and @is_settled(slot, result)
 
   // It's held no longer than that.
-  claim result == @now or not (leaver.is_paid_up(result - 1) or periods_end_by(@pedals, result - 1))
+  claim result == @now or not @is_settled(slot, result - 1)
 
-  leaver.server.paid_up_at(leaver.cover.held).clamp(@now, @last_period_end())
+  leaver = @pedals[slot]
+  latest = if leaver.is_forgiven(@idle_until) { leaver.period_end } else { @last_period_end() }
+  leaver.server.paid_up_at(leaver.cover.held).clamp(@now, latest)
 }
 
 // Returns when every period that's under way will have ended.

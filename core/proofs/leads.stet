@@ -71,6 +71,15 @@ spec fn Pedal.keeps_debt(self, idle_until: Int) -> Bool {
   @server.deadline > @period_end and not @has_rested(idle_until) and not @is_live
 }
 
+// Says that by then the slot's effect has paid for its time, or every period under way has ended,
+// or its own has and its debt was forgiven.
+spec fn Scheduler.is_settled(self, slot: Size, time: Int) -> Bool {
+  pedal = @pedals.get(slot) else return false
+  pedal.is_paid_up(time)
+    or periods_end_by(@pedals, time)
+    or (pedal.has_rested(@idle_until) and pedal.period_end <= time)
+}
+
 // What the invariant gives.
 
 proof fn deadline_is_met(board: Scheduler, now: Time, slot: Size) {
@@ -185,6 +194,7 @@ proof fn timer_keeps_leads(before: Scheduler, after: Scheduler, now: Time, slot:
 
 // A removed effect pays its lead back by draining. It can stop when every period under way has
 // ended, since no shortfall is due after that, so a later horizon's total is at least that one's.
+// One whose debt has been forgiven has no lead to pay back.
 proof fn removal_keeps_leads(before: Scheduler, after: Scheduler, slot: Size, free_at: Int) {
   spec now = before.now
   spec was = before.pedals
@@ -192,7 +202,7 @@ proof fn removal_keeps_leads(before: Scheduler, after: Scheduler, slot: Size, fr
 
   require rows_are_sound(was, now), before.is_schedulable(now), after.changes_one_row(before, slot)
   require was[slot].status is :playing, pedals[slot].drains(was[slot], now, free_at)
-  require was[slot].is_paid_up(free_at) or periods_end_by(was, free_at)
+  require before.is_settled(slot, free_at)
 
   claim after.is_schedulable(now)
 
@@ -200,10 +210,8 @@ proof fn removal_keeps_leads(before: Scheduler, after: Scheduler, slot: Size, fr
     total_lead(pedals, after.outlook(now, horizon)) >= 0
   } by {
     outlook = before.outlook(now, horizon)
-    earlier = before.outlook(
-      now,
-      if was[slot].is_paid_up(free_at) { horizon } else { min(horizon, free_at) },
-    )
+    owes_nothing = was[slot].is_paid_up(free_at) or was[slot].has_rested(before.idle_until)
+    earlier = before.outlook(now, if owes_nothing { horizon } else { min(horizon, free_at) })
     lead_after_removal(pedals[slot], was[slot], slot, earlier, horizon, free_at)
     prove every other in 0..was.size { was[other].lead(outlook) >= was[other].lead(earlier) } by {
       if earlier.horizon < horizon { lead_after_period(was[other], other, earlier, horizon) }
@@ -410,7 +418,9 @@ proof fn lead_after_removal(
 
   require was.status is :playing, was.is_sound(slot, now), pedal.drains(was, now, free_at)
   require now <= earlier.horizon <= horizon
-  require was.is_paid_up(free_at) or earlier.horizon <= free_at
+  require was.is_paid_up(free_at)
+    or was.has_rested(earlier.idle_until)
+    or earlier.horizon <= free_at
 
   claim pedal.lead(outlook) >= was.lead(earlier)
 
@@ -420,7 +430,9 @@ proof fn lead_after_removal(
     unfold pedal.lead(outlook)
   }
 
-  if earlier.horizon <= free_at {
+  if was.has_rested(earlier.idle_until) {
+    prove was.lead(earlier) == 0 by { unfold was.lead(earlier) }
+  } else if earlier.horizon <= free_at {
     earns_steadily(was, now, earlier.horizon)
     prove was.lead(earlier) <= share * (earlier.horizon - now) by { unfold was.lead(earlier) }
     prove share * (earlier.horizon - now) <= share * (min(free_at, horizon) - now)
