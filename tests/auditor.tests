@@ -23,6 +23,7 @@ type Account {
   paid: Int = 0,  // The ticks that it has paid for in period number `paid_in`.
   paid_in: Int = 0,
   last_missed: Int = -1,
+  drops_in_a_row: Int = 0,
   stats: Stats = Stats {},
 }
 
@@ -56,6 +57,7 @@ pub data Room { least: Int, most: Int }
 pub type Auditor {
   lends_slack: Bool,
   clock: Int = 0,
+  last_idle_end: Int = 0,
   longest_period: Int = 0,
   accounts: Map<Int, Account> = Map(),
   to_drop: Job? = none,  // A live job that has just missed.
@@ -124,6 +126,13 @@ pub fn Auditor.remove(edit self, effect: Effect, departure: Departure) {
   edit account = @account(effect)
   expect departure.stats == Stats { ..account.stats, released: account.period_at(now) + 1 }
   expect departure.free_at >= now
+
+  // With lending on, slack may have been running out while the processor was idle.
+  newest = account.job(account.period_at(now))
+  if not @lends_slack and @last_idle_end > newest.release {
+    expect departure.free_at <= newest.deadline
+  }
+
   account.removed_at = now
   account.free_at = departure.free_at
 }
@@ -166,7 +175,7 @@ fn Auditor.idle_until(edit self, time: Int) {
     expect account.free_at is not none or account.oldest_job().release >= time
   }
 
-  @clock = time
+  (@clock, @last_idle_end) = (time, time)
 }
 
 fn Auditor.check_run(edit self, run: Run) {
@@ -186,7 +195,10 @@ fn Auditor.check_run(edit self, run: Run) {
     return
   }
 
-  if run.lender is not none { runner.stats.ticks_borrowed += run.ticks }
+  if run.lender is not none {
+    expect runner.drops_in_a_row.count_ones() <= 1  // After a drop, it only borrows in a chance.
+    runner.stats.ticks_borrowed += run.ticks
+  }
 
   expect @lends_slack or run.lender is none
   edit payer = @account(run.lender else run.job.effect)
@@ -205,6 +217,7 @@ fn Auditor.check_finish(edit self, job: Job, at: Int) {
   expect job == account.oldest_job() and account.work_left == 0
   expect (at > job.deadline) == (job.number <= account.last_missed)
   account.end_job()
+  account.drops_in_a_row = 0
   account.stats.finished += 1
   account.stats.worst_lateness = max(account.stats.worst_lateness, at - job.deadline)
 }
@@ -223,6 +236,7 @@ fn Auditor.check_drop(edit self, job: Job, lacking: Int) {
   expect @to_drop.take() == job
   edit account = @account(job.effect)
   expect job == account.oldest_job() and account.work_left == lacking and lacking > 0
+  account.drops_in_a_row += 1
   account.stats.dropped += 1
   account.stats.ticks_wasted += account.work_done
   account.end_job()
