@@ -18,15 +18,14 @@
 =Pedal_begin_job#1c50b203 c299d374 16777216 a8fa80
 =Pedal_finish_job#c5009e46 37967353 1048576 e52380
 =Pedal_has_job#b92f7df5 580693b2 67108864 c7c680
-=Pedal_is_late#a7ef81aa a6abe476 4194304 1b74807d977f000080
+=Pedal_is_late#a7ef81aa d84b1c98 4194304 1b74801b747f1b7401e0340100010174790100017f000080
 =Pedal_is_postponed#46743cef 580693b2 33554432 c7c680
 =Pedal_is_spent#e2e39146 7ba2e10f 2097152 0002802a3201000080
-=Pedal_jobs_behind#2f5920e9 10158797 524288 f2e780
 =Pedal_load_next_job#da4c3349 5fca0ecb 2097152 00018010dd821b747f68287fb82d0100017f000080
 =Pedal_new#e7431767 5f6cb270 1024 6b7480
 =Pedal_open_period#70c6af0c fa58f24f 33554432 a52580
 =Pedal_postpone#40f08fa1 c926f2b2 4194304 299d80
-=Pedal_rank#31da35cd 59632f07 524288 3e80805b5780000001
+=Pedal_rank#31da35cd 3aaf6395 524288 3e80806fe380000001
 =Pedal_report_miss#c57ca81d 90f97501 262144 8edd80
 =Pedal_report_run#b4e1c57e f8ea1c00 67108864 04ab80
 =Pedal_stats#27e792be adb2133b 32768 585580
@@ -40,7 +39,7 @@
 =Scheduler_run_late_job#ef480bfd 4ef70a75 4194304 abc380174f80000001585b80a3b883c501820ad882cb10829358822bef82585b7f10dd82000001000280a64a7e00017e00025781eb5700017e000080000066
 =Scheduler_run_until#279c81e4 c3cb7cdd 65536 0001803e80802a32807478011b740177b4011b7401000001585b01
 =Scheduler_set_timer#5d2a6152 677893e6 2048 1b7480585b8077b401000080
-=Scheduler_share_free_at#5166e510 33edafc1 1024 05bc80
+=Scheduler_share_free_at#5166e510 7417bcc0 1024 b77f80000101585b80f51380
 =Scheduler_stats#c35e724c 9053e837 32768 3e80802a3280000001
 =Scheduler_suits_fast_path#624459b4 12db14ae 65536 abc380b5b680000001
 =Scheduler_vacate#266a71df f5c1e1b6 1024 767c80585b8077b401000080
