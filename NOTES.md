@@ -2,8 +2,6 @@
 
 ## Open questions
 - Should two live effects whose chances coincide take turns? With one period and runs of drops that began together, every chance is a tie, and the lower slot wins it. So a stuck live 1/10 silences a live 2/10 that always needs 3 and was admitted just after it. That's the rule as the ticket gives it, so it stays.
-- When should the share that a cut gives up go back? The ticket doesn't say, and at the call would break rule 1. It goes back at the release where the cut applies, or later if the effect is in debt then, as below.
-- An ordinary effect may carry the rest of a postponed budget into the period where a change applies. Should that be resized? For now a raise doesn't top it up, and a cut leaves it at most one new budget. If it kept more, the old share would have to be held until it had run that, which may be never.
 
 ## Rules that must always hold
 1. An admitted effect that asks for no more than its budget each period never misses a deadline, however badly the others behave.
@@ -28,7 +26,7 @@
 - A live effect that exhausts its budget with work left is postponed once, to the end of its next period, even if this period is just ending. It's spent until that period starts.
 - A spent job that's first in line runs free if every server that wants a turn is postponed, or if it's late and the turn belongs to slack. Free ticks are in `ticks_run` and not in `ticks_borrowed`, and don't delay `free_at`.
 - An ordinary effect's debt is forgiven by time in which there's no slack, and only spent effects have jobs, if any do. So beside a stuck ordinary effect, a debt can last for ever.
-- A job's budget is the one that's in force from its release. A live effect that was spent starts that period with a whole budget of the new size.
+- A job's budget is the one that's in force from its release. A live effect that was spent starts that period with a whole budget of the new size. A budget that an ordinary effect drew early is trimmed by a cut, and isn't topped up by a raise.
 - An effect holds the share of its largest budget: the one in force, the one that's waiting to apply, or an earlier one that it's still paying for. A raise only has to find room for what it needs beyond that.
 - A budget that never applied gives its share back as soon as it's replaced. So does the one that an effect was admitted with, if it's changed before its first job.
 - An ordinary effect that's in debt when a cut applies keeps its old share for now. That goes back at its first release by which the debt is forgiven, its server's deadline has come, or every period has ended, taking the deadline and the periods as they were when the cut applied.
