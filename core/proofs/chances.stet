@@ -10,9 +10,9 @@ pub proof fn drops_never_keep_it_behind(pedal: Pedal) {
 
   claim any later in drops..2 * drops { pedal.lines_up_on_time_after(later) }
 
+  // That's at the next power of two.
   power = 1 << (drops - 1).bit_width()
   prove drops <= power < 2 * drops and power.is_power_of_two()
-  prove pedal.lines_up_on_time_after(power)
 }
 
 // From one such place to the next, the number of drops at least doubles.

@@ -431,6 +431,7 @@ proof fn lead_after_removal(
   }
 
   if was.has_rested(earlier.idle_until) {
+    // Its debt is forgiven, so it has nothing to pay back.
     prove was.lead(earlier) == 0 by { unfold was.lead(earlier) }
   } else if earlier.horizon <= free_at {
     earns_steadily(was, now, earlier.horizon)
