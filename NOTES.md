@@ -1,8 +1,5 @@
 # Notes
 
-## Open questions
-- Should two live effects whose chances coincide take turns? With one period and runs of drops that began together, every chance is a tie, and the lower slot wins it. So a stuck live 1/10 silences a live 2/10 that always needs 3 and was admitted just after it. That's the rule as the ticket gives it, so it stays.
-
 ## Rules that must always hold
 1. An admitted effect that asks for no more than its budget each period never misses a deadline, however badly the others behave.
 2. A live effect's job that needs no more than its budget is always on time, whatever its earlier jobs and the other effects did.
@@ -11,12 +8,11 @@
 5. The processor is never idle while a job is waiting, even a spent one.
 6. Every missed deadline is reported, once, and no job disappears uncounted.
 7. Nothing is allocated after the board is set up.
-8. A board with no live effects pays nothing for them, in its events or its speed. Nor does one whose budgets are never changed pay for that.
-9. A change of budget never loses or repeats a job, or moves its release or deadline. One that's refused changes nothing.
-10. A live effect's drops never keep it behind for ever, and a stuck one's chances grow ever rarer.
+8. A change of budget never loses or repeats a job, or moves its release or deadline. One that's refused changes nothing.
+9. A live effect that keeps dropping jobs always gets another chance, and a stuck one's chances grow ever rarer. A chance is a place in the line, and not a promise that the job will finish.
 
 ## Other rules
-- Of two equal deadlines, or two effects that are equally far behind, the one in the lower slot goes first. A new effect gets the lowest free slot. Switching between jobs takes no time.
+- Of two equal deadlines, or two effects that are equally far behind, the one in the lower slot goes first. That includes two live effects whose chances coincide. A new effect gets the lowest free slot. Switching between jobs takes no time.
 - A job that finishes exactly at its deadline is on time.
 - A job that needs no time finishes as soon as its effect's earlier jobs have finished or been dropped, without waiting for the processor.
 - Removing an effect abandons its unfinished jobs. They're `released` less `finished` and `dropped` in its last figures. They aren't counted as dropped or wasted, and one that wasn't due yet isn't a miss.

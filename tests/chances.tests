@@ -112,7 +112,6 @@ test "a live effect with time for its jobs is back before its run of drops has d
   }
 }
 
-// NOTES.md asks whether this should stay so.
 test "a live effect can lose every chance to a stuck one that began dropping with it" {
   var board = Board.new(2)
   _ = board.admit(1, 10, is_live: true)
