@@ -119,3 +119,40 @@ test "a live effect can lose every chance to a stuck one that began dropping wit
   _ = events(edit board, 1000, [[endless], [3]])
   expect board.stats(reverb)?.dropped == 100
 }
+
+test "one job that fits parts two live effects' counts of drops" {
+  var board = Board.new(2)
+  _ = board.admit(1, 10, is_live: true)
+  reverb = board.admit(2, 10, is_live: true)
+  seen = events(edit board, 1000, [[endless], [3, 3, 3, 2, 3]])
+  expect draw(seen, 0, 1000)[..60] == "ABBAAAAAAA".repeat(5) + "ABBBAAAAAA"
+  expect dropped_jobs(seen, reverb) == [0, 1, 2, 4, 8, 16, 32, 64]
+  expect board.stats(reverb)?.finished == 92
+}
+
+test "a job that needs no time clears the count of drops too" {
+  var board = Board.new(2)
+  reverb = board.admit(2, 10, is_live: true)
+  _ = board.admit(1, 1000)
+  var stalls_again = copy board
+  seen = events(edit board, 100, [[11, 11, 11, 0, 3], [endless]])
+  expect draw(seen, 0, 100)[..50]
+    == "AABAAAAAAA" + "AAAAAAAAAA" + "AAAAAAAAAA" + "BBBBBBBBBB" + "AAABBBBBBB"
+  expect dropped_jobs(seen, reverb) == [0, 1, 2] and board.stats(reverb)?.finished == 7
+
+  seen_again = events(edit stalls_again, 100, [[11, 11, 11, 0, 11, 3], [endless]])
+  expect dropped_jobs(seen_again, reverb) == [0, 1, 2, 4]
+}
+
+test "a raise doesn't clear the count of drops" {
+  var board = Board.new(2)
+  reverb = board.admit(2, 10, is_live: true)
+  _ = board.admit(1, 1000)
+  works: List<List<Int>> = [[11, 11, 11, 4], [endless]]
+  var seen = events(edit board, 25, works)
+  board.set_budget(reverb, 3)
+  seen += events(edit board, 100, works)
+  expect draw(seen, 0, 100)[..50]
+    == "AABAAAAAAA" + "AAAAAAAAAA" + "AAAAAAAAAA" + "AAABBBBBBB" + "AAAABBBBBB"
+  expect dropped_jobs(seen, reverb) == [0, 1, 2, 3] and board.stats(reverb)?.finished == 6
+}

@@ -1,7 +1,7 @@
 // Small schedules that were worked out by hand.
 
 import pedalboard { Board, Stats, max_time }
-import ./timelines { endless, events, timeline }
+import ./timelines { endless, events, missed_deadlines, postponements, spans, timeline }
 
 // Makes a full board from each effect's (budget, period).
 fn board_of(reservations: [(Int, Int)]) -> Board {
@@ -13,6 +13,18 @@ fn board_of(reservations: [(Int, Int)]) -> Board {
 test "the earliest deadline runs first, and preempts a later one" {
   var board = board_of([(4, 10), (1, 3)])
   expect timeline(edit board, 12, [[4], [1]]) == "BAABAAB..BAA"
+}
+
+test "slots beyond the 64th take their turns by deadline, and lose ties" {
+  var board = board_of(List.filled_by(66, slot => (1, if slot == 64 { 50 } else { 100 })))
+  seen = events(edit board, 100, List.filled_by(66, _ => [1]))
+  expect spans(seen, run => run.job.effect.slot == 64) == [(0, 1), (65, 66)]
+  for slot in 0..64 {
+    expect spans(seen, run => run.job.effect.slot == slot) == [(slot + 1, slot + 2)]
+  }
+
+  expect spans(seen, run => run.job.effect.slot == 65) == [(66, 67)]
+  expect missed_deadlines(seen).is_empty()
 }
 
 test "an effect that never finishes only gets the time that the others leave" {
@@ -96,6 +108,12 @@ test "each refusal says why" {
   expect board.admit(1, 100) fails :no_free_slot
 }
 
+test "an invalid reservation is refused before a lack of slots, and that before a lack of share" {
+  var board = board_of([(1, 1)])
+  expect board.admit(1, 2) fails :no_free_slot
+  expect board.admit(3, 2) fails :invalid_reservation
+}
+
 test "a board with no slots only tells the time" {
   var board = Board.new(0)
   expect board.admit(1, 1) fails :no_free_slot
@@ -113,6 +131,25 @@ test "the longest periods can be played to the end of the clock" {
   expect [stuck, steady, last].filter_map(effect => board.stats(effect)?.missed) == [1, 0, 0]
 }
 
+test "a server's deadline stops just beyond the end of every possible period" {
+  var board = Board.new(1)
+  stuck = board.admit(1, max_time)
+  expect postponements(events(edit board, 1, [[endless]]), stuck) == [2 * max_time]
+  expect postponements(events(edit board, 2, [[endless]]), stuck) == [2 * max_time + 1]
+  expect postponements(events(edit board, 3, [[endless]]), stuck) == [2 * max_time + 1]
+  expect board.remove(stuck)?.free_at == max_time
+}
+
+test "a leaver can hold its slot beyond the end of the clock" {
+  var board = Board.new(1)
+  _ = events(edit board, max_time - 1, [])
+  gate = board.admit(1, 10)
+  _ = events(edit board, max_time, [[1]])
+  departure = board.remove(gate) else panic("it was admitted")
+  expect departure.stats.finished == 1 and departure.free_at == max_time + 9
+  expect board.admit(1, 10) fails :no_free_slot
+}
+
 test "a removed effect's share is held until it has paid for the time that it had" {
   var board = Board.new(3)
   fuzz = board.admit(4, 8)
@@ -126,6 +163,21 @@ test "a removed effect's share is held until it has paid for the time that it ha
   _ = board.admit(1, 2)
   expect timeline(edit board, 10, [[1], [5]]) == "ABAB"
   expect board.stats(amp)?.missed == 0
+}
+
+test "a removed effect's slot is held for as long as its share" {
+  var board = Board.new(3)
+  fuzz = board.admit(4, 8)
+  _ = board.admit(1, 10)
+  works: List<List<Int>> = [[4], [1], [1]]
+  expect timeline(edit board, 3, works) == "AAA"
+  expect board.remove(fuzz)?.free_at == 6
+  expect board.admit(1, 10).slot == 2
+  expect board.admit(1, 10) fails :no_free_slot
+  expect timeline(edit board, 5, works) == "BC"
+  expect board.admit(1, 10) fails :no_free_slot
+  expect timeline(edit board, 6, works) == "."
+  expect board.admit(1, 10).slot == 0
 }
 
 test "a runaway's share is free once the periods under way have ended" {
