@@ -12,7 +12,8 @@ pub type Cover { pub readonly held: Time, pub readonly later: Time, pub readonly
 
 pub fn Cover.new(budget: Time) -> Cover { Cover { held: budget, later: budget, until: 0 } }
 
-pub fn Cover.is_waiting(self) -> Bool { @later < @held }
+// Says that a time has been set for giving up part of the share.
+pub fn Cover.has_wait(self) -> Bool { @later < @held }
 
 // Covers the budget of the period that starts now as well, and ends a wait that's over.
 pub fn Cover.start_period(edit self, budget: Time, now: Time) {
@@ -23,7 +24,7 @@ pub fn Cover.start_period(edit self, budget: Time, now: Time) {
 
 // Starts the wait for a cut to this budget.
 pub fn Cover.wait_for(edit self, budget: Time, until: Deadline) {
-  require not @is_waiting() and budget < @held
+  require not @has_wait() and budget < @held
 
   @later = budget
   @until = until

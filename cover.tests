@@ -3,9 +3,9 @@ test "a cut is covered until its wait is over" {
   cover.start_period(2, 10)
   cover.wait_for(2, until: 25)
   cover.start_period(2, 20)
-  expect cover.held == 6 and cover.is_waiting()
+  expect cover.held == 6 and cover.has_wait()
   cover.start_period(2, 30)
-  expect cover.held == 2 and not cover.is_waiting()
+  expect cover.held == 2 and not cover.has_wait()
 }
 
 test "a wait ends on time, and leaves the largest budget that was in force during it" {

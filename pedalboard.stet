@@ -11,7 +11,7 @@ pub module
 part core/fast_path, core/journal, core/knob, core/pedal, core/scheduler
 part core/proofs/chances, core/proofs/fast_path, core/proofs/journal, core/proofs/knob
 part core/proofs/leads, core/proofs/progress, core/proofs/queues, core/proofs/steps
-part core/proofs/tenants
+part core/proofs/tenants, core/proofs/terms
 
 import ./cover { Cover }
 import ./lineup as lineups { Lineup, Places, first_place, seats }
@@ -221,7 +221,7 @@ pub fn Board.set_budget(edit self, effect: Effect, budget: Int) fails BudgetRefu
   // It keeps its jobs, their times and its figures, and no other effect is touched.
   claim if succeeds {
     differs_only_at(@pedals(), was, slot, slot)
-      and @pedals()[slot].is_turned_from(was[slot], budget)
+      and @pedals()[slot].has_next_budget_set(was[slot], budget)
   } else {
     identical(@pedals(), was)
   }
@@ -262,7 +262,7 @@ pub fn Board.remove(edit self, effect: Effect) -> Departure? {
 
   // It's only held beyond its own period for a debt that it would have had to pay if it had stayed.
   claim if result is some(departure) and departure.free_at > was[effect.slot].period_end {
-    was[effect.slot].keeps_debt(old @scheduler.idle_until)
+    was[effect.slot].spec_is_in_debt(old @scheduler.idle_until)
   }
 
   departure = @scheduler.remove(effect)

@@ -223,7 +223,7 @@ fn PlainPedal.is_late(self) -> Bool { @jobs_behind() > 0 and not @has_another_ch
 
 // Jobs that can still be on time come first, by their own deadlines and not their servers'. Late
 // effects follow, starting with the one that's closest to catching up.
-fn PlainPedal.rank(self) -> Int {
+fn PlainPedal.rank_in_line(self) -> Int {
   if @is_late() { servers.last_deadline + @jobs_behind() } else { @period_end() }
 }
 
@@ -541,7 +541,7 @@ fn PlainBoard.requeue(edit self, slot: Size, observe: fn(Event)) {
     observe(:postponed(pedal.effect, pedal.server.deadline))
   }
 
-  if pedal.has_job() { @waiting.set(slot, pedal.rank()) } else { @waiting.remove(slot) }
+  if pedal.has_job() { @waiting.set(slot, pedal.rank_in_line()) } else { @waiting.remove(slot) }
   deadline = pedal.server.deadline
   if @wants_turn(@slots[slot].pedal()) { @ready.set(slot, deadline) } else { @ready.remove(slot) }
 }

@@ -50,7 +50,7 @@ spec fn Scheduler.has_slack_for(self, lender: Effect, run: Run, earlier: [Run]) 
   @lends_slack
     and pedal.status is :playing
     and pedal.effect == lender
-    and not pedal.is_waiting()
+    and not pedal.spec_has_job()
     and pedal.period_start() <= run.start
     and run.start + run.ticks <= pedal.period_end
     and paid + run.ticks <= pedal.server.reservation.budget
@@ -85,7 +85,7 @@ spec fn is_turn_of(pedals: [Pedal], lends_slack: Bool, runner: Size, payer: Int)
   if is_free_time(pedals, lends_slack) { return is_first_job(pedals, runner) and payer == nobody }
   any first in 0..pedals.size {
     is_first_server(pedals, lends_slack, first)
-      and if pedals[first].is_waiting() {
+      and if pedals[first].spec_has_job() {
         runner == first and payer == first
       } else {
         is_first_job(pedals, runner) and payer == payer_in_slack_of(first, pedals[runner], runner)
@@ -94,7 +94,13 @@ spec fn is_turn_of(pedals: [Pedal], lends_slack: Bool, runner: Size, payer: Int)
 }
 
 spec fn payer_in_slack_of(lender: Size, pedal: Pedal, runner: Size) -> Int {
-  if pedal.lag() <= 0 { lender } else if pedal.sits_out() { nobody } else { runner }
+  if pedal.spec_jobs_behind() <= 0 {
+    lender
+  } else if pedal.spec_is_spent() {
+    nobody
+  } else {
+    runner
+  }
 }
 
 // The first job in line is spent, and every server that wants a turn has been postponed.
@@ -102,7 +108,7 @@ spec fn is_free_time(pedals: [Pedal], lends_slack: Bool) -> Bool {
   opaque
 
   only_postponed_are_ready(pedals, lends_slack)
-    and any slot in 0..pedals.size { is_first_job(pedals, slot) and pedals[slot].sits_out() }
+    and any slot in 0..pedals.size { is_first_job(pedals, slot) and pedals[slot].spec_is_spent() }
 }
 
 spec fn payer_of(run: Run) -> Int {

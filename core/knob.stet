@@ -31,7 +31,7 @@ fn Scheduler.set_budget(edit self, effect: Effect, budget: Int) fails BudgetRefu
   }
 
   @pedals[effect.slot] = changed
-  proof turning_keeps_rules(old self, self, effect.slot, budget)
+  proof set_budget_keeps_rules(old self, self, effect.slot, budget)
 }
 
 // Puts the next budget in force as a period starts. Only a debt needs the old share to pay for it.
@@ -56,7 +56,7 @@ fn Scheduler.apply_change(edit self, slot: Size, is_in_debt: Bool) {
 
 // Says that it still holds the share of a larger budget, and has no time set for giving that up.
 inline fn Pedal.needs_wait(self) -> Bool {
-  @is_changing and @status is :playing and not @cover.is_waiting()
+  @is_changing and @status is :playing and not @cover.has_wait()
 }
 
 // The old share has paid the debt by the server's deadline. As with an effect that's leaving, it's

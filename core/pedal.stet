@@ -56,35 +56,66 @@ fn Pedal.vacant() -> Pedal {
   Pedal { ..unused, status: :vacant }
 }
 
-fn Pedal.has_job(self) -> Bool { @work_left > 0 }
+fn Pedal.has_job(self) -> Bool {
+  claim if @status is :playing { result == @spec_has_job() }
+
+  @work_left > 0
+}
 
 fn Pedal.is_postponed(self) -> Bool { @server.deadline > @period_end }
 
 // A debt is forgiven if there's been a time in this period when no server wanted a turn, because
 // then nobody is still owed what it had early. The server itself isn't renewed until its release.
 inline fn Pedal.is_forgiven(self, idle_until: Time) -> Bool {
+  claim if @status is :playing { result == @spec_is_forgiven(idle_until) }
+
   idle_until > @period_end - @server.reservation.period
+}
+
+// A server that has been postponed has drawn on a later budget. A live effect never touches it.
+inline fn Pedal.is_in_debt(self, idle_until: Time) -> Bool {
+  claim if @status is :playing { result == @spec_is_in_debt(idle_until) }
+
+  @is_postponed() and not @is_forgiven(idle_until) and not @is_live
 }
 
 // A live effect's server sits out the rest of the period once it's postponed. So it's only
 // postponed once, and starts the next period with a whole budget that's due at that period's end.
-fn Pedal.is_spent(self) -> Bool { @is_live and @is_postponed() }
+fn Pedal.is_spent(self) -> Bool {
+  claim result == @spec_is_spent()
+
+  @is_live and @is_postponed()
+}
 
 // What's left of a later period's budget isn't slack, since that period's job may need it.
 inline fn Pedal.has_slack(self) -> Bool {
   not @has_job() and @server.left > 0 and not @is_postponed()
 }
 
-// A live effect has no queue, but its drops count against it, or a stuck one would take the slack.
-// It may only have stalled, so it gets another chance each time that their number doubles.
-fn Pedal.is_late(self) -> Bool {
-  @queued > 0 or (@drop_streak > 0 and not @drop_streak.is_power_of_two())
+// A live effect's drops count against it, or a stuck one would take the slack. But it may only have
+// stalled, so it gets another chance each time that their number doubles.
+fn Pedal.has_another_chance(self) -> Bool { @drop_streak.is_power_of_two() }
+
+// An ordinary effect queues its overdue jobs and a live one drops them. So one of the two counts is
+// always 0, and the larger is the one for this kind of effect.
+fn Pedal.jobs_behind(self) -> Int {
+  claim if @has_one_count() { result == @spec_jobs_behind() }
+
+  if @has_another_chance() { 0 } else { max(@queued, @drop_streak) }
 }
 
-// Jobs that can still be on time come first, by their own deadlines and not their servers'. Late
-// effects follow, starting with the one that's closest to catching up.
-fn Pedal.rank(self) -> Int {
-  if @is_late() { servers.last_deadline + max(@queued, @drop_streak) } else { @period_end }
+spec fn Pedal.has_one_count(self) -> Bool {
+  @queued >= 0 and @drop_streak >= 0 and if @is_live { @queued == 0 } else { @drop_streak == 0 }
+}
+
+fn Pedal.is_late(self) -> Bool { @jobs_behind() > 0 }
+
+// The lowest rank is first. Jobs that can still be on time go by their own deadlines and not their
+// servers'. Late effects follow, starting with the one that's closest to catching up.
+fn Pedal.rank_in_line(self) -> Int {
+  claim if @has_one_count() { result == @spec_rank_in_line() }
+
+  if @is_late() { servers.last_deadline + @jobs_behind() } else { @period_end }
 }
 
 // Returns the job that was released `age` periods before the newest.
@@ -125,7 +156,7 @@ inline fn Pedal.open_period(edit self, now: Time, idle_until: ProofOnly<Time>) {
   }
 
   @is_miss_reported = proof_only(false)
-  @has_overrun = proof_only(@has_overrun and not @has_rested(idle_until))
+  @has_overrun = proof_only(@has_overrun and not @spec_is_forgiven(idle_until))
   @period_end = now + @server.reservation.period
   @newest += 1
 }

@@ -85,7 +85,7 @@ fn Scheduler.remove(edit self, effect: Effect) -> Departure? {
   }
 
   proof removal_keeps_leads(old self, self, effect.slot, free_at)
-  proof change_keeps_journal(old self, self, @now, effect.slot)
+  proof fresh_start_keeps_journal(old self, self, @now, effect.slot)
   Departure { stats, free_at }
 }
 
@@ -187,7 +187,7 @@ inline fn Scheduler.free_runner(self) -> Size? {
   proved require @is_consistent(@now)
   claim (result is not none) == is_free_time(@pedals, @lends_slack)
   claim if result is some(slot) {
-    is_first_job(@pedals, slot) and @pedals[slot].sits_out()
+    is_first_job(@pedals, slot) and @pedals[slot].spec_is_spent()
   } else {
     no_job_is_waiting(@pedals) or not no_server_is_ready(@pedals, @lends_slack)
   }
@@ -280,7 +280,7 @@ inline fn Scheduler.run_job(
   observe: fn(Event),
 ) {
   proved require @can_play(limit) and slot < @pedals.size and payer < @pedals.size
-  proved require @pedals[slot].is_waiting() and @pedals[payer].is_ready(@lends_slack)
+  proved require @pedals[slot].spec_has_job() and @pedals[payer].is_ready(@lends_slack)
   proved require payer == slot or not @pedals[payer].has_job()
   proved require is_turn_of(@pedals, @lends_slack, slot, payer)
   proved require @journal.until == @now and @pedals[payer].has_unspent_budget(payer, @journal.runs)
@@ -316,7 +316,7 @@ inline fn Scheduler.run_job(
 // Runs a spent job on nobody's budget, until it finishes or `limit` ticks have passed.
 simd fn Scheduler.run_free(edit self, slot: Size, limit: Time, observe: fn(Event)) {
   proved require @can_play(limit) and slot < @pedals.size and @journal.until == @now
-  proved require @pedals[slot].is_waiting() and @pedals[slot].sits_out()
+  proved require @pedals[slot].spec_has_job() and @pedals[slot].spec_is_spent()
   proved require is_turn_of(@pedals, @lends_slack, slot, nobody)
   claim @has_played(old self, limit) and @has_run_free(old self, slot)
   claim @idle_until == old @idle_until
@@ -372,10 +372,7 @@ inline fn Scheduler.start_period(
     if ending.is_live { ending.drop_job(observe) }
   }
 
-  // A server whose deadline is still to come has already drawn on this period's budget. A live
-  // effect never touched it, and gets a whole one of the latest size.
-  is_forgiven = ending.is_forgiven(@idle_until)
-  is_in_debt = ending.server.deadline > @now and not is_forgiven and not ending.is_live
+  is_in_debt = ending.is_in_debt(@idle_until)
   if ending.is_changing { @apply_change(slot, is_in_debt) }
 
   edit pedal = @pedals[slot]
@@ -408,13 +405,7 @@ inline fn Scheduler.requeue_if_exhausted(edit self, slot: Size, observe: fn(Even
 // Brings the queues up to date after a change to a slot's jobs or budget.
 inline fn Scheduler.requeue(edit self, slot: Size, observe: fn(Event)) {
   proved require @has_room() and slot < @pedals.size and @pedals[slot].status is :playing
-  proved require if @pedals[slot].is_live {
-    @pedals[slot].queued == 0
-  } else {
-    @pedals[slot].drop_streak == 0
-  }
-
-  proved require @pedals[slot].queued >= 0 and @pedals[slot].drop_streak >= 0
+  proved require @pedals[slot].has_one_count()
   claim @has_timers_of(old self) and differs_only_at(@pedals, old @pedals, slot, slot)
   claim identical(self, Scheduler {
     ..old self,
@@ -453,7 +444,7 @@ inline fn Scheduler.requeue(edit self, slot: Size, observe: fn(Event)) {
   }
 
   if pedal.has_job() and not job_fits_lineup {
-    @waiting.set(slot, pedal.rank())
+    @waiting.set(slot, pedal.rank_in_line())
   } else {
     @waiting.remove(slot)
   }

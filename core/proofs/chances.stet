@@ -24,5 +24,6 @@ pub proof fn chances_grow_rarer(pedal: Pedal, drops: Int, later: Int) {
 }
 
 spec fn Pedal.lines_up_on_time_after(self, drops: Int) -> Bool {
-  0 <= drops <= Int.max_value() and Pedal { ..self, drop_streak: drops }.urgency() == @period_end
+  0 <= drops <= Int.max_value()
+    and Pedal { ..self, drop_streak: drops }.spec_rank_in_line() == @period_end
 }

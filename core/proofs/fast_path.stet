@@ -163,7 +163,7 @@ proof fn ends_late_turn(
 
 proof fn queues_catch_up(before: Scheduler, after: Scheduler, late: Size) {
   require before.queues_match_but_for(late, after.lineup.ready), late < before.pedals.size
-  require before.pedals[late].is_waiting(), before.pedals[late].queued > 0
+  require before.pedals[late].spec_has_job(), before.pedals[late].queued > 0
   require not before.pedals[late].is_live
   require identical(after, Scheduler {
     ..before,

@@ -82,7 +82,7 @@ proof fn turn_keeps_journal(
 }
 
 // A slot may be emptied, or start a period, since it has paid for nothing in that one.
-proof fn change_keeps_journal(before: Scheduler, after: Scheduler, now: Time, slot: Size) {
+proof fn fresh_start_keeps_journal(before: Scheduler, after: Scheduler, now: Time, slot: Size) {
   spec pedal = after.pedals[slot]
 
   require before.journal.accounts_for(before.pedals, now), after.changes_one_row(before, slot)

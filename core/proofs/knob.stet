@@ -13,7 +13,7 @@ spec fn Pedal.has_sound_cover(self) -> Bool {
 
 // Says that it has its next budget and nothing else is different, unless it has had no job yet and
 // so has that budget at once.
-spec fn Pedal.is_turned_from(self, was: Pedal, budget: Time) -> Bool {
+spec fn Pedal.has_next_budget_set(self, was: Pedal, budget: Time) -> Bool {
   turned = Pedal { ..was, next_budget: budget, is_changing: true }
   if was.newest >= 0 { return identical(self, turned) }
   identical(self, Pedal { ..turned, server: @server, cover: @cover })
@@ -95,13 +95,13 @@ proof fn earns_no_less(pedal: Pedal, was: Pedal, now: Int, to: Int) {
 }
 
 // A budget that's yet to apply is no part of a lead, and an effect with no job yet has none.
-proof fn turning_keeps_rules(before: Scheduler, after: Scheduler, slot: Size, budget: Time) {
+proof fn set_budget_keeps_rules(before: Scheduler, after: Scheduler, slot: Size, budget: Time) {
   spec now = before.now
   spec was = before.pedals[slot]
   spec pedal = after.pedals[slot]
 
   require before.keeps_rules(now), after.changes_one_row(before, slot)
-  require was.status is :playing, was.is_sound(slot, now), pedal.is_turned_from(was, budget)
+  require was.status is :playing, was.is_sound(slot, now), pedal.has_next_budget_set(was, budget)
 
   claim after.keeps_rules(now)
 

@@ -18,7 +18,7 @@ spec fn is_schedulable(pedals: [Pedal], now: Int, idle_until: Int, lends_slack: 
 
   idle_until <= now
     and (every slot in 0..pedals.size {
-      not (pedals[slot].has_rested(idle_until) and pedals[slot].is_ready(lends_slack))
+      not (pedals[slot].spec_is_forgiven(idle_until) and pedals[slot].is_ready(lends_slack))
     })
     and every horizon in now..=max_time {
       total_lead(pedals, Outlook { now, horizon, idle_until, lends_slack }) >= 0
@@ -44,7 +44,7 @@ spec fn Pedal.lead(self, outlook: Outlook) -> Int {
   opaque
 
   Outlook { now, horizon, idle_until, lends_slack } = outlook
-  if @status is :vacant or @has_rested(idle_until) { return 0 }
+  if @status is :vacant or @spec_is_forgiven(idle_until) { return 0 }
   if @status is :draining { return @share() * (min(@period_end, horizon) - now) }
 
   ahead = @ahead(now)
@@ -61,23 +61,13 @@ spec fn Pedal.ahead(self, now: Int) -> Int {
 
 spec fn Pedal.is_paid_up(self, time: Int) -> Bool { @server.is_paid_up(time, @cover.held) }
 
-// Says that no server has wanted a turn at some time in this effect's period.
-spec fn Pedal.has_rested(self, idle_until: Int) -> Bool {
-  @status is :playing and idle_until > @period_start()
-}
-
-// Says that it has drawn on a later period's budget, and won't be given a fresh one at its release.
-spec fn Pedal.keeps_debt(self, idle_until: Int) -> Bool {
-  @server.deadline > @period_end and not @has_rested(idle_until) and not @is_live
-}
-
 // Says that by then the slot's effect has paid for its time, or every period under way has ended,
 // or its own has and its debt was forgiven.
 spec fn Scheduler.is_settled(self, slot: Size, time: Int) -> Bool {
   pedal = @pedals.get(slot) else return false
   pedal.is_paid_up(time)
     or periods_end_by(@pedals, time)
-    or (pedal.has_rested(@idle_until) and pedal.period_end <= time)
+    or (pedal.spec_is_forgiven(@idle_until) and pedal.period_end <= time)
 }
 
 // What the invariant gives.
@@ -159,7 +149,7 @@ proof fn postponed_are_schedulable(board: Scheduler) {
   require rows_are_sound(board.pedals, board.now), board.idle_until <= board.now
   require only_postponed_are_ready(board.pedals, board.lends_slack)
   require every pedal in board.pedals {
-    not (pedal.has_rested(board.idle_until) and pedal.is_ready(board.lends_slack))
+    not (pedal.spec_is_forgiven(board.idle_until) and pedal.is_ready(board.lends_slack))
   }
 
   claim board.is_schedulable(board.now)
@@ -210,7 +200,7 @@ proof fn removal_keeps_leads(before: Scheduler, after: Scheduler, slot: Size, fr
     total_lead(pedals, after.outlook(now, horizon)) >= 0
   } by {
     outlook = before.outlook(now, horizon)
-    owes_nothing = was[slot].is_paid_up(free_at) or was[slot].has_rested(before.idle_until)
+    owes_nothing = was[slot].is_paid_up(free_at) or was[slot].spec_is_forgiven(before.idle_until)
     earlier = before.outlook(now, if owes_nothing { horizon } else { min(horizon, free_at) })
     lead_after_removal(pedals[slot], was[slot], slot, earlier, horizon, free_at)
     prove every other in 0..was.size { was[other].lead(outlook) >= was[other].lead(earlier) } by {
@@ -243,7 +233,7 @@ spec fn Scheduler.has_charged(
     and if was[runner].is_ready(@lends_slack) {
       @pedals[runner].has_paid(was[runner], ticks) or @pedals[runner].has_paid(was[runner], 0)
     } else {
-      was[runner].sits_out() and identical(@pedals[runner].server, was[runner].server)
+      was[runner].spec_is_spent() and identical(@pedals[runner].server, was[runner].server)
     }
 }
 
@@ -254,7 +244,7 @@ spec fn Scheduler.has_run_free(self, earlier: Scheduler, runner: Size) -> Bool {
     and @journal.adds_run_to(earlier.journal, nobody, @now)
     and differs_only_at(@pedals, was, runner, runner)
     and runner < was.size
-    and was[runner].sits_out()
+    and was[runner].spec_is_spent()
     and @pedals[runner].is_in_period_of(was[runner])
     and identical(@pedals[runner].server, was[runner].server)
 }
@@ -275,7 +265,7 @@ spec fn Pedal.follows_on(self, was: Pedal, now: Int, idle_until: Int) -> Bool {
       and @server.reservation.period == was.server.reservation.period
       and @server.reservation.budget == was.next_budget <= @cover.later
       and @period_start() == was.period_end == now
-      and if was.server.deadline <= now or was.has_rested(idle_until) or was.is_live {
+      and if was.server.deadline <= now or was.spec_is_forgiven(idle_until) or was.is_live {
         @server.left == @server.reservation.budget and @server.deadline == @period_end
       } else {
         @carries_debt_of(was) and covers_as_much(@cover, was.cover, now)
@@ -341,10 +331,10 @@ proof fn lead_after_turn(pedal: Pedal, was: Pedal, earlier: Outlook, now: Int) {
 
   require earlier.now <= now <= earlier.horizon <= max_time, pedal.is_in_period_of(was)
   require identical(pedal, was)
-    or (was.sits_out() and identical(pedal.server, was.server))
+    or (was.spec_is_spent() and identical(pedal.server, was.server))
     or (is_ready and (pedal.has_paid(was, ticks) or pedal.has_paid(was, 0)))
 
-  require not (is_ready and was.has_rested(earlier.idle_until))
+  require not (is_ready and was.spec_is_forgiven(earlier.idle_until))
   require was.status is not :playing or was.has_sound_cover()
 
   claim pedal.lead(outlook) >= unpaid
@@ -378,7 +368,7 @@ proof fn lead_after_timer(pedal: Pedal, was: Pedal, slot: Int, outlook: Outlook)
   if was.status is not :playing {
     prove was.lead(outlook) == 0 by { unfold was.lead(outlook) }
     prove pedal.lead(outlook) >= 0 by { unfold pedal.lead(outlook) }
-  } else if was.server.deadline <= now or was.has_rested(outlook.idle_until) or was.is_live {
+  } else if was.server.deadline <= now or was.spec_is_forgiven(outlook.idle_until) or was.is_live {
     earns_steadily(was, now, was.server.deadline)
     prove was.lead(outlook) <= 0 by { unfold was.lead(outlook) }
     prove pedal.ahead(now) >= 0 by { earns_steadily(pedal, now, pedal.server.deadline) }
@@ -419,7 +409,7 @@ proof fn lead_after_removal(
   require was.status is :playing, was.is_sound(slot, now), pedal.drains(was, now, free_at)
   require now <= earlier.horizon <= horizon
   require was.is_paid_up(free_at)
-    or was.has_rested(earlier.idle_until)
+    or was.spec_is_forgiven(earlier.idle_until)
     or earlier.horizon <= free_at
 
   claim pedal.lead(outlook) >= was.lead(earlier)
@@ -430,7 +420,7 @@ proof fn lead_after_removal(
     unfold pedal.lead(outlook)
   }
 
-  if was.has_rested(earlier.idle_until) {
+  if was.spec_is_forgiven(earlier.idle_until) {
     // Its debt is forgiven, so it has nothing to pay back.
     prove was.lead(earlier) == 0 by { unfold was.lead(earlier) }
   } else if earlier.horizon <= free_at {

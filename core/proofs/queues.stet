@@ -96,8 +96,6 @@ spec fn Pedal.has_sound_figures(self, now: Int) -> Bool {
     and not @is_miss_reported
 }
 
-spec fn Pedal.period_start(self) -> Int { @period_end - @server.reservation.period }
-
 // A deadline is the end of this period or of a later one, until it can't be pushed back any more.
 spec fn is_period_end(deadline: Int, period_end: Int, period: Int) -> Bool {
   opaque
@@ -120,27 +118,6 @@ proof fn periods_follow_on(pedal: Pedal) {
 
   claim is_period_end(min(deadline + period, servers.last_deadline), period_end, period)
   claim is_period_end(deadline, period_end + period, period)
-}
-
-spec fn Pedal.is_waiting(self) -> Bool { @status is :playing and @work_left > 0 }
-
-// Says that it's spent.
-spec fn Pedal.sits_out(self) -> Bool { @is_live and @server.deadline > @period_end }
-
-// Says whether its server wants a turn, for a job or for slack.
-spec fn Pedal.is_ready(self, lends_slack: Bool) -> Bool {
-  @status is :playing
-    and not @sits_out()
-    and (@work_left > 0 or (lends_slack and @server.left > 0 and @server.deadline <= @period_end))
-}
-
-// How many jobs behind it counts as.
-spec fn Pedal.lag(self) -> Int {
-  if not @is_live { @queued } else if @drop_streak.is_power_of_two() { 0 } else { @drop_streak }
-}
-
-spec fn Pedal.urgency(self) -> Int {
-  if @lag() > 0 { servers.last_deadline + @lag() } else { @period_end }
 }
 
 // The timers.
@@ -196,13 +173,17 @@ spec fn Scheduler.right_listing(self, slot: Size) -> Listing {
   if slot >= @pedals.size { return Listing {} }
   pedal = @pedals[slot]
   is_ready = pedal.is_ready(@lends_slack)
-  job_fits = slot < seats and pedal.lag() <= 0
+  job_fits = slot < seats and pedal.spec_jobs_behind() <= 0
   server_fits = job_fits and pedal.server.deadline <= pedal.period_end
   Listing {
     is_ready: is_ready and server_fits,
-    is_waiting: pedal.is_waiting() and job_fits,
+    is_waiting: pedal.spec_has_job() and job_fits,
     ready_key: if is_ready and not server_fits { pedal.server.deadline } else { absent },
-    waiting_key: if pedal.is_waiting() and not job_fits { pedal.urgency() } else { absent },
+    waiting_key: if pedal.spec_has_job() and not job_fits {
+      pedal.spec_rank_in_line()
+    } else {
+      absent
+    },
     is_unpostponed: is_ready and not job_fits and pedal.server.deadline <= pedal.period_end,
   }
 }
@@ -217,9 +198,9 @@ spec fn is_first_server(pedals: [Pedal], lends_slack: Bool, slot: Size) -> Bool 
 }
 
 spec fn is_first_job(pedals: [Pedal], slot: Size) -> Bool {
-  slot < pedals.size and pedals[slot].is_waiting() and every other in 0..pedals.size {
-    if pedals[other].is_waiting() {
-      pedals[slot].urgency() + Int(other < slot) <= pedals[other].urgency()
+  slot < pedals.size and pedals[slot].spec_has_job() and every other in 0..pedals.size {
+    if pedals[other].spec_has_job() {
+      pedals[slot].spec_rank_in_line() + Int(other < slot) <= pedals[other].spec_rank_in_line()
     }
   }
 }
@@ -235,7 +216,7 @@ spec fn only_postponed_are_ready(pedals: [Pedal], lends_slack: Bool) -> Bool {
 }
 
 spec fn no_job_is_waiting(pedals: [Pedal]) -> Bool {
-  every slot in 0..pedals.size { not pedals[slot].is_waiting() }
+  every slot in 0..pedals.size { not pedals[slot].spec_has_job() }
 }
 
 // A server that's on this period's budget is either marked in the lineup or on the roster.

@@ -50,5 +50,5 @@ proof fn timer_keeps_rules(before: Scheduler, after: Scheduler, now: Time, slot:
   claim after.keeps_rules(now)
 
   timer_keeps_leads(before, after, now, slot)
-  change_keeps_journal(before, after, now, slot)  // The new period has paid for nothing yet.
+  fresh_start_keeps_journal(before, after, now, slot)  // The new period has paid for nothing yet.
 }
