@@ -10,8 +10,9 @@ pub module
 
 part core/fast_path, core/journal, core/knob, core/pedal, core/scheduler
 part core/proofs/chances, core/proofs/fast_path, core/proofs/journal, core/proofs/knob
-part core/proofs/leads, core/proofs/progress, core/proofs/queues, core/proofs/steps
-part core/proofs/tenants, core/proofs/terms
+part core/proofs/leads, core/proofs/leaving, core/proofs/pedal, core/proofs/progress
+part core/proofs/queues, core/proofs/safety, core/proofs/steps, core/proofs/tenants
+part core/proofs/terms
 
 import ./cover { Cover }
 import ./lineup as lineups { Lineup, Places, first_place, seats }

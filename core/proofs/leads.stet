@@ -59,17 +59,6 @@ spec fn Pedal.ahead(self, now: Int) -> Int {
   @earned(now, @server.deadline) - @server.left * whole_processor()
 }
 
-spec fn Pedal.is_paid_up(self, time: Int) -> Bool { @server.is_paid_up(time, @cover.held) }
-
-// Says that by then the slot's effect has paid for its time, or every period under way has ended,
-// or its own has and its debt was forgiven.
-spec fn Scheduler.is_settled(self, slot: Size, time: Int) -> Bool {
-  pedal = @pedals.get(slot) else return false
-  pedal.is_paid_up(time)
-    or periods_end_by(@pedals, time)
-    or (pedal.spec_is_forgiven(@idle_until) and pedal.period_end <= time)
-}
-
 // What the invariant gives.
 
 proof fn deadline_is_met(board: Scheduler, now: Time, slot: Size) {
@@ -182,119 +171,6 @@ proof fn timer_keeps_leads(before: Scheduler, after: Scheduler, now: Time, slot:
   }
 }
 
-// A removed effect pays its lead back by draining. It can stop when every period under way has
-// ended, since no shortfall is due after that, so a later horizon's total is at least that one's.
-// One whose debt has been forgiven has no lead to pay back.
-proof fn removal_keeps_leads(before: Scheduler, after: Scheduler, slot: Size, free_at: Int) {
-  spec now = before.now
-  spec was = before.pedals
-  spec pedals = after.pedals
-
-  require rows_are_sound(was, now), before.is_schedulable(now), after.changes_one_row(before, slot)
-  require was[slot].status is :playing, pedals[slot].drains(was[slot], now, free_at)
-  require before.is_settled(slot, free_at)
-
-  claim after.is_schedulable(now)
-
-  prove every horizon in now..=max_time {
-    total_lead(pedals, after.outlook(now, horizon)) >= 0
-  } by {
-    outlook = before.outlook(now, horizon)
-    owes_nothing = was[slot].is_paid_up(free_at) or was[slot].spec_is_forgiven(before.idle_until)
-    earlier = before.outlook(now, if owes_nothing { horizon } else { min(horizon, free_at) })
-    lead_after_removal(pedals[slot], was[slot], slot, earlier, horizon, free_at)
-    prove every other in 0..was.size { was[other].lead(outlook) >= was[other].lead(earlier) } by {
-      if earlier.horizon < horizon { lead_after_period(was[other], other, earlier, horizon) }
-    }
-
-    leads_add_up(pedals, outlook, was, earlier, -1)
-  }
-}
-
-// The steps that those lemmas are about.
-
-// The payer has paid for these ticks. The runner has paid for them too if it's late and not spent.
-spec fn Scheduler.has_charged(
-  self,
-  earlier: Scheduler,
-  payer: Size,
-  runner: Size,
-  ticks: Int,
-) -> Bool {
-  was = earlier.pedals
-  @idle_until == earlier.idle_until
-    and @lends_slack == earlier.lends_slack
-    and differs_only_at(@pedals, was, payer, runner)
-    and max(payer, runner) < was.size
-    and was[payer].is_ready(@lends_slack)
-    and @pedals[payer].is_in_period_of(was[payer])
-    and @pedals[runner].is_in_period_of(was[runner])
-    and @pedals[payer].has_paid(was[payer], ticks)
-    and if was[runner].is_ready(@lends_slack) {
-      @pedals[runner].has_paid(was[runner], ticks) or @pedals[runner].has_paid(was[runner], 0)
-    } else {
-      was[runner].spec_is_spent() and identical(@pedals[runner].server, was[runner].server)
-    }
-}
-
-// A spent job has run until now, and no server has paid.
-spec fn Scheduler.has_run_free(self, earlier: Scheduler, runner: Size) -> Bool {
-  was = earlier.pedals
-  @lends_slack == earlier.lends_slack
-    and @journal.adds_run_to(earlier.journal, nobody, @now)
-    and differs_only_at(@pedals, was, runner, runner)
-    and runner < was.size
-    and was[runner].spec_is_spent()
-    and @pedals[runner].is_in_period_of(was[runner])
-    and identical(@pedals[runner].server, was[runner].server)
-}
-
-spec fn Scheduler.changes_one_row(self, earlier: Scheduler, slot: Size) -> Bool {
-  @idle_until == earlier.idle_until
-    and @lends_slack == earlier.lends_slack
-    and identical(@journal, earlier.journal)
-    and slot < @pedals.size
-    and differs_only_at(@pedals, earlier.pedals, slot, slot)
-}
-
-spec fn Pedal.follows_on(self, was: Pedal, now: Int, idle_until: Int) -> Bool {
-  match was.status {
-    :vacant => @status is :playing and not @has_job() and @server.left == 0
-    :draining => @status is :vacant and was.period_end == now
-    :playing => @status is :playing
-      and @server.reservation.period == was.server.reservation.period
-      and @server.reservation.budget == was.next_budget <= @cover.later
-      and @period_start() == was.period_end == now
-      and if was.server.deadline <= now or was.spec_is_forgiven(idle_until) or was.is_live {
-        @server.left == @server.reservation.budget and @server.deadline == @period_end
-      } else {
-        @carries_debt_of(was) and covers_as_much(@cover, was.cover, now)
-      }
-  }
-}
-
-spec fn Pedal.carries_debt_of(self, was: Pedal) -> Bool {
-  Reservation { budget, period } = @server.reservation
-  if @has_job() and was.server.left == 0 {
-    @server.left == budget
-      and @server.deadline == min(was.server.deadline + period, servers.last_deadline)
-  } else {
-    @server.left == min(was.server.left, budget) and @server.deadline == was.server.deadline
-  }
-}
-
-// Says that the slot holds the whole share that it had until `free_at`.
-spec fn Pedal.drains(self, was: Pedal, now: Int, free_at: Int) -> Bool {
-  if free_at == now { return @status is :vacant }
-  @status is :draining and now < free_at == @period_end and @share() == was.share()
-}
-
-spec fn periods_end_by(pedals: [Pedal], time: Int) -> Bool {
-  every slot in 0..pedals.size {
-    pedals[slot].status is not :playing or pedals[slot].period_end <= time
-  }
-}
-
 // One effect's lead.
 
 // A server that has been postponed has spent all of this period's budget, so it has no shortfall.
@@ -393,47 +269,6 @@ proof fn debt_is_carried(pedal: Pedal, was: Pedal, now: Int, horizon: Int) {
   earns_no_less(pedal, was, now, was.server.deadline)
   earns_steadily(pedal, was.server.deadline, pedal.server.deadline)
   if horizon <= pedal.server.deadline { earns_steadily(pedal, horizon, pedal.server.deadline) }
-}
-
-proof fn lead_after_removal(
-  pedal: Pedal,
-  was: Pedal,
-  slot: Int,
-  earlier: Outlook,
-  horizon: Int,
-  free_at: Int,
-) {
-  spec outlook = Outlook { ..earlier, horizon }
-  spec now = earlier.now
-
-  require was.status is :playing, was.is_sound(slot, now), pedal.drains(was, now, free_at)
-  require now <= earlier.horizon <= horizon
-  require was.is_paid_up(free_at)
-    or was.spec_is_forgiven(earlier.idle_until)
-    or earlier.horizon <= free_at
-
-  claim pedal.lead(outlook) >= was.lead(earlier)
-
-  // Both leads are compared with what the share earns, since an importer's search needs the help.
-  share = was.share()
-  prove pedal.lead(outlook) == share * (min(free_at, horizon) - now) by {
-    unfold pedal.lead(outlook)
-  }
-
-  if was.spec_is_forgiven(earlier.idle_until) {
-    // Its debt is forgiven, so it has nothing to pay back.
-    prove was.lead(earlier) == 0 by { unfold was.lead(earlier) }
-  } else if earlier.horizon <= free_at {
-    earns_steadily(was, now, earlier.horizon)
-    prove was.lead(earlier) <= share * (earlier.horizon - now) by { unfold was.lead(earlier) }
-    prove share * (earlier.horizon - now) <= share * (min(free_at, horizon) - now)
-  } else {
-    prove was.held_share() * (was.server.deadline - free_at) <= was.server.left * whole_processor()
-    earns_steadily(was, now, was.server.deadline)
-    earns_steadily(was, now, free_at)
-    prove was.ahead(now) <= share * (free_at - now)
-    prove was.lead(earlier) <= share * (free_at - now) by { unfold was.lead(earlier) }
-  }
 }
 
 // Beyond the end of its period, an effect's lead only grows with the horizon.
