@@ -38,7 +38,7 @@ fn Scheduler.new(capacity: Size, lends_slack: Bool) -> Scheduler {
     unpostponed: Roster.new(capacity),
   }
 
-  proof idle_is_schedulable(empty)
+  proof postponed_are_schedulable(empty)
   empty
 }
 
@@ -215,7 +215,7 @@ simd fn Scheduler.dispatch(edit self, limit: Time, work_of: fn(Job) -> Work, obs
 
   slot = @first_server() else {
     @rest(limit, has_slack: false)
-    proof idle_is_schedulable(self)
+    proof postponed_are_schedulable(self)
     return
   }
 

@@ -119,21 +119,8 @@ proof fn turn_keeps_leads(
   }
 }
 
-// With no server ready, nobody is owed anything, so every debt can be forgiven.
-proof fn idle_is_schedulable(board: Scheduler) {
-  require rows_are_sound(board.pedals, board.now), board.idle_until <= board.now
-  require no_server_is_ready(board.pedals, board.lends_slack)
-  claim board.is_schedulable(board.now)
-
-  // No server is due by any horizon, so no shortfall counts.
-  prove every horizon in board.now..=max_time {
-    total_lead(board.pedals, board.outlook(board.now, horizon)) >= 0
-  } by {
-    nothing_is_owed(board.pedals, board.outlook(board.now, horizon))  // No lead is below zero.
-  }
-}
-
-// Nor is anybody owed anything while only postponed servers are ready, since they're all ahead.
+// Nobody is owed anything while only postponed servers are ready, since they're all ahead. That
+// includes when none is, so idle time can forgive every debt.
 proof fn postponed_are_schedulable(board: Scheduler) {
   require rows_are_sound(board.pedals, board.now), board.idle_until <= board.now
   require only_postponed_are_ready(board.pedals, board.lends_slack)
@@ -244,7 +231,7 @@ proof fn lead_after_timer(pedal: Pedal, was: Pedal, slot: Int, outlook: Outlook)
   if was.status is not :playing {
     prove was.lead(outlook) == 0 by { unfold was.lead(outlook) }
     prove pedal.lead(outlook) >= 0 by { unfold pedal.lead(outlook) }
-  } else if was.server.deadline <= now or was.spec_is_forgiven(outlook.idle_until) or was.is_live {
+  } else if not was.spec_is_in_debt(outlook.idle_until) {
     earns_steadily(was, now, was.server.deadline)
     prove was.lead(outlook) <= 0 by { unfold was.lead(outlook) }
     prove pedal.ahead(now) >= 0 by { earns_steadily(pedal, now, pedal.server.deadline) }

@@ -167,10 +167,10 @@ spec fn Pedal.follows_on(self, was: Pedal, now: Int, idle_until: Int) -> Bool {
       and @server.reservation.period == was.server.reservation.period
       and @server.reservation.budget == was.next_budget <= @cover.later
       and @period_start() == was.period_end == now
-      and if was.server.deadline <= now or was.spec_is_forgiven(idle_until) or was.is_live {
-        @server.left == @server.reservation.budget and @server.deadline == @period_end
-      } else {
+      and if was.spec_is_in_debt(idle_until) {
         @carries_debt_of(was) and covers_as_much(@cover, was.cover, now)
+      } else {
+        @server.left == @server.reservation.budget and @server.deadline == @period_end
       }
   }
 }
