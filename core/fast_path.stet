@@ -116,7 +116,7 @@ simd fn Scheduler.play_lineup(edit self, end: Time, work_of: fn(Job) -> Work, ob
     if pedal.status is not :playing
         or pedal.has_job()
         or pedal.server.deadline > now
-        or pedal.is_changing {
+        or not pedal.has_steady_budget() {
       @now = now
       @fire_timer(slot, work_of, observe)
       rival = @ready.first_key()
@@ -143,7 +143,7 @@ inline fn Scheduler.start_fast_period(
   proved require @is_safe(now) and slot < @pedals.size and slot == @lineup.first()
   proved require @pedals[slot].status is :playing and not @pedals[slot].has_job()
   proved require @pedals[slot].server.deadline <= now == @pedals[slot].period_end
-  proved require not @pedals[slot].is_changing
+  proved require @pedals[slot].has_steady_budget()
   proved require @lineup.is_plan(move, now + @pedals[slot].server.reservation.period)
   claim @is_safe(now) and has_tenants_of(@pedals, old @pedals, now)
   claim has_moved_timer(@pedals, old @pedals, slot)

@@ -27,8 +27,6 @@ type Pedal {
   cover: Cover,
   status: Status,
   is_live: Bool = false,
-  // Whether a change has yet to apply, or the share of a cut has yet to go back.
-  is_changing: Bool = false,
   // Whether a job has asked for more than the budget: ever, and since its debt was last forgiven.
   has_ever_overrun: ProofOnly<Bool> = proof_only(false),
   has_overrun: ProofOnly<Bool> = proof_only(false),

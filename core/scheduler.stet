@@ -344,12 +344,11 @@ simd fn Scheduler.fire_timer(edit self, slot: Size, work_of: fn(Job) -> Work, ob
 
   if @pedals[slot].status is :draining {
     @vacate(slot)
+    proof timer_keeps_rules(old self, self, @now, slot)
   } else {
     @start_period(slot, work_of, observe)
+    proof release_keeps_rules(old self, self, slot)
   }
-
-  proof timer_keeps_rules(old self, self, @now, slot)
-  if @pedals[slot].needs_wait() { @start_wait(slot) }
 }
 
 // Reports the job that was due now if it's unfinished, drops it if it's live, and releases another.
@@ -361,22 +360,21 @@ inline fn Scheduler.start_period(
 ) {
   proved require @can_fire(slot) and @pedals[slot].status is :playing
   claim @has_fired(old self, slot) and @changes_one_row(old self, slot)
-  claim @pedals[slot].follows_on((old @pedals)[slot], @now, @idle_until)
-  claim @pedals[slot].is_changing == (@pedals[slot].cover.held > @pedals[slot].next_budget)
+  claim @has_released(old self, slot)
 
   proof deadline_is_met(self, @now, slot)
-  edit ending = @pedals[slot]
-  proof periods_follow_on(ending)
-  if ending.has_job() {
-    ending.report_miss(observe)
-    if ending.is_live { ending.drop_job(observe) }
+  edit pedal = @pedals[slot]
+  proof periods_follow_on(pedal)
+  if pedal.has_job() {
+    pedal.report_miss(observe)
+    if pedal.is_live { pedal.drop_job(observe) }
   }
 
-  is_in_debt = ending.is_in_debt(@idle_until)
-  if ending.is_changing { @apply_change(slot, is_in_debt) }
-
-  edit pedal = @pedals[slot]
-  if not is_in_debt { pedal.server.renew(@now) }
+  // An effect that's in debt has already drawn this period's budget, so it doesn't get another.
+  was_in_debt = pedal.is_in_debt(@idle_until)
+  was_steady = pedal.has_steady_budget()
+  if pedal.has_change_to_apply() { pedal.server.resize(pedal.next_budget) }
+  if not was_in_debt { pedal.server.renew(@now) }
   pedal.open_period(@now, proof_only(@idle_until))
   pedal.queued += 1
   pedal.load_next_job(@now, work_of, observe)
@@ -388,6 +386,9 @@ inline fn Scheduler.start_period(
   }
 
   @requeue(slot, observe)
+
+  // This comes last, since a wait goes by the server's deadline, which `requeue` may push back.
+  if not was_steady { @settle_share(slot, was_in_debt) }
   prove @pedals[slot].is_sound(slot, @now)
 }
 
@@ -450,8 +451,10 @@ inline fn Scheduler.requeue(edit self, slot: Size, observe: fn(Event)) {
   }
 }
 
-// A runaway may have spent budgets from far in the future. But a budget that's due after every
-// current period never took time that another was owed, so there's no need to wait for it.
+// Returns when a leaver's share will have paid for the time that it has had, within two limits. A
+// runaway may have spent budgets from far in the future, but one that's due after every current
+// period never took time that another was owed. And a debt that has been forgiven isn't owed at
+// all, so then the leaver is free by the end of its own period.
 fn Scheduler.share_free_at(self, slot: Size) -> Deadline {
   proved require rows_are_sound(@pedals, @now) and slot < @pedals.size
   proved require @pedals[slot].status is :playing
@@ -467,7 +470,7 @@ fn Scheduler.share_free_at(self, slot: Size) -> Deadline {
 
 // Returns when every period that's under way will have ended.
 fn Scheduler.last_period_end(self) -> Deadline {
-  proved require rows_are_sound(@pedals, @now)
+  proved require periods_are_in_range(@pedals)
   claim @now <= result < servers.last_deadline and periods_end_by(@pedals, result)
   claim result == @now or not periods_end_by(@pedals, result - 1)
 

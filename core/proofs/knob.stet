@@ -7,37 +7,57 @@ spec fn Pedal.has_sound_cover(self) -> Bool {
   Reservation { budget, period } = @server.reservation
   1 <= @next_budget <= period
     and budget <= @cover.later <= @cover.held <= period
-    and (@is_changing or @next_budget == budget == @cover.held)
     and (@cover.held == budget or (@has_ever_overrun and not @is_live))
 }
 
 // Says that it has its next budget and nothing else is different, unless it has had no job yet and
 // so has that budget at once.
 spec fn Pedal.has_next_budget_set(self, was: Pedal, budget: Time) -> Bool {
-  turned = Pedal { ..was, next_budget: budget, is_changing: true }
-  if was.newest >= 0 { return identical(self, turned) }
-  identical(self, Pedal { ..turned, server: @server, cover: @cover })
+  changed = Pedal { ..was, next_budget: budget }
+  if was.newest >= 0 { return identical(self, changed) }
+  identical(self, Pedal { ..changed, server: @server, cover: @cover })
     and @server.reservation.period == was.server.reservation.period
     and @server.reservation.budget == @cover.held == @cover.later == budget
     and @server.deadline == was.server.deadline
     and @server.left == 0
 }
 
-// Says that its next budget is in force, and that its share hasn't grown.
-spec fn Pedal.has_applied(self, was: Pedal) -> Bool {
-  identical(self, Pedal { ..was, server: @server, cover: @cover, is_changing: @is_changing })
-    and @server.reservation.period == was.server.reservation.period
-    and @server.reservation.budget == was.next_budget
-    and @server.deadline == was.server.deadline
-    and @server.left == min(was.server.left, was.next_budget)
-    and @cover.held <= max(was.cover.held, was.next_budget)
-    and @is_changing == (@cover.held > was.next_budget)
+// Says that its next budget is in force, though its cover is still as it was before that release.
+spec fn Pedal.can_settle(self) -> Bool {
+  Reservation { budget, period } = @server.reservation
+  @status is :playing and @next_budget == budget and @cover.held <= period
+}
+
+// Says that its cover is for the budget that's in force, and that its share hasn't grown. With a
+// debt, it earns no less than it would have, or did until it started a wait.
+spec fn Pedal.has_settled(self, was: Pedal, pedals: [Pedal], now: Int, was_in_debt: Bool) -> Bool {
+  identical(self, Pedal { ..was, cover: @cover })
+    and @next_budget <= @cover.later <= @cover.held <= max(was.cover.held, @next_budget)
+    and if was_in_debt {
+      covers_as_much(@cover, was.cover, now)
+        or (covers_as_much(@without_wait().cover, was.cover, now) and @has_safe_wait(pedals))
+    } else {
+      @cover.held == @next_budget
+    }
+}
+
+spec fn Pedal.without_wait(self) -> Pedal { Pedal { ..self, cover: Cover.new(@cover.held) } }
+
+// Says that its wait ends at its server's deadline, or else after every period that's under way and
+// in time for it to earn the budget that it's on.
+spec fn Pedal.has_safe_wait(self, pedals: [Pedal]) -> Bool {
+  Server { reservation, deadline, .. } = @server
+  @cover.later == reservation.budget
+    and (@cover.until == deadline
+      or (periods_end_by(pedals, @cover.until) and @cover.until <= deadline - reservation.period))
 }
 
 // Says that from now on it earns no less than it would have with the other cover.
 spec fn covers_as_much(cover: Cover, was: Cover, now: Int) -> Bool {
   cover.later >= was.later
-    and (now >= was.until or (cover.held >= was.held and cover.until == was.until))
+    and (now >= was.until
+      or cover.later >= was.held
+      or (cover.held >= was.held and cover.until == was.until))
 }
 
 // What a share has earned by that time. Only differences between two times mean anything.
@@ -114,26 +134,37 @@ proof fn set_budget_keeps_rules(before: Scheduler, after: Scheduler, slot: Size,
   }
 }
 
-// Says that it has started the wait for a cut, which ends in time for the budget that it's on.
-spec fn Pedal.starts_wait(self, was: Pedal, last_period_end: Int) -> Bool {
-  Server { reservation, deadline, .. } = was.server
-  identical(self, Pedal { ..was, cover: @cover })
-    and @cover.held == was.cover.held == was.cover.later
-    and @cover.later == reservation.budget
-    and (@cover.until == deadline
-      or @cover.until == last_period_end <= deadline - reservation.period)
+// A release that starts a wait is taken as two steps: one that keeps the whole share, and the wait.
+proof fn release_keeps_rules(before: Scheduler, after: Scheduler, slot: Size) {
+  spec now = before.now
+  spec pedal = after.pedals[slot]
+
+  require before.keeps_rules(now), after.changes_one_row(before, slot), after.now == now
+  require rows_are_sound(before.pedals, now), rows_are_sound(after.pedals, now)
+  require after.has_released(before, slot)
+
+  claim after.keeps_rules(now)
+
+  if pedal.follows_on(before.pedals[slot], now, before.idle_until) {
+    timer_keeps_rules(before, after, now, slot)
+  } else {
+    released = Scheduler { ..after, pedals: after.pedals.with_item_at(slot, pedal.without_wait()) }
+    timer_keeps_rules(before, released, now, slot)
+    wait_keeps_rules(released, after, slot)
+  }
 }
 
 // Up to the end of the wait, the effect has the lead that it had. If that's its server's deadline,
 // it has no more to pay back. If not, no shortfall is due later, as when an effect is removed.
-proof fn wait_keeps_rules(before: Scheduler, after: Scheduler, slot: Size, last_period_end: Int) {
+proof fn wait_keeps_rules(before: Scheduler, after: Scheduler, slot: Size) {
   spec now = before.now
   spec was = before.pedals
   spec pedals = after.pedals
+  spec until = pedals[slot].cover.until
 
   require rows_are_sound(was, now), before.keeps_rules(now), after.changes_one_row(before, slot)
-  require was[slot].status is :playing, pedals[slot].starts_wait(was[slot], last_period_end)
-  require periods_end_by(was, last_period_end)
+  require was[slot].status is :playing, identical(was[slot], pedals[slot].without_wait())
+  require pedals[slot].has_safe_wait(pedals)
 
   claim after.keeps_rules(now)
 
@@ -141,10 +172,9 @@ proof fn wait_keeps_rules(before: Scheduler, after: Scheduler, slot: Size, last_
     total_lead(pedals, after.outlook(now, horizon)) >= 0
   } by {
     outlook = before.outlook(now, horizon)
-    is_paid_by_then = pedals[slot].cover.until == was[slot].server.deadline
-    earlier =
-      before.outlook(now, if is_paid_by_then { horizon } else { min(horizon, last_period_end) })
-    lead_after_wait(pedals[slot], was[slot], earlier, horizon, last_period_end)
+    is_paid_by_then = until == was[slot].server.deadline
+    earlier = before.outlook(now, if is_paid_by_then { horizon } else { min(horizon, until) })
+    lead_after_wait(pedals[slot], was[slot], earlier, horizon)
     prove every other in 0..was.size { was[other].lead(outlook) >= was[other].lead(earlier) } by {
       if earlier.horizon < horizon { lead_after_period(was[other], other, earlier, horizon) }
     }
@@ -153,21 +183,15 @@ proof fn wait_keeps_rules(before: Scheduler, after: Scheduler, slot: Size, last_
   }
 }
 
-proof fn lead_after_wait(
-  pedal: Pedal,
-  was: Pedal,
-  earlier: Outlook,
-  horizon: Int,
-  last_period_end: Int,
-) {
+proof fn lead_after_wait(pedal: Pedal, was: Pedal, earlier: Outlook, horizon: Int) {
   spec outlook = Outlook { ..earlier, horizon }
   spec now = earlier.now
   spec until = pedal.cover.until
   spec deadline = was.server.deadline
 
-  require was.status is :playing,
-    pedal.starts_wait(was, last_period_end),
-    now <= min(until, horizon)
+  require was.status is :playing, identical(was, pedal.without_wait()), now <= min(until, horizon)
+  require pedal.cover.later == was.server.reservation.budget
+  require until == deadline or until <= deadline - was.server.reservation.period
   require earlier.horizon == if until == deadline { horizon } else { min(horizon, until) }
 
   claim pedal.lead(outlook) >= was.lead(earlier)

@@ -19,6 +19,10 @@ spec fn periods_end_by(pedals: [Pedal], time: Int) -> Bool {
   }
 }
 
+spec fn periods_are_in_range(pedals: [Pedal]) -> Bool {
+  periods_end_by(pedals, servers.last_deadline - 1)
+}
+
 // Says that the slot holds the whole share that it had until `free_at`.
 spec fn Pedal.drains(self, was: Pedal, now: Int, free_at: Int) -> Bool {
   if free_at == now { return @status is :vacant }

@@ -48,7 +48,6 @@ spec fn Pedal.is_in_period_of(self, earlier: Pedal) -> Bool {
     and @server.reservation == earlier.server.reservation
     and @next_budget == earlier.next_budget
     and identical(@cover, earlier.cover)
-    and @is_changing == earlier.is_changing
     and @period_end == earlier.period_end
 }
 
@@ -156,6 +155,15 @@ spec fn Scheduler.has_fired(self, earlier: Scheduler, slot: Size) -> Bool {
     and @now == earlier.now
     and has_tenants_of(@pedals, earlier.pedals, @now)
     and (slot >= seats or identical(@timers, earlier.timers))
+}
+
+// Says that the slot's effect has started its next period, and perhaps the wait for a cut as well.
+spec fn Scheduler.has_released(self, earlier: Scheduler, slot: Size) -> Bool {
+  pedal = @pedals.get(slot) else return false
+  was = earlier.pedals.get(slot) else return false
+  was.status is :playing
+    and (pedal.follows_on(was, @now, @idle_until)
+      or (pedal.without_wait().follows_on(was, @now, @idle_until) and pedal.has_safe_wait(@pedals)))
 }
 
 // Says that the effect has just arrived, finished draining or started its next period.
