@@ -175,6 +175,11 @@ inline fn Pedal.begin_job(edit self, work: Work) {
 inline fn Pedal.finish_job(edit self, now: Time, observe: fn(Event)) {
   job = @oldest_job()
   @worst_lateness = max(@worst_lateness, now - job.deadline)
+  @report_finish(job, now, observe)
+}
+
+// Any job that finishes clears the count of drops.
+inline fn Pedal.report_finish(edit self, job: Job, now: Time, observe: fn(Event)) {
   @drop_streak = 0
   observe(:finished(job, now))
 }
