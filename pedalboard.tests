@@ -1,6 +1,10 @@
-// Compares the board with the plain one that it was tuned from, call for call and event for event.
+// Compares the board with the plain one in plain_board.tests, call for call and event for event.
 
 import random { Rng }
+import ./plain_board { PlainBoard }
+
+// Only this module can make an Effect, and the plain board has to give out the same ones.
+pub fn make_effect(slot: Size, serial: Int) -> Effect { Effect { slot, serial } }
 
 // Both of a board's closures write here, so that the order of their calls is compared too.
 port Diary {
@@ -87,9 +91,8 @@ fn Twins.run_until(edit self, end: Int) {
   expect tuned.notes == plain.notes and @tuned.now == @plain.now
   for _, tenant in @tenants {
     expect @tuned.stats(tenant.effect) == @plain.stats(tenant.effect)
-    if @plain.slots[tenant.effect.slot] is :playing(pedal) {
-      expect @tuned.scheduler.pedals[pedal.effect.slot].holding()
-        == pedal.holding(pedal.next_budget)
+    if @plain.stats(tenant.effect) is not none {
+      expect @tuned.scheduler.pedals[tenant.effect.slot].holding() == @plain.holding(tenant.effect)
     }
   }
 }
@@ -166,406 +169,4 @@ fn play_twins(seed: u32, live_chance: F64, turns_knobs: Bool = false) {
 
     twins.run_until(min(twins.plain.now + rng.between(0, longest / 2), max_time))
   }
-}
-
-// The plain board.
-
-// An effect's row in the board's table. Its unfinished jobs are the ones numbered from
-// `jobs_gone()` up to `stats.released`, so a backlog of any length takes no room.
-type PlainPedal {
-  effect: Effect,
-  admitted_at: Time,
-  is_live: Bool,
-  server: Server,
-  work_left: Work = 0,  // This is the oldest unfinished job's, or 0 if there isn't one.
-  work_done: Int = 0,   // So is this.
-  last_finished: Int = -1,
-  is_spent: Bool = false,
-  was_ever_changed: Bool = false,
-  next_budget: Int,
-  // Those that have been in force, and aren't in a wait or paid for.
-  recent_budgets: List<Int> = [],
-  wait: PlainWait? = none,
-  stats: Stats = Stats {},
-}
-
-// The share of this budget is held until the effect's first release at or after that time.
-type PlainWait { budget: Int, until: Int }
-
-// Returns the largest budget that it has had and is still paying for, or 0 before its first job.
-fn PlainPedal.owed_budget(self) -> Int { max(@recent_budgets.max() else 0, @wait?.budget else 0) }
-
-fn PlainPedal.holding(self, next_budget: Int) -> Reservation {
-  Reservation { budget: max(@owed_budget(), next_budget), period: @server.reservation.period }
-}
-
-fn PlainPedal.jobs_gone(self) -> Int { @stats.finished + @stats.dropped }
-
-fn PlainPedal.backlog(self) -> Int { @stats.released - @jobs_gone() }
-
-fn PlainPedal.has_job(self) -> Bool { @backlog() > 0 }
-
-fn PlainPedal.period_end(self) -> Int {
-  @admitted_at + @stats.released * @server.reservation.period
-}
-
-// What's left of a later period's budget isn't slack, since that period's job may need it.
-fn PlainPedal.has_slack(self) -> Bool {
-  not @has_job() and @server.left > 0 and @server.deadline == @period_end()
-}
-
-// Counts the jobs after the last one to finish and before the newest. They're overdue or dropped.
-fn PlainPedal.jobs_behind(self) -> Int { @stats.released - @last_finished - 2 }
-
-fn PlainPedal.has_another_chance(self) -> Bool { @is_live and @jobs_behind().count_ones() == 1 }
-
-fn PlainPedal.is_late(self) -> Bool { @jobs_behind() > 0 and not @has_another_chance() }
-
-// Jobs that can still be on time come first, by their own deadlines and not their servers'. Late
-// effects follow, starting with the one that's closest to catching up.
-fn PlainPedal.rank_in_line(self) -> Int {
-  if @is_late() { servers.last_deadline + @jobs_behind() } else { @period_end() }
-}
-
-fn PlainPedal.job(self, number: Int) -> Job {
-  period = @server.reservation.period
-  release = @admitted_at + number * period
-  Job { effect: @effect, number, release, deadline: release + period }
-}
-
-fn PlainPedal.oldest_job(self) -> Job { @job(@jobs_gone()) }
-
-fn PlainPedal.finish_job(edit self, now: Time, observe: fn(Event)) {
-  job = @oldest_job()
-  (@last_finished, @work_done) = (job.number, 0)
-  @stats.finished += 1
-  @stats.worst_lateness = max(@stats.worst_lateness, now - job.deadline)
-  observe(:finished(job, now))
-}
-
-fn PlainPedal.drop_job(edit self, observe: fn(Event)) {
-  observe(:dropped(@oldest_job(), @work_left))
-  @stats.dropped += 1
-  @stats.ticks_wasted += @work_done
-  (@work_left, @work_done) = (0, 0)
-}
-
-// Unless a job is under way, asks what the next one needs. One that needs no time finishes at once.
-fn PlainPedal.load_next_job(edit self, now: Time, work_of: fn(Job) -> Work, observe: fn(Event)) {
-  while @work_left == 0 and @has_job() {
-    @work_left = work_of(@oldest_job())
-    if @work_left == 0 { @finish_job(now, observe) }
-  }
-}
-
-// A slot is draining while it holds the share of an effect that has been removed.
-type PlainSlot = vacant | playing(PlainPedal) | draining
-
-fn PlainSlot.pedal(self) -> edit PlainPedal {
-  if edit self is :playing(pedal) { pedal } else { panic("this slot should have an effect") }
-}
-
-type PlainBoard {
-  now: Time,
-  lends_slack: Bool,
-  idle_until: Time,  // The end of the latest stretch with no server that wanted a turn.
-  admissions: Int,
-  slots: List<PlainSlot>,
-  shares: Shares,
-  timers: Tournament,   // Every slot in use, by when its period ends or it has drained.
-  ready: Tournament,    // The servers that want a turn, by their own deadlines.
-  waiting: Tournament,  // The effects that have a job, by their ranks.
-}
-
-// Makes a board with slots for `capacity` effects. No other call allocates. Turn `lends_slack` off
-// to see how the same effects would fare without it.
-fn PlainBoard.new(capacity: Size, lends_slack: Bool = true) -> PlainBoard {
-  PlainBoard {
-    now: 0,
-    lends_slack,
-    idle_until: 0,
-    admissions: 0,
-    slots: List.filled(capacity, PlainSlot.vacant),
-    shares: Shares.new(capacity),
-    timers: Tournament.new(capacity),
-    ready: Tournament.new(capacity),
-    waiting: Tournament.new(capacity),
-  }
-}
-
-// Adds an effect that's guaranteed `budget` ticks in every `period`. Its first period starts now.
-fn PlainBoard.admit(edit self, budget: Int, period: Int, is_live: Bool) -> Effect fails Refusal {
-  if not 1 <= budget <= period <= max_time { fail :invalid_reservation }
-  reservation = Reservation { budget, period }
-  slot = @slots.find_where(each => each is :vacant) else fail :no_free_slot
-  if not @shares.reserve(slot, reservation) { fail :overcommitted }
-
-  effect = Effect { slot, serial: @admissions }
-  @admissions += 1
-  server = Server.new(reservation, @now)
-  @slots[slot] =
-    :playing(PlainPedal { effect, admitted_at: @now, is_live, server, next_budget: budget })
-  @timers.set(slot, @now)
-  effect
-}
-
-fn PlainBoard.set_budget(edit self, effect: Effect, budget: Int) fails BudgetRefusal {
-  if @stats(effect) is none { fail :removed }
-  edit pedal = @slots[effect.slot].pedal()
-  if not 1 <= budget <= pedal.server.reservation.period { fail :invalid_budget }
-  if not @shares.reserve(effect.slot, pedal.holding(budget)) { fail :overcommitted }
-  (pedal.next_budget, pedal.was_ever_changed) = (budget, true)
-}
-
-// Stops an effect and abandons its unfinished jobs and its slack, or returns none if it's gone
-// already.
-//
-// The effect may have had its time early, while others waited. If its share went straight to a new
-// effect they would wait twice, so it stays reserved until `free_at`.
-fn PlainBoard.remove(edit self, effect: Effect) -> Departure? {
-  stats = try @stats(effect)
-  free_at = @share_free_at(@slots[effect.slot].pedal())
-  @ready.remove(effect.slot)
-  @waiting.remove(effect.slot)
-  if free_at == @now {
-    @vacate(effect.slot)
-  } else {
-    @slots[effect.slot] = :draining
-    @timers.set(effect.slot, free_at)
-  }
-
-  Departure { stats, free_at }
-}
-
-// Returns none if the effect has been removed.
-fn PlainBoard.stats(self, effect: Effect) -> Stats? {
-  if @slots.get(effect.slot) is some(:playing(pedal)) and pedal.effect == effect {
-    pedal.stats
-  } else {
-    none
-  }
-}
-
-// Plays until the clock reads `end`, jumping from each event to the next.
-//
-// `work_of` is asked once for each job, as soon as it's released and its effect's earlier jobs have
-// finished. `observe` is told each event in order of time. Whatever is due at `end` itself is done,
-// so those misses are reported and those jobs are released.
-fn PlainBoard.run_until(edit self, end: Time, work_of: fn(Job) -> Work, observe: fn(Event)) {
-  require end >= @now
-
-  loop {
-    var next_event = end
-    if @timers.first() is some(timer) {
-      if timer.key == @now {
-        if @slots[timer.slot] is :draining {
-          @vacate(timer.slot)
-        } else {
-          @start_period(timer.slot, work_of, observe)
-        }
-
-        continue
-      }
-
-      next_event = min(timer.key, end)
-    }
-
-    if @now == end { return }
-    @dispatch(next_event - @now, work_of, observe)
-  }
-}
-
-// Gives the server with the earliest deadline its turn, for up to `limit` ticks.
-fn PlainBoard.dispatch(edit self, limit: Time, work_of: fn(Job) -> Work, observe: fn(Event)) {
-  if @waiting.first() is some(job) and @slots[job.slot].pedal().is_spent and @is_time_free() {
-    @run_free(job.slot, limit, observe)
-    if @ready.first() is none { @idle_until = @now }
-    return
-  }
-
-  slot = @ready.first()?.slot else {
-    @now += limit
-    @idle_until = @now
-    return
-  }
-
-  if @slots[slot].pedal().has_job() {
-    @run_job(slot, slot, limit, work_of, observe)
-  } else {
-    @offer_slack(slot, limit, work_of, observe)
-  }
-}
-
-fn PlainBoard.wants_turn(self, pedal: PlainPedal) -> Bool {
-  not pedal.is_spent and (pedal.has_job() or (@lends_slack and pedal.has_slack()))
-}
-
-fn PlainBoard.is_time_free(self) -> Bool {
-  @slots.all(slot => {
-    :playing(pedal) = slot else return true
-    not @wants_turn(pedal) or pedal.server.deadline > pedal.period_end()
-  })
-}
-
-// Slack stays in its owner's server and keeps its turn, so to everyone else it's as if the owner
-// had used its whole budget. That's why lending can't make anyone miss who keeps to a budget.
-fn PlainBoard.offer_slack(
-  edit self,
-  lender: Size,
-  limit: Time,
-  work_of: fn(Job) -> Work,
-  observe: fn(Event),
-) {
-  next = @waiting.first()?.slot
-  if next is some(slot) and not @slots[slot].pedal().is_late() {
-    @run_job(slot, lender, limit, work_of, observe)
-    return
-  }
-
-  // With no borrower, the slack runs out as time passes, since saving it would delay later jobs. A
-  // late effect may run meanwhile, but pays for itself, so that a runaway's deadline still recedes.
-  start = @now
-  ticks = min(@slots[lender].pedal().server.left, limit)
-  match next {
-    some(slot) if @slots[slot].pedal().is_spent => @run_free(slot, ticks, observe)
-    some(slot) => @run_job(slot, slot, ticks, work_of, observe)
-    none => @now += ticks
-  }
-
-  @slots[lender].pedal().server.spend(start, @now - start)
-  @requeue_if_exhausted(lender, observe)
-}
-
-// Runs a slot's oldest job at the payer's expense, until it finishes, the payer's budget is
-// exhausted or `limit` ticks have passed.
-fn PlainBoard.run_job(
-  edit self,
-  slot: Size,
-  payer: Size,
-  limit: Time,
-  work_of: fn(Job) -> Work,
-  observe: fn(Event),
-) {
-  wanted = min(@slots[slot].pedal().work_left, limit)
-  edit paying = @slots[payer].pedal()
-  ticks = min(wanted, paying.server.left)
-  lender = if payer == slot { none } else { some(paying.effect) }
-  paying.server.spend(@now, ticks)
-
-  edit pedal = @slots[slot].pedal()
-  observe(:ran(Run { job: pedal.oldest_job(), start: @now, ticks, lender }))
-  @now += ticks
-  pedal.work_left -= ticks
-  pedal.work_done += ticks
-  pedal.stats.ticks_run += ticks
-  if payer != slot { pedal.stats.ticks_borrowed += ticks }
-
-  if pedal.work_left == 0 {
-    pedal.finish_job(@now, observe)
-    pedal.load_next_job(@now, work_of, observe)
-    @requeue(slot, observe)
-  }
-
-  @requeue_if_exhausted(payer, observe)
-}
-
-fn PlainBoard.run_free(edit self, slot: Size, limit: Time, observe: fn(Event)) {
-  edit pedal = @slots[slot].pedal()
-  ticks = min(pedal.work_left, limit)
-  observe(:ran(Run { job: pedal.oldest_job(), start: @now, ticks, lender: none, is_free: true }))
-  @now += ticks
-  pedal.work_left -= ticks
-  pedal.work_done += ticks
-  pedal.stats.ticks_run += ticks
-  pedal.stats.ticks_free += ticks
-  if pedal.work_left == 0 { pedal.finish_job(@now, observe) }
-  @requeue(slot, observe)
-}
-
-// Reports the job that was due now if it's unfinished, and releases the next one.
-fn PlainBoard.start_period(edit self, slot: Size, work_of: fn(Job) -> Work, observe: fn(Event)) {
-  edit pedal = @slots[slot].pedal()
-  if pedal.has_job() {
-    pedal.stats.missed += 1
-    observe(:missed(pedal.job(pedal.stats.released - 1)))
-    if pedal.is_live { pedal.drop_job(observe) }
-  }
-
-  // A server whose deadline is still to come has already drawn on this period's budget. That's
-  // forgiven if the processor has been idle since, because then nobody is still owed that time.
-  was_idle = @idle_until > @now - pedal.server.reservation.period
-  pedal.server.resize(pedal.next_budget)
-  if pedal.server.deadline <= @now or was_idle or pedal.is_live {
-    pedal.server.renew(@now)
-    (pedal.recent_budgets, pedal.wait) = ([], none)
-  }
-
-  pedal.recent_budgets.push_unique(pedal.next_budget)
-  pedal.is_spent = false
-
-  pedal.stats.released += 1
-  pedal.load_next_job(@now, work_of, observe)
-  @timers.set(slot, pedal.period_end())
-  @requeue(slot, observe)
-  if @slots[slot].pedal().was_ever_changed { @settle_share(slot) }
-}
-
-// At a release, ends a wait that's over or that a raise has overtaken, and starts the next one.
-fn PlainBoard.settle_share(edit self, slot: Size) {
-  last_period_end = @last_period_end()
-  edit pedal = @slots[slot].pedal()
-  budget = pedal.next_budget
-  if pedal.wait is some(wait) and (wait.until <= @now or wait.budget <= budget) {
-    pedal.wait = none
-  }
-
-  if pedal.wait is none and pedal.owed_budget() > budget {
-    until = min(pedal.server.deadline, last_period_end)
-    pedal.wait = PlainWait { budget: pedal.owed_budget(), until }
-    pedal.recent_budgets = [budget]
-  }
-
-  expect @shares.reserve(slot, pedal.holding(budget))
-}
-
-fn PlainBoard.requeue_if_exhausted(edit self, slot: Size, observe: fn(Event)) {
-  if @slots[slot].pedal().server.left == 0 { @requeue(slot, observe) }
-}
-
-// Brings the queues up to date after a change to a slot's jobs or budget.
-fn PlainBoard.requeue(edit self, slot: Size, observe: fn(Event)) {
-  edit pedal = @slots[slot].pedal()
-  if pedal.has_job() and pedal.server.left == 0 {
-    pedal.server.postpone()
-    pedal.is_spent = pedal.is_live
-    observe(:postponed(pedal.effect, pedal.server.deadline))
-  }
-
-  if pedal.has_job() { @waiting.set(slot, pedal.rank_in_line()) } else { @waiting.remove(slot) }
-  deadline = pedal.server.deadline
-  if @wants_turn(@slots[slot].pedal()) { @ready.set(slot, deadline) } else { @ready.remove(slot) }
-}
-
-// A runaway may have spent budgets from far in the future. But a budget that's due after every
-// current period never took time that another was owed, so there's no need to wait for it.
-fn PlainBoard.share_free_at(self, pedal: PlainPedal) -> Int {
-  if pedal.stats.released == 0 { return @now }
-  free_at = pedal.server.paid_up_at(pedal.owed_budget()).clamp(@now, @last_period_end())
-  was_idle = @idle_until > pedal.job(pedal.stats.released - 1).release
-  if was_idle { min(free_at, pedal.period_end()) } else { free_at }
-}
-
-fn PlainBoard.last_period_end(self) -> Int {
-  var last_period_end: Int = @now
-  for slot in @slots {
-    if slot is :playing(pedal) { last_period_end = max(last_period_end, pedal.period_end()) }
-  }
-
-  last_period_end
-}
-
-fn PlainBoard.vacate(edit self, slot: Size) {
-  @slots[slot] = :vacant
-  @shares.release(slot)
-  @timers.remove(slot)
 }
