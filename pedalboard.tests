@@ -2,6 +2,7 @@
 
 import random { Rng }
 import ./plain_board { PlainBoard }
+import ./tests/tempers { Temper }
 
 // Only this module can make an Effect, and the plain board has to give out the same ones.
 pub fn make_effect(slot: Size, serial: Int) -> Effect { Effect { slot, serial } }
@@ -20,18 +21,8 @@ Notebook is Diary {
 
 data Tenant { effect: Effect, budget: Int, temper: Temper }
 
-type Temper = exact | light | spiky | erratic | runaway | stuck
-
-fn Tenant.work(self, edit rng: Rng) -> Int {
-  match @temper {
-    :exact => @budget
-    :light => rng.between(@budget / 2, @budget)
-    :spiky => rng.between(@budget / 2, if rng.chance(0.1) { @budget * 5 / 2 } else { @budget })
-    :erratic => @budget * rng.below(3)
-    :runaway => @budget * 8
-    :stuck => Int.max_value()
-  }
-}
+// A session only has the first so many of these.
+const played_tempers = [Temper.exact, :busy, :spiky, :lumpy, :wild_runaway, :stuck]
 
 // The two boards, which are given the same calls and have to give the same answers.
 type Twins { tuned: Board, plain: PlainBoard, tenants: Map<Int, Tenant> = Map() }
@@ -100,7 +91,7 @@ fn Twins.run_until(edit self, end: Int) {
 fn ask(tenants: Map<Int, Tenant>, job: Job, edit rng: Rng) -> Int {
   Diary.write(:asked(job))
   tenant = tenants.get(job.effect.slot) else panic("it was admitted")
-  tenant.work(edit rng)
+  tenant.temper.work(tenant.budget, edit rng)
 }
 
 test "the boards agree on a stretch of a set, in nanoseconds" {
@@ -122,7 +113,12 @@ test "the boards agree on a stretch of a set, in nanoseconds" {
 fn admit_for_set(edit twins: Twins, slot: Int, is_live: Bool, edit rng: Rng) {
   block = (32 << rng.below(4)) * 1_000_000_000 / 48_000
   period = if slot % 2 == 0 { rng.between(500_000, 6_000_000) } else { block }
-  temper = if slot == 0 { :runaway } else { [Temper.light, :light, :exact, :spiky][slot / 2 % 4] }
+  temper = if slot == 0 {
+    :wild_runaway
+  } else {
+    [Temper.busy, :busy, :exact, :spiky][slot / 2 % 4]
+  }
+
   twins.admit(period / 48, period, temper, is_live)
 }
 
@@ -144,7 +140,7 @@ fn play_twins(seed: u32, live_chance: F64, turns_knobs: Bool = false) {
   // Short periods make ties common, and long ones reach the end of the clock.
   longest = [capacity * 4, capacity * 12, 5_000_000, 1 << 40, max_time / 8, max_time][rng.below(6)]
   is_harmonic = rng.chance(0.4)
-  tempers = rng.between(1, Temper.all.size)
+  temper_count = rng.between(1, played_tempers.size)
   if rng.chance(0.2) { twins.run_until(max_time - min(longest * 3, max_time)) }
 
   for _ in 0..20 {
@@ -152,7 +148,7 @@ fn play_twins(seed: u32, live_chance: F64, turns_knobs: Bool = false) {
       period = if is_harmonic { longest >> rng.below(3) } else { rng.between(longest / 4, longest) }
       fair = max(period / capacity, 1)
       budget = if rng.chance(0.8) { fair } else { rng.between(fair / 4 + 1, 2 * fair) }
-      twins.admit(budget, period, Temper.all[rng.below(tempers)], rng.chance(live_chance))
+      twins.admit(budget, period, played_tempers[rng.below(temper_count)], rng.chance(live_chance))
     }
 
     for _ in 0..rng.below(3) { _ = twins.remove(rng.below(capacity)) }

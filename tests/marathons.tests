@@ -3,6 +3,7 @@
 import pedalboard { Board, Effect, Event, Job, max_time }
 import random { Rng }
 import ./auditor { Auditor }
+import ./tempers { Temper }
 
 // Both of the board's closures have to reach the auditor.
 port Stage {
@@ -10,7 +11,7 @@ port Stage {
   observe(event: Event)
 }
 
-type Temper = exact | light | spiky | runaway | stuck
+const played_tempers = [Temper.exact, :light, :very_spiky, :runaway, :stuck]
 
 data Player { effect: Effect, period: Int, temper: Temper }
 
@@ -19,15 +20,7 @@ type Band { auditor: Auditor, rng: Rng, players: Map<Int, Player> = Map() }
 Band is Stage {
   fn ask(edit self, job: Job) -> Int {
     Player { temper, .. } = @players.get(job.effect.slot) else panic("it has gone")
-    budget = @auditor.budget_of(job)
-    work = match temper {
-      :exact => budget
-      :light => @rng.between(0, budget)
-      :spiky => @rng.between(budget / 2, if @rng.chance(0.1) { 3 * budget } else { budget })
-      :runaway => 5 * budget
-      :stuck => Int.max_value()
-    }
-
+    work = temper.work(@auditor.budget_of(job), edit @rng)
     @auditor.ask(job, work)
     work
   }
@@ -42,7 +35,7 @@ data Shape {
   shortest: Int,
   octaves: Int,
   laps: Int,
-  tempers: Int,
+  temper_count: Int,
   live_chance: F64,
   turns_knobs: Bool,
 }
@@ -95,7 +88,7 @@ fn Marathon.try_to_admit(edit self, edit rng: Rng) -> Bool {
   }
 
   @band.auditor.admit(effect, budget, period, is_live)
-  temper = Temper.all[rng.below(@shape.tempers)]
+  temper = played_tempers[rng.below(@shape.temper_count)]
   @band.players[effect.slot] = Player { effect, period, temper }
   true
 }
@@ -152,9 +145,9 @@ fn play_any_scale(
   // The lineup's keys reach 2^25 ticks ahead, and the middle two put periods on both sides of that.
   scales = [2 * capacity, (1 << 26) >> octaves, 1 << 24, (max_time / laps) >> octaves]
   shortest = scales[rng.below(scales.size)]
-  tempers = rng.between(3, Temper.all.size)
+  temper_count = rng.between(3, played_tempers.size)
   play_marathon(
-    Shape { capacity, shortest, octaves, laps, tempers, live_chance, turns_knobs },
+    Shape { capacity, shortest, octaves, laps, temper_count, live_chance, turns_knobs },
     edit rng,
   )
 }

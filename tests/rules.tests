@@ -63,7 +63,7 @@ fn share_held(tenant: Tenant, at: Int) -> Held {
   next = tenant.budget_before(time + 1)
 
   // A cut may sit through another's wait and then its own, and each lasts for a longest period.
-  can_owe = not is_live and temper is :erratic | :stuck
+  can_owe = not is_live and temper.can_overrun
   waits = if can_owe { 2 * longest_period.ceil_div(period) } else { 0 }
   least = max(next, tenant.budget_of(newest))
   most = max(next, tenant.largest_budget(max(newest - waits, 0), newest))
@@ -78,7 +78,7 @@ test "an effect that keeps to its budget gets all its time before each deadline"
   for session in play_sessions(seed) {
     runs = session.runs()
     for tenant in session.tenants {
-      if tenant.request.temper is :erratic | :stuck { continue }
+      if tenant.request.temper.can_overrun { continue }
       expect tenant.stats.missed == 0
       for job in jobs_due(tenant) {
         own = runs.filter(run => run.job == job)

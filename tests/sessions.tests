@@ -3,6 +3,7 @@
 
 import pedalboard { Board, Effect, Event, Job, Refusal, Run, Stats }
 import random { Rng }
+import ./tempers { Temper }
 
 pub const longest_period = 60
 
@@ -11,7 +12,7 @@ const periods = [1, 2, 3, 4, 5, 6, 7, 8, 9, 10, 12, 12, 15, 20, 24, 30, 40, 60]
 // Every period divides this, so a share is a whole number of these parts.
 pub const whole_processor = 2520
 
-pub type Temper = exact | light | erratic | stuck
+const played_tempers = [Temper.exact, :light, :erratic, :stuck]
 
 pub data Request { budget: Int, period: Int, temper: Temper, is_live: Bool, at: Int }
 
@@ -119,7 +120,7 @@ fn Tenant.turn_knob(edit self, edit board: Board, edit rng: Rng) {
 // Offers smaller and smaller budgets until one is admitted.
 fn Session.squeeze_in(edit self, edit board: Board, is_live: Bool, edit rng: Rng) {
   period = periods[rng.below(periods.size)]
-  temper = Temper.all[rng.below(Temper.all.size)]
+  temper = played_tempers[rng.below(played_tempers.size)]
   for budget in reverse 1..=rng.between(1, period) {
     request = Request { budget, period, temper, is_live, at: board.now }
     effect = board.admit(budget, period, is_live) catch reason {
@@ -135,14 +136,7 @@ fn Session.squeeze_in(edit self, edit board: Board, is_live: Bool, edit rng: Rng
 fn Session.make_up_work(edit self, job: Job, edit rng: Rng) -> Int {
   edit tenant = @tenants.first_where(each => each.effect == job.effect) else panic("no such effect")
   expect job.number == tenant.works.size  // Each job is asked about once, in order.
-  budget = tenant.budget_of(job.number)
-  work = match tenant.request.temper {
-    :exact => budget
-    :light => rng.between(0, budget)
-    :erratic => rng.between(0, if rng.chance(0.3) { 4 * budget } else { budget })
-    :stuck => Int.max_value()
-  }
-
+  work = tenant.request.temper.work(tenant.budget_of(job.number), edit rng)
   tenant.works.push(work)
   work
 }
