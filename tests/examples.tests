@@ -134,9 +134,8 @@ test "the longest periods can be played to the end of the clock" {
 test "a server's deadline stops just beyond the end of every possible period" {
   var board = Board.new(1)
   stuck = board.admit(1, max_time)
-  expect postponements(events(edit board, 1, [[endless]]), stuck) == [2 * max_time]
-  expect postponements(events(edit board, 2, [[endless]]), stuck) == [2 * max_time + 1]
-  expect postponements(events(edit board, 3, [[endless]]), stuck) == [2 * max_time + 1]
+  expect postponements(events(edit board, 3, [[endless]]))
+    == [(stuck, 1, 2 * max_time), (stuck, 2, 2 * max_time + 1), (stuck, 3, 2 * max_time + 1)]
   expect board.remove(stuck)?.free_at == max_time
 }
 

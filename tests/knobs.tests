@@ -1,18 +1,7 @@
 // Small schedules in which a budget is changed, which were worked out by hand.
 
-import pedalboard { Board, Effect, Event, Stats }
+import pedalboard { Board, Effect, Stats }
 import ./timelines { draw, endless, events, missed_deadlines, postponements, spans, timeline }
-
-// Returns when each server was postponed, and to when.
-fn postponed_at(seen: [Event]) -> List<(Int, Int)> {
-  var found = List<(Int, Int)>(), now = 0
-  for event in seen {
-    if event is :ran(run) { now = run.start + run.ticks }
-    if event is :postponed(_, deadline) { found.push((now, deadline)) }
-  }
-
-  found
-}
 
 // Returns the most ticks in every 10 that a new effect could have now.
 fn room(board: Board) -> Int {
@@ -34,7 +23,7 @@ test "a raise applies from the next job, and the effect keeps its figures" {
   board.set_budget(reverb, 5)
   seen += events(edit board, 20, works)
   expect draw(seen, 0, 20) == "AABBBBB..." + "AAAAABBBBB"
-  expect postponed_at(seen).is_empty()
+  expect postponements(seen).is_empty()
   expect board.stats(reverb) == Stats { released: 3, finished: 2, ticks_run: 7 }
 }
 
@@ -46,7 +35,7 @@ test "the period under way goes on with the old budget, even if it's postponed" 
   board.set_budget(reverb, 4)
   seen += events(edit board, 20, [[4], [5]])
   expect draw(seen, 0, 20) == "AABBBBBAA." + "AAAABBBBB."
-  expect postponed_at(seen) == [(2, 20)] and postponements(seen, reverb) == [20]
+  expect postponements(seen) == [(reverb, 2, 20)]
 }
 
 test "a live effect that's cut is spent sooner from its next job" {
@@ -57,7 +46,7 @@ test "a live effect that's cut is spent sooner from its next job" {
   board.set_budget(reverb, 2)
   seen += events(edit board, 20, [[6], [4]])
   expect draw(seen, 0, 20) == "AAAAAABBBB" + "AABBBBAAAA"
-  expect postponed_at(seen) == [(12, 30)] and postponements(seen, reverb) == [30]
+  expect postponements(seen) == [(reverb, 12, 30)]
   expect spans(seen, run => run.is_free) == [(16, 20)]
   expect missed_deadlines(seen).is_empty()
 }
@@ -100,7 +89,7 @@ test "each refusal of a change says why, and a removed effect isn't taken for a 
   looper = board.admit(2, 10)
   expect looper.slot == reverb.slot
   expect board.set_budget(reverb, 3) fails :removed
-  expect postponed_at(events(edit board, 40, [[3]])) == [(32, 50)]
+  expect postponements(events(edit board, 40, [[3]])) == [(looper, 32, 50)]
 }
 
 test "a second change replaces one that hasn't applied" {
@@ -116,7 +105,7 @@ test "a second change replaces one that hasn't applied" {
   expect room(board) == 5
   seen += events(edit board, 20, works)
   expect draw(seen, 0, 20) == "AABB......" + "AAABBA...."
-  expect postponed_at(seen) == [(13, 30)] and postponements(seen, reverb) == [30]
+  expect postponements(seen) == [(reverb, 13, 30)]
 }
 
 test "a change applies to a first job that's yet to be released, but not to one that just was" {
@@ -128,7 +117,7 @@ test "a change applies to a first job that's yet to be released, but not to one 
   board.set_budget(reverb, 4)
   seen += events(edit board, 30, [[4], [3]])
   expect draw(seen, 0, 30) == "AABBBAA..." + "AABBBAA..." + "AAAABBB..."
-  expect postponed_at(seen) == [(2, 20), (12, 30)] and postponements(seen, reverb) == [20, 30]
+  expect postponements(seen) == [(reverb, 2, 20), (reverb, 12, 30)]
 }
 
 test "a cut's share is free at the release where it applies, and can be taken back until then" {
@@ -165,7 +154,7 @@ test "a live effect that was spent starts its next period with a whole new budge
   board.set_budget(reverb, budget)
   seen = events(edit board, 20, works)
   expect spans(seen, run => run.job.effect == reverb and run.job.number == 1) == [(10, 10 + budget)]
-  expect postponements(seen, reverb).is_empty()
+  expect postponements(seen).all(((effect, _, _)) => effect != reverb)
 }
 
 test "an effect in debt keeps the rest of its budget, but no more than one new budget" {
@@ -270,6 +259,6 @@ test "a budget that's exhausted just as its period ends is replaced before the r
   reverb = board.admit(5, 10)
   _ = events(edit board, 1, [[endless]])
   board.set_budget(reverb, 8)
-  expect postponed_at(events(edit board, 25, [[endless]]))
-    == [(5, 20), (10, 30), (15, 40), (23, 50)]
+  expect postponements(events(edit board, 25, [[endless]]))
+    == [(reverb, 5, 20), (reverb, 10, 30), (reverb, 15, 40), (reverb, 23, 50)]
 }

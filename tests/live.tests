@@ -67,7 +67,7 @@ test "a spent job runs free when no server wants a turn, even with lending off" 
   seen = events(edit board, 10, [[5, 6, 0]])
   expect draw(seen, 0, 10) == "AAAAA" + "AAAAA"
   expect spans(seen, run => run.is_free and run.lender is none) == [(2, 5), (7, 10)]
-  expect postponements(seen, reverb) == [10, 15]
+  expect postponements(seen) == [(reverb, 2, 10), (reverb, 7, 15)]
   expect seen.any(event => event is :finished(job, 5) and job.number == 0)
   expect seen.last_items(3) is [:missed(late), :dropped(same, 1), :finished(next, 10)]
     and (late.number, same.number, next.number) == (1, 1, 2)
@@ -105,7 +105,7 @@ test "a spent job runs free ahead of a server that has been postponed" {
   expect draw(seen, 0, 10) == "AABAAAAABB"
   expect spans(seen, run => run.is_free) == [(3, 8)]
   expect seen.any(event => event is :finished(job, 8) and job.effect == reverb)
-  expect postponements(seen, reverb) == [20] and postponements(seen, stuck) == [20, 30, 40]
+  expect postponements(seen) == [(reverb, 2, 20), (stuck, 3, 20), (stuck, 9, 30), (stuck, 10, 40)]
   expect missed_deadlines(seen) == [10] and board.stats(stuck)?.missed == 1
 }
 
@@ -162,7 +162,7 @@ test "time in which only spent effects have jobs forgives debts" {
   stuck = board.admit(1, 10, is_live: true)
   seen = events(edit board, 20, [[5, 2], [endless]])
   expect draw(seen, 0, 20) == "AABAAABBBB" + "AABBBBBBBB"
-  expect postponements(seen, reverb) == [20, 30]
+  expect postponements(seen) == [(reverb, 2, 20), (stuck, 3, 20), (reverb, 5, 30), (stuck, 13, 30)]
   expect seen.any(event => event is :finished(job, 6) and job.effect == reverb)
   expect spans(seen, run => run.is_free) == [(6, 10), (13, 20)]
   expect board.stats(stuck)
@@ -183,7 +183,8 @@ test "a stuck live effect with a tiny budget takes a few events a period" {
   var board = Board.new(1)
   stuck = board.admit(1, 1_000_000, is_live: true)
   seen = events(edit board, 2_000_000_000, [[endless]])
-  expect postponements(seen, stuck).size == 2000 and seen.size == 5 * 2000
+  expect postponements(seen).count(((effect, _, _)) => effect == stuck) == 2000
+    and seen.size == 5 * 2000
   expect board.stats(stuck) == Stats {
     released: 2001,
     missed: 2000,

@@ -3,8 +3,7 @@
 // purpose.
 
 import pedalboard { Board, Effect }
-
-const endless = Int.max_value()
+import ./timelines { endless }
 
 // A victim and a bystander have a third of the processor each. The last third goes to one thief
 // after another, each of which takes all it can for `stay` ticks, and is replaced at the first

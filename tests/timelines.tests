@@ -38,9 +38,16 @@ pub fn spans(seen: [Event], matches: fn(Run) -> Bool) -> List<(Int, Int)> {
   })
 }
 
-// Returns each deadline that the effect was postponed to.
-pub fn postponements(seen: [Event], effect: Effect) -> List<Int> {
-  seen.filter_map(e => if e is :postponed(who, to) and who == effect { some(to) } else { none })
+// Returns (effect, when, new deadline) for each postponement. The event has no time of its own, so
+// it's given the end of the run before it.
+pub fn postponements(seen: [Event]) -> List<(Effect, Int, Int)> {
+  var found = List<(Effect, Int, Int)>(), now = 0
+  for event in seen {
+    if event is :ran(run) { now = run.start + run.ticks }
+    if event is :postponed(effect, deadline) { found.push((effect, now, deadline)) }
+  }
+
+  found
 }
 
 pub fn missed_deadlines(seen: [Event]) -> List<Int> {
