@@ -3,6 +3,7 @@
 @./demo/workload
 =Habit_stays_in_budget#46b886be afdcce09 32768 b78280
 =Habit_work#4f773c7a 9736bd87 33554432 1b74809fea7c000280585b75585b80dce180
+=habit_for#5ae493da 11adf08d 1024 10dd8000007438b780
 @./lineup
 =Lineup_count_timers_up_to#ddbaa461 84cbf71a 32768 0001801b748ceca08c000080
 =Lineup_rebase#aec41334 da097243 32768 0001801b748c45248c000080

@@ -1,25 +1,21 @@
 // Times ten minutes of a board whose 48 effects reserve nearly all of the processor. A tick is a
 // nanosecond. It exits with 1 if an effect that kept to its budget missed a deadline.
 
-import pedalboard { Board, Effect }
+import pedalboard { Board }
 import random
-import ./workload { Habit }
+import ./workload { Habit, Plugged, habit_for }
 
 const effect_count = 48
 const ticks_to_play = 600_000_000_000
-
-type Plugged { effect: Effect, habit: Habit, budget: Int }
-
-fn habit_for(slot: Int) -> Habit {
-  if slot == 0 { :runaway } else { [Habit.steady, :light, :light, :spiky][slot % 4] }
-}
+const habits = [Habit.steady, :light, :light, :spiky]
 
 fn main() -> u8 {
   var board = Board.new(effect_count), rng = random.new(1), pedals = List<Plugged>()
   for slot in 0..effect_count {
     period = rng.between(500_000, 6_000_000)
     budget = period / effect_count
-    pedals.push(Plugged { effect: board.admit(budget, period), habit: habit_for(slot), budget })
+    habit = habit_for(slot, habits)
+    pedals.push(Plugged { effect: board.admit(budget, period), habit, budget })
   }
 
   start = Clock.monotonic()

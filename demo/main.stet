@@ -19,12 +19,12 @@ table Pedal | budget: Int | period: Int | habit: Habit {
 }
 
 // Each pedal has its own generator, so that its jobs are the same however they're scheduled.
-type Plugged { pedal: Pedal, effect: Effect, rng: Rng }
+type OnStage { pedal: Pedal, effect: Effect, rng: Rng }
 
 type Gig {
   board: Board,
   is_live: Bool,                       // This goes for every pedal.
-  plugged: Map<Int, Plugged> = Map(),  // The key is the effect's slot.
+  plugged: Map<Int, OnStage> = Map(),  // The key is the effect's slot.
   results: Map<Pedal, Stats> = Map(),
   diary: List<Text> = [],
 }
@@ -40,7 +40,7 @@ fn Gig.plug_in(edit self, pedal: Pedal) {
     return
   }
 
-  @plugged[effect.slot] = Plugged { pedal, effect, rng: random.stream(1, Int(pedal)) }
+  @plugged[effect.slot] = OnStage { pedal, effect, rng: random.stream(1, Int(pedal)) }
   @note("{pedal.name} is admitted with {100 * pedal.budget / pedal.period}% of the processor")
 }
 

@@ -2,9 +2,9 @@
 // of the processor. Once a second, one effect is swapped for another. A tick is a nanosecond. It
 // exits with 1 if an effect that kept to its budget missed a deadline.
 
-import pedalboard { Board, Effect, Event }
+import pedalboard { Board, Event }
 import random { Rng }
-import ./workload { Habit }
+import ./workload { Habit, Plugged, habit_for }
 
 const effect_count = 48
 const second = 1_000_000_000
@@ -12,7 +12,8 @@ const step = second / 100
 const set_length = 20 * 60 * second
 const sample_rate = 48_000
 
-type Plugged { effect: Effect, habit: Habit, budget: Int }
+// They come in twos, so that each habit is played with both kinds of period.
+const habits = [Habit.light, :light, :light, :light, :steady, :steady, :spiky, :spiky]
 
 type Tally { runs: Int = 0, postponed: Int = 0, missed: Int = 0, finished: Int = 0 }
 
@@ -29,10 +30,6 @@ fn Tally.count(edit self, event: Event) {
 // The board is kept full, so a new effect gets the slot of the one that it replaces.
 type Show { board: Board, rng: Rng, pedals: List<Plugged> = [], tally: Tally = Tally {} }
 
-fn habit_for(slot: Int) -> Habit {
-  if slot == 0 { :runaway } else { [Habit.light, :light, :steady, :spiky][slot / 2 % 4] }
-}
-
 // Half of the effects work in blocks of 32, 64, 128 or 256 samples.
 fn period_for(slot: Int, edit rng: Rng) -> Int {
   if slot % 2 == 0 { return rng.between(500_000, 6_000_000) }
@@ -42,7 +39,7 @@ fn period_for(slot: Int, edit rng: Rng) -> Int {
 fn Show.plug_in(edit self, slot: Int) -> Plugged {
   period = period_for(slot, edit @rng)
   budget = period / effect_count
-  Plugged { effect: @board.admit(budget, period), habit: habit_for(slot), budget }
+  Plugged { effect: @board.admit(budget, period), habit: habit_for(slot, habits), budget }
 }
 
 fn Show.play_until(edit self, end: Int) {

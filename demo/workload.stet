@@ -1,5 +1,6 @@
-// Made-up effects, for the demo and the benchmark.
+// Made-up effects, for the demo and the benchmarks.
 
+import pedalboard { Effect }
 import random { Rng }
 
 // A job needs from `low` to `high` percent of its effect's budget, except that `spikes` percent of
@@ -18,4 +19,12 @@ pub fn Habit.work(self, budget: Int, edit rng: Rng) -> Int {
   is_spike = @spikes > 0 and rng.below(100) < @spikes
   percent = if is_spike { rng.between(@high, @peak) } else { rng.between(@low, @high) }
   budget * percent / 100
+}
+
+// An effect on a benchmark's board.
+pub data Plugged { effect: Effect, habit: Habit, budget: Int }
+
+// Slot 0 has a runaway, and the other slots go round the benchmark's own pattern of habits.
+pub fn habit_for(slot: Int, pattern: [Habit]) -> Habit {
+  if slot == 0 { :runaway } else { pattern[slot % pattern.size] }
 }
