@@ -63,8 +63,8 @@ spec fn Scheduler.charges_no_debt_for(self, run: Run, earlier: [Run]) -> Bool {
   not pedal.is_live or paid + run.ticks <= pedal.server.reservation.budget
 }
 
-// Says that this is the job and the payer that README.md's rules pick, going by the table alone,
-// and that the run stops before that could change.
+// Says that this is the job and the payer that the rules in README.md and NOTES.md pick, going by
+// the table alone, and that the run stops before that could change.
 spec fn Scheduler.calls_for(self, run: Run) -> Bool {
   pedal = @pedals.get(run.job.effect.slot) else return false
   period = pedal.server.reservation.period
