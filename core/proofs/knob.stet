@@ -146,7 +146,7 @@ proof fn release_keeps_rules(before: Scheduler, after: Scheduler, slot: Size) {
   claim after.keeps_rules(now)
 
   if pedal.follows_on(before.pedals[slot], now, before.idle_until) {
-    timer_keeps_rules(before, after, now, slot)
+    timer_keeps_rules(before, after, now, slot)  // It started no wait, so that's the only step.
   } else {
     released = Scheduler { ..after, pedals: after.pedals.with_item_at(slot, pedal.without_wait()) }
     timer_keeps_rules(before, released, now, slot)
